@@ -1,0 +1,54 @@
+// Helpers for tests that run the real server beside an empty database, on a simulated network and
+// clock.
+import json
+import keys { FakeKeys }
+import server/db { Schema }
+import server/scenarios { Reply, TestClient, as_user }
+import server/test_db
+import ./database
+import ./main
+
+const admin_token: Str = "the admin's token for tests"
+
+// The test database accepts any client, so its password is empty.
+pub fn test_keys() -> FakeKeys {
+  FakeKeys.with_keys([("DATABASE_URL", "".bytes), ("ADMIN_TOKEN", admin_token.bytes)])
+}
+
+fn with_token(name: Str, token: Str) -> TestClient {
+  as_user(name).with_header("authorization", "Bearer {token}")
+}
+
+pub fn admin() -> TestClient { with_token("admin", admin_token) }
+
+pub fn add_account(name: Str, role: Str) -> TestClient {
+  body = json.object().text("name", name).text("role", role).finish()
+  id = admin().post("/accounts", body).int_at("id")
+  with_token(name, admin().post("/accounts/{id}/token", "").text_at("token"))
+}
+
+// Their accounts are 2 and 3.
+pub data Office { engineer: TestClient, approver: TestClient }
+
+pub fn with_server(scene: fn()) { test_db.run(main.main, database.Migrations.steps, scene) }
+
+pub fn with_office(scene: fn(Office)) {
+  with_server(() => {
+    scene(Office {
+      engineer: add_account("ann", "engineer"),
+      approver: add_account("bo", "approver"),
+    })
+  })
+}
+
+pub fn plan_body(log: Int = 1, network: Int = 1, bank: Int = 1) -> Text {
+  json.object()
+    .int("log_batches", log)
+    .int("network_batches", network)
+    .int("bank_batches", bank)
+    .finish()
+}
+
+pub fn Office.plan(self, cycle: Int, log: Int = 1, network: Int = 1, bank: Int = 1) -> Reply {
+  @engineer.put("/cycles/{cycle}", plan_body(log, network, bank))
+}
