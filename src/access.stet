@@ -50,16 +50,13 @@ pub fn accounts_for_admin(admin: Staff<Text>) -> sql.Writable<Accounts, sql.Ever
   Accounts.whole().for_staff(admin)
 }
 
-// An engineer whose turn it is to write.
 pub check Engineer { pub id: Int }
 
 pub Engineer is verbs.Caller<Text> {
   checks = ["engineer"]
 
-  fn admit(take by: SignedIn<Text>, _given: (), edit tx: Tx) -> Engineer {
-    id = account_with_role(by, :engineer)
-    take_turn(edit tx)
-    Engineer { id }
+  fn admit(take by: SignedIn<Text>, _given: (), edit _tx: verbs.NoDatabase) -> Engineer {
+    Engineer { id: account_with_role(by, :engineer) }
   }
 }
 
@@ -71,6 +68,6 @@ fn account_with_role(caller: SignedIn<Text>, role: Role) -> Int {
 // Waits for other writers, on any copy of the server, and holds them off until this transaction
 // ends. The three batches of a cycle are about the same payments, so with finer locks or
 // serializable transactions they would mostly deadlock or run again. Reads don't wait.
-fn take_turn(edit tx: Tx) {
+pub fn take_turn(edit tx: Tx) {
   _ = row.required(tx.one<Int>("select id from write_turn for update"))
 }

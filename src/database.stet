@@ -1,5 +1,7 @@
 // The tables, and the rules that the database keeps whoever writes to it.
+import sql
 import server/db
+import server/db_rules
 import server/idempotency_sql
 import server/tables
 
@@ -38,11 +40,67 @@ pub Migrations is db.Schema {
           planned_by bigint not null references account)
         """,
     ),
+    db.step(
+      "create_batches_and_lines",
+      """
+        create table batch (
+          cycle bigint not null references cycle,
+          source text not null,
+          number int not null,
+          digest bytea not null,
+          new_lines int not null,
+          repeated_lines int not null,
+          paid bigint not null,
+          refunded bigint not null,
+          loaded_by bigint not null references account,
+          loaded_at timestamptz not null default now(),
+          primary key (cycle, source, number));
+        create table log_line (
+          arrival bigserial primary key,
+          cycle bigint not null,
+          batch int not null,
+          payment text not null,
+          refund text,
+          customer text not null,
+          amount bigint not null,
+          status text not null,
+          at timestamptz not null);
+        create index log_line_by_payment on log_line (payment);
+        create table file_line (
+          arrival bigserial primary key,
+          cycle bigint not null,
+          source text not null check (source in ('network', 'bank')),
+          batch int not null,
+          id text not null,
+          payment text not null,
+          refund text,
+          amount bigint not null,
+          status text not null);
+        create index file_line_by_payment on file_line (payment)
+        """,
+    ),
+    db_rules.always(
+      "batch_is_planned",
+      "cycle",
+      """
+        not exists (
+          select 1 from batch where batch.cycle = cycle.number and batch.number > case batch.source
+            when 'log' then cycle.log_batches
+            when 'network' then cycle.network_batches
+            else cycle.bank_batches end)
+        """,
+      message: "A plan can't leave out a batch that has been loaded.",
+    ),
   ]
 
-  plain = tables.plain(["write_turn", "cycle"])
+  plain = tables.plain(["write_turn", "log_line", "file_line"])
 }
 
 // These tables name the account that wrote a row, but their rows belong to the whole company.
 pub type Cycles {}
-pub Cycles is tables.Shared { name = "cycle" }
+Cycles is tables.Shared { name = "cycle" }
+pub fn cycle_rows() -> sql.Writable<Cycles, sql.Everyone> { Cycles.rows() }
+
+pub type Batches {}
+Batches is tables.Shared { name = "batch" }
+pub fn batch_rows() -> sql.Writable<Batches, sql.Everyone> { Batches.rows() }

@@ -52,3 +52,41 @@ pub fn plan_body(log: Int = 1, network: Int = 1, bank: Int = 1) -> Text {
 pub fn Office.plan(self, cycle: Int, log: Int = 1, network: Int = 1, bank: Int = 1) -> Reply {
   @engineer.put("/cycles/{cycle}", plan_body(log, network, bank))
 }
+
+// ## Lines, as JSON
+
+pub fn logged(
+  payment: Str,
+  status: Str,
+  amount: Int = 1000,
+  refund: Str? = none,
+  customer: Str = "cy",
+  at: Str = "2027-03-01T08:00:00Z",
+) -> Text {
+  line_about(payment, refund, amount, status).text("customer", customer).text("at", at).finish()
+}
+
+pub fn filed(
+  payment: Str,
+  status: Str,
+  amount: Int = 1000,
+  refund: Str? = none,
+  id: Str = "1",
+) -> Text {
+  line_about(payment, refund, amount, status).text("id", id).finish()
+}
+
+fn line_about(payment: Str, refund: Str?, amount: Int, status: Str) -> json.Writer {
+  line = json.object().text("payment", payment).int("amount", amount).text("status", status)
+  if refund is some(name) { line.text("refund", name) } else { line }
+}
+
+pub fn batch_body(source: Str, lines: [Text], cycle: Int = 1, number: Int = 1) -> Text {
+  """
+    \{"source":"{source}","cycle":{cycle},"number":{number},"lines":[{lines.join(",")}]}
+    """
+}
+
+pub fn Office.load(self, source: Str, lines: [Text], cycle: Int = 1, number: Int = 1) -> Reply {
+  @engineer.post("/batches", batch_body(source, lines, cycle, number))
+}

@@ -1,0 +1,97 @@
+// Loads numbered batches, which may come in any order and any number of times.
+import error
+import json { Json }
+import sha256
+import sql { Row }
+import server/db { Tx }
+import server/http
+import server/verbs { Verbs }
+import ./access { Engineer }
+import ./cycles { BatchNumber, CycleNumber }
+import ./database { batch_rows }
+import ./dossiers { Dossier }
+import ./lines { FileLine, Line, LogLine, Source, Totals }
+import ./storage
+
+pub fn add_routes(edit router: http.Router<Text>) {
+  router.with(http.Options { max_body: 16 << 20 }, group => {
+    // A batch's number already makes a retry safe.
+    group.change("POST /batches", load_batch, key: :ignored)
+  })
+}
+
+const max_lines = 10_000
+
+type LogLines = List<LogLine> where it.size <= max_lines
+type FileLines = List<FileLine> where it.size <= max_lines
+
+// A batch says which one it is, so that a slip in a URL can't pass it off as another.
+data LogBatch { cycle: CycleNumber, number: BatchNumber, lines: LogLines }
+data FileBatch { cycle: CycleNumber, number: BatchNumber, lines: FileLines }
+type Batch = log(LogBatch) | network(FileBatch) | bank(FileBatch)
+Batch is Json { tag = :member("source") }
+
+data Label is Json, Row { cycle: Int, source: Source, number: Int }
+
+fn Batch.label(self) -> Label {
+  match self {
+    :log(batch) => Label { cycle: batch.cycle, source: :log, number: batch.number }
+    :network(batch) => Label { cycle: batch.cycle, source: :network, number: batch.number }
+    :bank(batch) => Label { cycle: batch.cycle, source: :bank, number: batch.number }
+  }
+}
+
+fn Batch.lines(self) -> List<Line> {
+  match self {
+    :log(batch) => batch.lines.map(line => Line.log(line))
+    :network(batch) => batch.lines.map(line => Line.network(line))
+    :bank(batch) => batch.lines.map(line => Line.bank(line))
+  }
+}
+
+data Loaded is Row { label: Label, digest: List<u8>, totals: Totals, loaded_by: Int }
+
+fn load_batch(engineer: Engineer, edit tx: Tx, batch: Batch) -> http.Response {
+  label = batch.label()
+  digest: List<u8> = copy sha256.sha256(json.encode(batch))[..]
+
+  access.take_turn(edit tx)
+  if find_loaded(edit tx, label) is some(earlier) {
+    if earlier.digest != digest {
+      fail error.conflict("That batch was loaded with other lines.", code: "batch_differs")
+    }
+
+    return http.json(200, json.encode(earlier.totals))
+  }
+
+  cycle = cycles.find(edit tx, label.cycle)
+  if label.number > cycle.plan.batches_from(label.source) {
+    fail error.conflict("The cycle's plan has no such batch.", code: "unplanned_batch")
+  }
+
+  totals = add_lines(edit tx, label, batch.lines())
+  _ = tx.insert_all(batch_rows(), [Loaded { label, digest, totals, loaded_by: engineer.id }])
+  http.json(201, json.encode(totals))
+}
+
+fn find_loaded(edit tx: Tx, label: Label) -> Loaded? {
+  tx.one<Loaded>("""
+    select * from {batch_rows()}
+    where cycle = {label.cycle} and source = {label.source} and number = {label.number}
+    """)
+}
+
+fn add_lines(edit tx: Tx, label: Label, arrived: [Line]) -> Totals {
+  var known = storage.load(edit tx, arrived.map(line => line.payment()))
+  var totals = Totals {}, added = List<Line>()
+  for line in arrived {
+    novelty = known.get_or_insert(line.payment(), Dossier {}).add(label.cycle, line)
+    totals.count(line, novelty)
+
+    // A repeat is kept if it ties its payment to another cycle, whose batches it then waits for.
+    if novelty is not :repeat { added.push(line) }
+  }
+
+  storage.save_lines(edit tx, label.cycle, label.number, added)
+  totals
+}
