@@ -106,6 +106,11 @@ pub spec fn Records.has(self, line: Line) -> Bool {
 // The number of different lines. Since none is ever removed, it also serves as a version.
 pub fn Records.size(self) -> Int { @log.size + @network.size + @bank.size }
 
+// The line that gives the customer and the amount, even if the log later contradicts it.
+pub fn Records.first_logged(self) -> LogLine? {
+  if @log.is_empty() { none } else { @log.key_at(0) }
+}
+
 // What a batch added. Repeated lines are counted, but their amounts aren't.
 pub data Totals is Json, Row {
   new_lines: Int = 0,

@@ -14,11 +14,13 @@ import ./accounts
 import ./batches
 import ./cycles
 import ./database
+import ./payments
 
 fn add_routes(edit router: http.Router<Text>) {
   accounts.add_routes(edit router)
   cycles.add_routes(edit router)
   batches.add_routes(edit router)
+  payments.add_routes(edit router)
   router.health("/healthz", () => true)
 }
 
