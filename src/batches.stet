@@ -7,10 +7,9 @@ import server/db { Tx }
 import server/http
 import server/verbs { Verbs }
 import ./access { Engineer }
-import ./cycles { BatchNumber, CycleNumber }
 import ./database { batch_rows }
-import ./dossiers { Dossier }
 import ./lines { FileLine, Line, LogLine, Source, Totals }
+import ./plans { BatchNumber, CycleNumber }
 import ./storage
 
 pub fn add_routes(edit router: http.Router<Text>) {
@@ -49,14 +48,14 @@ fn Batch.lines(self) -> List<Line> {
   }
 }
 
-data Loaded is Row { label: Label, digest: List<u8>, totals: Totals, loaded_by: Int }
+data BatchRow is Row { label: Label, digest: List<u8>, totals: Totals, loaded_by: Int }
 
 fn load_batch(engineer: Engineer, edit tx: Tx, batch: Batch) -> http.Response {
   label = batch.label()
   digest: List<u8> = copy sha256.sha256(json.encode(batch))[..]
 
   access.take_turn(edit tx)
-  if find_loaded(edit tx, label) is some(earlier) {
+  if find_batch(edit tx, label) is some(earlier) {
     if earlier.digest != digest {
       fail error.conflict("That batch was loaded with other lines.", code: "batch_differs")
     }
@@ -64,28 +63,30 @@ fn load_batch(engineer: Engineer, edit tx: Tx, batch: Batch) -> http.Response {
     return http.json(200, json.encode(earlier.totals))
   }
 
-  cycle = cycles.find(edit tx, label.cycle)
+  cycle = plans.find(edit tx, label.cycle)
   if label.number > cycle.plan.batches_from(label.source) {
     fail error.conflict("The cycle's plan has no such batch.", code: "unplanned_batch")
   }
 
-  totals = add_lines(edit tx, label, batch.lines())
-  _ = tx.insert_all(batch_rows(), [Loaded { label, digest, totals, loaded_by: engineer.id }])
+  arrived = batch.lines()
+  var loaded = storage.load(edit tx, arrived.map(line => line.payment()))
+  totals = add_lines(edit tx, edit loaded, label, arrived)
+  _ = tx.insert_all(batch_rows(), [BatchRow { label, digest, totals, loaded_by: engineer.id }])
+  storage.reconcile(edit tx, loaded)
   http.json(201, json.encode(totals))
 }
 
-fn find_loaded(edit tx: Tx, label: Label) -> Loaded? {
-  tx.one<Loaded>("""
+fn find_batch(edit tx: Tx, label: Label) -> BatchRow? {
+  tx.one<BatchRow>("""
     select * from {batch_rows()}
     where cycle = {label.cycle} and source = {label.source} and number = {label.number}
     """)
 }
 
-fn add_lines(edit tx: Tx, label: Label, arrived: [Line]) -> Totals {
-  var known = storage.load(edit tx, arrived.map(line => line.payment()))
+fn add_lines(edit tx: Tx, edit loaded: storage.Loaded, label: Label, arrived: [Line]) -> Totals {
   var totals = Totals {}, added = List<Line>()
   for line in arrived {
-    novelty = known.get_or_insert(line.payment(), Dossier {}).add(label.cycle, line)
+    novelty = loaded.dossier(line.payment()).add(label.cycle, line)
     totals.count(line, novelty)
 
     // A repeat is kept if it ties its payment to another cycle, whose batches it then waits for.

@@ -91,12 +91,26 @@ pub Migrations is db.Schema {
         """,
       message: "A plan can't leave out a batch that has been loaded.",
     ),
+    db.step(
+      "create_payment",
+      """
+        create table payment (
+          reference text primary key,
+          amount bigint not null check (amount > 0),
+          outcome text not null check (outcome in ('undecided', 'confirmed', 'reversed')))
+        """,
+    ),
+    db_rules.on_update(
+      "outcome_is_final",
+      "payment",
+      "new.amount = old.amount and (old.outcome = 'undecided' or new.outcome = old.outcome)",
+    ),
   ]
 
   plain = tables.plain(["write_turn", "log_line", "file_line"])
 }
 
-// These tables name the account that wrote a row, but their rows belong to the whole company.
+// These tables' rows belong to the whole company, even those that name who wrote them.
 pub type Cycles {}
 Cycles is tables.Shared { name = "cycle" }
 pub fn cycle_rows() -> sql.Writable<Cycles, sql.Everyone> { Cycles.rows() }
@@ -104,3 +118,7 @@ pub fn cycle_rows() -> sql.Writable<Cycles, sql.Everyone> { Cycles.rows() }
 pub type Batches {}
 Batches is tables.Shared { name = "batch" }
 pub fn batch_rows() -> sql.Writable<Batches, sql.Everyone> { Batches.rows() }
+
+pub type Payments {}
+Payments is tables.Shared { name = "payment" }
+pub fn payment_rows() -> sql.Writable<Payments, sql.Everyone> { Payments.rows() }

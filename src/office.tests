@@ -90,3 +90,18 @@ pub fn batch_body(source: Str, lines: [Text], cycle: Int = 1, number: Int = 1) -
 pub fn Office.load(self, source: Str, lines: [Text], cycle: Int = 1, number: Int = 1) -> Reply {
   @engineer.post("/batches", batch_body(source, lines, cycle, number))
 }
+
+// Loads a cycle that has one batch from each source.
+pub fn Office.load_cycle(self, log: [Text], network: [Text], bank: [Text], cycle: Int = 1) {
+  expect @plan(cycle).status() == 204
+  expect @load("log", log, cycle).status() == 201
+  expect @load("network", network, cycle).status() == 201
+  expect @load("bank", bank, cycle).status() == 201
+}
+
+// A payment's outcome and issue, as in "undecided awaiting_batches", or just "confirmed".
+pub fn Office.state_of(self, payment: Str) -> Text {
+  shown = json.parse(@engineer.get("/payments/{payment}").body)
+  outcome = shown.at("outcome").text()
+  if shown.at("issue").opt_text() is some(issue) { "{outcome} {issue}" } else { outcome }
+}

@@ -1,8 +1,60 @@
 // Routes that explain what the service makes of a payment.
+import error
+import json { Json }
+import server/db { Tx }
 import server/http { SignedIn }
 import server/verbs { Verbs }
-import ./decisions
+import ./decisions { Evidence, Verdict }
+import ./dossiers { Issue }
+import ./ledger { Outcome }
+import ./lines { FileLine, LogLine, Records }
+import ./plans
+import ./storage
 
 pub fn add_routes(edit router: http.Router<Text>) {
   router.read("GET /decision-table", (_: SignedIn<Text>) => decisions.whole_table())
+  router.query("GET /payments/:reference*", show_payment)
+}
+
+data RecordsView {
+  cycles: List<Int>,
+  log: List<LogLine>,
+  network: List<FileLine>,
+  bank: List<FileLine>,
+}
+
+fn records_view(records: Records) -> RecordsView {
+  RecordsView {
+    cycles: records.cycles.keys().sorted(),
+    log: records.log.keys(),
+    network: records.network.keys(),
+    bank: records.bank.keys(),
+  }
+}
+
+data PaymentView is Json {
+  payment: Text,
+  amount: Int?,
+  outcome: Outcome,
+  issue: Issue?,
+  evidence: Evidence,
+  verdict: Verdict,
+  records: RecordsView,
+}
+
+fn show_payment(_: SignedIn<Text>, edit tx: Tx, reference: http.WithSlashes) -> PaymentView {
+  payment = error.found(lines.Reference.of(reference.text))
+  loaded = storage.load(edit tx, [payment])
+  dossier = error.found(loaded.dossiers.get(payment))
+  incomplete = plans.incomplete(edit tx)
+  evidence = decisions.evidence(dossier.payment.records, dossier.payment.is_complete(incomplete))
+  PaymentView {
+    payment,
+    amount: dossier.ledger?.amount,
+    outcome: dossier.outcome(),
+    issue: dossier.payment_issue(incomplete),
+    evidence,
+    verdict: evidence.verdict(),
+    records: records_view(dossier.payment.records),
+  }
 }

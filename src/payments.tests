@@ -1,6 +1,6 @@
 import keys { KeyChecks }
 import server/scenarios
-import ./office { with_office }
+import ./office { filed, logged, with_office }
 
 with scenarios
 with Keys, KeyChecks = office.test_keys()
@@ -10,5 +10,49 @@ test "the decision table can be read" {
     rows = team.approver.get("/decision-table")
     expect rows.int_at("size") == 250
     expect rows.text_at("0.evidence.log") == "succeeded" and rows.text_at("0.verdict") == "matched"
+  })
+}
+
+test "three lines that agree confirm a payment, in whichever order they come" {
+  with_office(team => {
+    _ = team.plan(1, log: 2)
+    _ = team.load("bank", [filed("a/b", "settled")])
+    _ = team.load("log", [logged("a/b", "succeeded")])
+    expect team.state_of("a%2Fb") == "undecided awaiting_batches"
+    _ = team.load("network", [filed("a/b", "settled")])
+    expect team.state_of("a%2Fb") == "confirmed"
+
+    shown = team.approver.get("/payments/a%2Fb")
+    expect shown.int_at("amount") == 1000 and shown.text_at("records.bank.0.status") == "settled"
+    expect team.approver.get("/payments/other").status() == 404
+  })
+}
+
+test "a line is missing only once every source's last batch is in" {
+  with_office(team => {
+    _ = team.plan(1, bank: 3)
+    _ = team.load("log", [logged("p1", "failed")])
+    _ = team.load("bank", [], number: 3)
+    _ = team.load("bank", [filed("stray", "settled")], number: 1)
+    _ = team.load("network", [])
+    expect team.state_of("p1") == "undecided awaiting_batches"
+    expect team.state_of("stray") == "undecided awaiting_batches"
+
+    _ = team.load("bank", [], number: 2)
+    expect team.state_of("p1") == "undecided"
+    expect team.state_of("stray") == "undecided not_in_log"
+  })
+}
+
+test "a payment waits for a side that settles in a later cycle" {
+  with_office(team => {
+    team.load_cycle([logged("p1", "succeeded")], [filed("p1", "settled")], [])
+    expect team.state_of("p1") == "undecided awaiting_settlement"
+    team.load_cycle([], [], [filed("p1", "settled")], cycle: 2)
+    expect team.state_of("p1") == "confirmed"
+
+    // A second charge doesn't undo that, but somebody has to look at it.
+    team.load_cycle([], [], [filed("p1", "settled", id: "2")], cycle: 3)
+    expect team.state_of("p1") == "confirmed contradicts_outcome"
   })
 }

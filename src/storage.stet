@@ -1,32 +1,75 @@
 // Reads dossiers from the database, and saves what has changed in them.
 import sql { Row }
 import server/db { Tx }
+import ./database { payment_rows }
 import ./dossiers { Dossier }
-import ./lines { FileLine, Line, LogLine, Reference, Source }
+import ./ledger { Ledger, Outcome }
+import ./lines { Amount, FileLine, Line, LogLine, Reference, Source }
+import ./plans
 
-// By their payments' references.
-pub type Dossiers = Map<Reference, Dossier>
+// Both are by their payments' references.
+pub type Loaded {
+  pub dossiers: Map<Reference, Dossier> = Map(),
+  stored_ledgers: Map<Reference, Ledger> = Map(),
+}
 
+pub fn Loaded.dossier(edit self, payment: Reference) -> edit Dossier {
+  @dossiers.get_or_insert(payment, Dossier.new())
+}
+
+data PaymentRow is Row { reference: Reference, amount: Amount, outcome: Outcome }
 data LogRow is Row { cycle: Int, batch: Int, line: LogLine }
 data FileRow is Row { cycle: Int, source: Source, batch: Int, line: FileLine }
 
 // Leaves out a payment that no line has named.
-pub fn load(edit tx: Tx, payments: [Reference]) -> Dossiers {
-  var found: Dossiers = Map()
-  for row in tx.all<LogRow>(
-    "select * from log_line where payment = any({payments}) order by arrival"
-  ) {
-    _ = found.get_or_insert(row.line.payment, Dossier {}).add(row.cycle, :log(row.line))
+pub fn load(edit tx: Tx, payments: [Reference]) -> Loaded {
+  var loaded = Loaded { stored_ledgers: load_ledgers(edit tx, payments) }
+  for payment, books in loaded.stored_ledgers { loaded.dossiers[payment] = Dossier.new(books) }
+
+  logged = tx.all<LogRow>("select * from log_line where payment = any({payments}) order by arrival")
+  for row in logged {
+    _ = loaded.dossier(row.line.payment).add(row.cycle, :log(row.line))
   }
 
-  for row in tx.all<FileRow>(
-    "select * from file_line where payment = any({payments}) order by arrival"
-  ) {
+  filed =
+    tx.all<FileRow>("select * from file_line where payment = any({payments}) order by arrival")
+  for row in filed {
     line: Line = if row.source is :network { :network(row.line) } else { :bank(row.line) }
-    _ = found.get_or_insert(row.line.payment, Dossier {}).add(row.cycle, line)
+    _ = loaded.dossier(row.line.payment).add(row.cycle, line)
   }
 
-  found
+  loaded
+}
+
+fn load_ledgers(edit tx: Tx, payments: [Reference]) -> Map<Reference, Ledger> {
+  var ledgers = Map<Reference, Ledger>()
+  for row in tx.all<PaymentRow>(
+    "select * from {payment_rows()} where reference = any({payments})"
+  ) {
+    var books = Ledger.new(row.amount)
+    books.decide(row.outcome)
+    ledgers[row.reference] = books
+  }
+
+  ledgers
+}
+
+// Brings each dossier up to date with its lines, and saves the result.
+pub fn reconcile(edit tx: Tx, take loaded: Loaded) {
+  incomplete = plans.incomplete(edit tx)
+  for _, edit dossier in loaded.dossiers { dossier.book_matches(incomplete) }
+  save_ledgers(edit tx, loaded)
+}
+
+fn save_ledgers(edit tx: Tx, loaded: Loaded) {
+  var changed = List<PaymentRow>()
+  for reference, dossier in loaded.dossiers {
+    books = dossier.ledger else continue
+    if loaded.stored_ledgers.get(reference) == books { continue }
+    changed.push(PaymentRow { reference, amount: books.amount, outcome: books.outcome })
+  }
+
+  _ = tx.insert_all(payment_rows(), changed, "(reference) do update set outcome = excluded.outcome")
 }
 
 pub fn save_lines(edit tx: Tx, cycle: Int, batch: Int, added: [Line]) {

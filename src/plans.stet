@@ -1,0 +1,84 @@
+// Which batches each settlement cycle expects, and which of them have arrived.
+import error
+import json { Json }
+import sql { Row }
+import server/db { Tx }
+import ./database { batch_rows, cycle_rows }
+import ./lines { Source }
+
+pub type CycleNumber = Int where 1 <= it <= 999_999_999_999_999
+
+// A source that has nothing to report sends one empty batch, so that silence is never an answer.
+pub type BatchNumber = Int where 1 <= it <= 1000
+
+// How many batches each source has in a cycle. They are numbered from 1.
+pub data Plan is Json, Row {
+  log_batches: BatchNumber,
+  network_batches: BatchNumber,
+  bank_batches: BatchNumber,
+}
+
+pub fn Plan.batches_from(self, source: Source) -> BatchNumber {
+  match source {
+    :log => @log_batches
+    :network => @network_batches
+    :bank => @bank_batches
+  }
+}
+
+pub data Cycle is Row {
+  number: Int,
+  plan: Plan,
+  log_loaded: Set<Int>,
+  network_loaded: Set<Int>,
+  bank_loaded: Set<Int>,
+}
+
+pub fn Cycle.missing_from(self, source: Source) -> List<Int> {
+  var missing = List<Int>()
+  for number in 1..@plan.batches_from(source) + 1 {
+    if not @has_batch(source, number) { missing.push(number) }
+  }
+
+  missing
+}
+
+fn Cycle.has_batch(self, source: Source, number: Int) -> Bool {
+  match source {
+    :log => @log_loaded.has(number)
+    :network => @network_loaded.has(number)
+    :bank => @bank_loaded.has(number)
+  }
+}
+
+pub fn Cycle.is_complete(self) -> Bool {
+  claim result
+    == ((every number in 1..=@plan.log_batches { @log_loaded.has(number) })
+      and (every number in 1..=@plan.network_batches { @network_loaded.has(number) })
+      and (every number in 1..=@plan.bank_batches { @bank_loaded.has(number) }))
+
+  @missing_from(:log).is_empty()
+    and @missing_from(:network).is_empty()
+    and @missing_from(:bank).is_empty()
+}
+
+pub fn cycles() -> sql.Rows<Cycle> {
+  """
+    select cycle.*,
+      array(select number from {batch_rows()} where batch.cycle = cycle.number and source = 'log') as log_loaded,
+      array(select number from {batch_rows()} where batch.cycle = cycle.number and source = 'network') as network_loaded,
+      array(select number from {batch_rows()} where batch.cycle = cycle.number and source = 'bank') as bank_loaded
+    from {cycle_rows()}
+    """
+}
+
+pub fn find(edit tx: Tx, number: Int) -> Cycle {
+  tx.one<Cycle>("select * from {cycles()} as found where number = {number}")
+    else fail error.new(404, "No such cycle has been planned.", code: "unknown_cycle")
+}
+
+// The numbers of the cycles that still lack a batch.
+pub fn incomplete(edit tx: Tx) -> Set<Int> {
+  found = tx.all<Cycle>("select * from {cycles()} as found")
+  Set.of(found.filter(cycle => not cycle.is_complete()).map(cycle => cycle.number))
+}
