@@ -60,6 +60,16 @@ pub Engineer is verbs.Caller<Text> {
   }
 }
 
+pub check Approver { pub id: Int }
+
+pub Approver is verbs.Caller<Text> {
+  checks = ["approver"]
+
+  fn admit(take by: SignedIn<Text>, _given: (), edit _tx: verbs.NoDatabase) -> Approver {
+    Approver { id: account_with_role(by, :approver) }
+  }
+}
+
 fn account_with_role(caller: SignedIn<Text>, role: Role) -> Int {
   if caller.role != Int(role) { fail error.forbidden("Only an {role} may do this.") }
   caller.id.to_int() else panic("sign_in gives an account's number")

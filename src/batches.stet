@@ -72,7 +72,11 @@ fn load_batch(engineer: Engineer, edit tx: Tx, batch: Batch) -> http.Response {
   var loaded = storage.load(edit tx, arrived.map(line => line.payment()))
   totals = add_lines(edit tx, edit loaded, label, arrived)
   _ = tx.insert_all(batch_rows(), [BatchRow { label, digest, totals, loaded_by: engineer.id }])
-  storage.reconcile(edit tx, loaded)
+  storage.reconcile(edit tx, loaded, engineer.id)
+  if plans.find(edit tx, label.cycle).is_complete() {
+    storage.reconcile_cycle(edit tx, label.cycle, engineer.id)
+  }
+
   http.json(201, json.encode(totals))
 }
 

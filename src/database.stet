@@ -3,6 +3,7 @@ import sql
 import server/db
 import server/db_rules
 import server/idempotency_sql
+import server/row_ids
 import server/tables
 
 pub type Migrations {}
@@ -105,6 +106,40 @@ pub Migrations is db.Schema {
       "payment",
       "new.amount = old.amount and (old.outcome = 'undecided' or new.outcome = old.outcome)",
     ),
+    db.step(
+      "create_adjustment",
+      """
+        create table adjustment (
+          id bigserial primary key,
+          payment text not null,
+          action text not null,
+          lines_seen bigint not null,
+          state text not null default 'proposed',
+          proposed_by bigint not null references account,
+          proposed_at timestamptz not null default now(),
+          answered_by bigint references account,
+          answered_at timestamptz,
+          constraint second_person check (answered_by <> proposed_by),
+          constraint answer_has_author
+            check ((answered_by is not null) = (state in ('approved', 'rejected'))));
+        create index adjustment_by_payment on adjustment (payment);
+        create index adjustment_by_state on adjustment (state, id);
+        create unique index decided_once on adjustment (payment)
+          where state = 'approved' and action in ('confirm', 'reverse');
+        create index log_line_by_cycle on log_line (cycle);
+        create index file_line_by_cycle on file_line (cycle)
+        """,
+    ),
+    db_rules.on_update("answer_is_final", "adjustment", "old.state = 'proposed'"),
+    db_rules.on_update(
+      "reversal_is_approved",
+      "payment",
+      """
+        new.outcome <> 'reversed' or exists (
+          select 1 from adjustment
+          where adjustment.payment = new.reference and action = 'reverse' and state = 'approved')
+        """,
+    ),
   ]
 
   plain = tables.plain(["write_turn", "log_line", "file_line"])
@@ -122,3 +157,12 @@ pub fn batch_rows() -> sql.Writable<Batches, sql.Everyone> { Batches.rows() }
 pub type Payments {}
 Payments is tables.Shared { name = "payment" }
 pub fn payment_rows() -> sql.Writable<Payments, sql.Everyone> { Payments.rows() }
+
+pub type Adjustments {}
+Adjustments is tables.Shared { name = "adjustment" }
+pub fn adjustment_rows() -> sql.Writable<Adjustments, sql.Everyone> { Adjustments.rows() }
+
+pub Adjustments is row_ids.Table {
+  Key = Int
+  fn column() -> row_ids.Column { Adjustments.whole().ids_in("id") }
+}

@@ -1,12 +1,45 @@
 // A dossier is all that's known about one payment and its refunds. Nothing here reads or saves.
 // A parameter named `incomplete` has the numbers of the cycles that still lack a batch.
 import json { Json }
+import sql { Row }
 import ./decisions { Verdict }
 import ./ledger { Ledger, Outcome }
 import ./lines { Line, Novelty, Records, Reference }
 
-// The payment itself, or one of its refunds.
-pub data Item { records: Records = Records.new() }
+pub type Action = confirm | reverse
+pub Action is Json
+pub Action is Row
+
+// A proposal is withdrawn if its grounds change before anyone has answered it.
+pub type State = proposed | approved | rejected | withdrawn
+pub State is Json
+pub State is Row
+
+// `lines_seen` is how many lines its item had when it was proposed.
+pub data Adjustment is Row { id: Int, action: Action, lines_seen: Int, proposed_by: Int }
+
+// The payment itself, or one of its refunds. It has its latest adjustment in each state.
+pub data Item {
+  records: Records = Records.new(),
+  proposed: Adjustment? = none,
+  approved: Adjustment? = none,
+  rejected: Adjustment? = none,
+}
+
+// An adjustment speaks only for the lines that it saw.
+fn Item.is_covered_by(self, adjustment: Adjustment?) -> Bool {
+  adjustment?.lines_seen == @records.size()
+}
+
+fn Item.remember(edit self, adjustment: Adjustment, state: State) {
+  if @proposed?.id == adjustment.id { @proposed = none }
+  match state {
+    :proposed => @proposed = adjustment
+    :approved => @approved = adjustment
+    :rejected => @rejected = adjustment
+    :withdrawn => {}
+  }
+}
 
 pub fn Item.is_complete(self, incomplete: Set<Int>) -> Bool {
   claim result == every cycle in @records.cycles { not incomplete.has(cycle) }
@@ -19,6 +52,7 @@ pub type Issue =
   | awaiting_batches
   | awaiting_settlement
   | awaiting_approval
+  | proposal_rejected
   | not_in_log
   | records_disagree
   | contradicts_outcome
@@ -42,6 +76,10 @@ pub fn Dossier.outcome(self) -> Outcome { @ledger?.outcome else :undecided }
 pub fn Dossier.add(edit self, cycle: Int, line: Line) -> Novelty {
   refund = line.refund() else return @payment.records.add(cycle, line)
   @refunds.get_or_insert(refund, Item {}).records.add(cycle, line)
+}
+
+pub fn Dossier.remember(edit self, adjustment: Adjustment, state: State) {
+  @payment.remember(adjustment, state)
 }
 
 pub fn Dossier.verdict(self, incomplete: Set<Int>) -> Verdict {
@@ -68,9 +106,12 @@ pub fn Dossier.book_matches(edit self, incomplete: Set<Int>) {
 }
 
 pub fn Dossier.payment_issue(self, incomplete: Set<Int>) -> Issue? {
-  if @payment.records.size() == 0 { return none }
-  found = issue_for(@outcome(), @verdict(incomplete))
-  if found == :records_disagree and @ledger is none { :not_in_log } else { found }
+  if @payment.records.size() == 0 or @payment.is_covered_by(@payment.approved) { return none }
+  match try issue_for(@outcome(), @verdict(incomplete)) {
+    :records_disagree if @ledger is none => :not_in_log
+    :awaiting_approval if @payment.is_covered_by(@payment.rejected) => :proposal_rejected
+    found => found
+  }
 }
 
 table issue_for(outcome: Outcome, verdict: Verdict) -> Issue? {
@@ -82,4 +123,75 @@ table issue_for(outcome: Outcome, verdict: Verdict) -> Issue? {
   :undecided              | :confirm or :reverse       => :awaiting_approval
   :undecided              | :wait_for_settlement       => :awaiting_settlement
   :undecided              | :review                    => :records_disagree
+}
+
+// ## Adjustments
+
+pub type Refusal =
+  | not_proposed
+  | own_proposal
+  | lines_changed
+  | already_decided
+  | not_in_log
+  | awaiting_batches
+
+// Why this action can't be taken now, whoever proposes it.
+pub fn Dossier.refusal(self, action: Action, incomplete: Set<Int>) -> Refusal? {
+  if @ledger is none { return :not_in_log }
+  if @outcome() is not :undecided { return :already_decided }
+  if action is :confirm and @verdict(incomplete) is :confirm { return none }
+  if not @payment.is_complete(incomplete) { return :awaiting_batches }
+  none
+}
+
+// Why an adjustment that was proposed earlier no longer stands.
+pub fn Dossier.lapse(self, adjustment: Adjustment, incomplete: Set<Int>) -> Refusal? {
+  if not @payment.is_covered_by(adjustment) { return :lines_changed }
+  @refusal(adjustment.action, incomplete)
+}
+
+// Withdraws the proposals that no longer stand, and returns their ids.
+pub fn Dossier.withdraw_lapsed(edit self, incomplete: Set<Int>) -> List<Int> {
+  adjustment = @payment.proposed else return []
+  if @lapse(adjustment, incomplete) is none { return [] }
+  @remember(adjustment, :withdrawn)
+  [adjustment.id]
+}
+
+// What the decision table calls for, unless that has been proposed or rejected already.
+pub fn Dossier.new_proposal(self, incomplete: Set<Int>) -> Action? {
+  claim if result is :confirm { @verdict(incomplete) is :confirm }
+  claim if result is :reverse { @verdict(incomplete) is :reverse }
+
+  if @payment.proposed is not none or @payment_issue(incomplete) != :awaiting_approval {
+    return none
+  }
+
+  if @verdict(incomplete) is :confirm { :confirm } else { :reverse }
+}
+
+pub fn Dossier.approve(edit self, approver: Int, incomplete: Set<Int>) {
+  claim if fails { identical(self, old self) }
+
+  // It takes a second person, who approves what was proposed on the lines as they are now.
+  claim if succeeds {
+    old @payment.proposed is some(adjustment)
+      and adjustment.proposed_by != approver
+      and adjustment.lines_seen == @payment.records.size()
+      and (old self).outcome() is :undecided
+      and @outcome() == if adjustment.action is :confirm { :confirmed } else { :reversed }
+  }
+
+  // While a batch is missing, all that can be approved is to confirm what both files have settled.
+  claim if succeeds and any cycle in @payment.records.cycles { incomplete.has(cycle) } {
+    @outcome() is :confirmed and @verdict(incomplete) is :confirm
+  }
+
+  adjustment = @payment.proposed else fail Refusal.not_proposed
+  if adjustment.proposed_by == approver { fail Refusal.own_proposal }
+  if @lapse(adjustment, incomplete) is some(refusal) { fail refusal }
+
+  edit books = @ledger else panic("a payment that isn't in the log is refused")
+  books.decide(if adjustment.action is :confirm { :confirmed } else { :reversed })
+  @remember(adjustment, :approved)
 }

@@ -11,6 +11,7 @@ import server/db { Db, Tx }
 import server/http
 import ./access { Role }
 import ./accounts
+import ./adjustments
 import ./batches
 import ./cycles
 import ./database
@@ -21,6 +22,7 @@ fn add_routes(edit router: http.Router<Text>) {
   cycles.add_routes(edit router)
   batches.add_routes(edit router)
   payments.add_routes(edit router)
+  adjustments.add_routes(edit router)
   router.health("/healthz", () => true)
 }
 

@@ -105,3 +105,19 @@ pub fn Office.state_of(self, payment: Str) -> Text {
   outcome = shown.at("outcome").text()
   if shown.at("issue").opt_text() is some(issue) { "{outcome} {issue}" } else { outcome }
 }
+
+// A payment's adjustments, oldest first, as in "reverse withdrawn, confirm proposed".
+pub fn Office.adjustments_of(self, payment: Str) -> Text {
+  shown = json.parse(@engineer.get("/adjustments?payment={payment}").body)
+  shown.at("items")
+    .items()
+    .map(item => "{item.at("action").text()} {item.at("state").text()}")
+    .join(", ")
+}
+
+pub fn Office.proposal_for(self, payment: Str) -> Int {
+  @approver.get("/adjustments?state=proposed&payment={payment}").int_at("items.0.id")
+}
+
+pub fn Office.approve(self, id: Int) -> Reply { @approver.post("/adjustments/{id}/approve", "") }
+pub fn Office.reject(self, id: Int) -> Reply { @approver.post("/adjustments/{id}/reject", "") }

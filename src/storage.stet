@@ -1,8 +1,8 @@
 // Reads dossiers from the database, and saves what has changed in them.
 import sql { Row }
 import server/db { Tx }
-import ./database { payment_rows }
-import ./dossiers { Dossier }
+import ./database { adjustment_rows, payment_rows }
+import ./dossiers { Action, Adjustment, Dossier, State }
 import ./ledger { Ledger, Outcome }
 import ./lines { Amount, FileLine, Line, LogLine, Reference, Source }
 import ./plans
@@ -20,6 +20,7 @@ pub fn Loaded.dossier(edit self, payment: Reference) -> edit Dossier {
 data PaymentRow is Row { reference: Reference, amount: Amount, outcome: Outcome }
 data LogRow is Row { cycle: Int, batch: Int, line: LogLine }
 data FileRow is Row { cycle: Int, source: Source, batch: Int, line: FileLine }
+data AdjustmentRow is Row { payment: Reference, state: State, adjustment: Adjustment }
 
 // Leaves out a payment that no line has named.
 pub fn load(edit tx: Tx, payments: [Reference]) -> Loaded {
@@ -38,6 +39,14 @@ pub fn load(edit tx: Tx, payments: [Reference]) -> Loaded {
     _ = loaded.dossier(row.line.payment).add(row.cycle, line)
   }
 
+  adjustments = tx.all<AdjustmentRow>("""
+    select * from {adjustment_rows()}
+    where payment = any({payments}) and state <> 'withdrawn' order by id
+    """)
+  for row in adjustments {
+    loaded.dossier(row.payment).remember(row.adjustment, row.state)
+  }
+
   loaded
 }
 
@@ -54,11 +63,42 @@ fn load_ledgers(edit tx: Tx, payments: [Reference]) -> Map<Reference, Ledger> {
   ledgers
 }
 
-// Brings each dossier up to date with its lines, and saves the result.
-pub fn reconcile(edit tx: Tx, take loaded: Loaded) {
+data ProposalRow is Row { payment: Reference, action: Action, lines_seen: Int, proposed_by: Int }
+
+// Brings each dossier up to date with its lines, and saves the result. What the decision table
+// proposes goes under the name of `account`, whose request led to it.
+pub fn reconcile(edit tx: Tx, take loaded: Loaded, account: Int) {
   incomplete = plans.incomplete(edit tx)
-  for _, edit dossier in loaded.dossiers { dossier.book_matches(incomplete) }
+  var withdrawn = List<Int>(), proposals = List<ProposalRow>()
+  for payment, edit dossier in loaded.dossiers {
+    dossier.book_matches(incomplete)
+    withdrawn += dossier.withdraw_lapsed(incomplete)
+    if dossier.new_proposal(incomplete) is some(action) {
+      lines_seen = dossier.payment.records.size()
+      proposals.push(ProposalRow { payment, action, lines_seen, proposed_by: account })
+    }
+  }
+
   save_ledgers(edit tx, loaded)
+  tx.execute("update {adjustment_rows()} set state = 'withdrawn' where id = any({withdrawn})")
+  _ = tx.insert_all(adjustment_rows(), proposals)
+}
+
+// A cycle may have more payments than fit in memory.
+const payments_at_once = 5000
+
+// For when a cycle has become complete, or has stopped being so. It skips confirmed payments, which
+// rest on no missing line.
+pub fn reconcile_cycle(edit tx: Tx, cycle: Int, account: Int) {
+  payments = tx.all<Reference>("""
+    select payment from log_line where cycle = {cycle}
+    union select payment from file_line where cycle = {cycle}
+    except select reference from {payment_rows()} where outcome = 'confirmed'
+    """)
+  for chunk in payments.chunks(payments_at_once) {
+    loaded = load(edit tx, chunk)
+    reconcile(edit tx, loaded, account)
+  }
 }
 
 fn save_ledgers(edit tx: Tx, loaded: Loaded) {
