@@ -101,4 +101,5 @@ table explain(refusal: Refusal) -> error.Sentence {
   :already_decided  => "The payment has been confirmed or reversed already."
   :not_in_log       => "The company's log has no such payment."
   :awaiting_batches => "A batch that could change this hasn't arrived."
+  :has_refund       => "A payment that has a refund can't be reversed."
 }

@@ -140,6 +140,25 @@ pub Migrations is db.Schema {
           where adjustment.payment = new.reference and action = 'reverse' and state = 'approved')
         """,
     ),
+    db.step(
+      "create_refund",
+      """
+        create table refund (
+          payment text not null references payment,
+          reference text not null,
+          booked bigint not null check (booked > 0),
+          primary key (payment, reference));
+        alter table payment
+          add column refunded bigint not null default 0,
+          add constraint refunds_fit check (refunded between 0 and amount),
+          add constraint refunds_follow_confirmation check (refunded = 0 or outcome = 'confirmed')
+        """,
+    ),
+    db_rules.always(
+      "refunds_add_up",
+      "payment",
+      "refunded = (select coalesce(sum(booked), 0) from refund where refund.payment = payment.reference)",
+    ),
   ]
 
   plain = tables.plain(["write_turn", "log_line", "file_line"])
@@ -157,6 +176,10 @@ pub fn batch_rows() -> sql.Writable<Batches, sql.Everyone> { Batches.rows() }
 pub type Payments {}
 Payments is tables.Shared { name = "payment" }
 pub fn payment_rows() -> sql.Writable<Payments, sql.Everyone> { Payments.rows() }
+
+pub type Refunds {}
+Refunds is tables.Shared { name = "refund" }
+pub fn refund_rows() -> sql.Writable<Refunds, sql.Everyone> { Refunds.rows() }
 
 pub type Adjustments {}
 Adjustments is tables.Shared { name = "adjustment" }

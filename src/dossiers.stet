@@ -5,6 +5,7 @@ import sql { Row }
 import ./decisions { Verdict }
 import ./ledger { Ledger, Outcome }
 import ./lines { Line, Novelty, Records, Reference }
+import ./refunds as pieces
 
 pub type Action = confirm | reverse
 pub Action is Json
@@ -56,6 +57,9 @@ pub type Issue =
   | not_in_log
   | records_disagree
   | contradicts_outcome
+  | refund_prevents_reversal
+  | payment_not_confirmed
+  | exceeds_payment
 
 pub Issue is Json
 
@@ -103,6 +107,10 @@ pub fn Dossier.book_matches(edit self, incomplete: Set<Int>) {
   is_matched = @verdict(incomplete) is :matched
   edit books = @ledger else return
   if is_matched { books.decide(:confirmed) }
+
+  for refund, item in @refunds {
+    books.book_refund(refund, pieces.agreed_amount(item.records))
+  }
 }
 
 pub fn Dossier.payment_issue(self, incomplete: Set<Int>) -> Issue? {
@@ -110,6 +118,8 @@ pub fn Dossier.payment_issue(self, incomplete: Set<Int>) -> Issue? {
   match try issue_for(@outcome(), @verdict(incomplete)) {
     :records_disagree if @ledger is none => :not_in_log
     :awaiting_approval if @payment.is_covered_by(@payment.rejected) => :proposal_rejected
+    :awaiting_approval if @verdict(incomplete) is :reverse and not @refunds.is_empty() =>
+      :refund_prevents_reversal
     found => found
   }
 }
@@ -125,6 +135,23 @@ table issue_for(outcome: Outcome, verdict: Verdict) -> Issue? {
   :undecided              | :review                    => :records_disagree
 }
 
+pub fn Dossier.refund_issue(self, refund: Reference, incomplete: Set<Int>) -> Issue? {
+  item = try @refunds.get(refund)
+  expected = pieces.expected_amount(item.records)
+  is_disputed = pieces.is_disputed(item.records)
+  if not is_disputed and expected > 0 and @ledger?.booked_for(refund) == expected { return none }
+  if not item.is_complete(incomplete) { return :awaiting_batches }
+  if is_disputed {
+    return if item.records.log.is_empty() { :not_in_log } else { :records_disagree }
+  }
+
+  if expected == 0 { return none }
+
+  books = @ledger else return :payment_not_confirmed
+  if books.outcome is not :confirmed { return :payment_not_confirmed }
+  if expected > books.room_for(refund) { :exceeds_payment } else { :awaiting_settlement }
+}
+
 // ## Adjustments
 
 pub type Refusal =
@@ -134,6 +161,7 @@ pub type Refusal =
   | already_decided
   | not_in_log
   | awaiting_batches
+  | has_refund
 
 // Why this action can't be taken now, whoever proposes it.
 pub fn Dossier.refusal(self, action: Action, incomplete: Set<Int>) -> Refusal? {
@@ -141,6 +169,9 @@ pub fn Dossier.refusal(self, action: Action, incomplete: Set<Int>) -> Refusal? {
   if @outcome() is not :undecided { return :already_decided }
   if action is :confirm and @verdict(incomplete) is :confirm { return none }
   if not @payment.is_complete(incomplete) { return :awaiting_batches }
+
+  // Even a refund that isn't booked may have reached the customer.
+  if action is :reverse and not @refunds.is_empty() { return :has_refund }
   none
 }
 
@@ -186,6 +217,9 @@ pub fn Dossier.approve(edit self, approver: Int, incomplete: Set<Int>) {
   claim if succeeds and any cycle in @payment.records.cycles { incomplete.has(cycle) } {
     @outcome() is :confirmed and @verdict(incomplete) is :confirm
   }
+
+  // Nobody is paid back twice.
+  claim if succeeds and @outcome() is :reversed { @refunds.is_empty() }
 
   adjustment = @payment.proposed else fail Refusal.not_proposed
   if adjustment.proposed_by == approver { fail Refusal.own_proposal }

@@ -2,19 +2,30 @@
 // can change that.
 import json { Json }
 import sql { Row }
-import ./lines { Amount }
+import ./lines { Amount, Reference }
 
 pub type Outcome = undecided | confirmed | reversed
 pub Outcome is Json
 pub Outcome is Row
 
-pub type Ledger { pub readonly amount: Amount, pub readonly outcome: Outcome = :undecided }
+pub type Ledger {
+  pub readonly amount: Amount,
+  pub readonly outcome: Outcome = :undecided,
+  pub readonly refunds: Map<Reference, Amount> = Map(),
+  pub readonly refunded: Int = 0,
+}
   // A payment is never both confirmed and reversed.
   claim every method { @follows(old self) }
 
+  // Its refunds never exceed it, and a payment that's reversed has none.
+  claim @refunded == @refunds.values().sum() and 0 <= @refunded <= @amount
+  claim if @outcome is not :confirmed { @refunded == 0 }
+
 // Whether this keeps all that `earlier` had booked.
 pub spec fn Ledger.follows(self, earlier: Ledger) -> Bool {
-  @amount == earlier.amount and (earlier.outcome is :undecided or @outcome == earlier.outcome)
+  @amount == earlier.amount
+    and (earlier.outcome is :undecided or @outcome == earlier.outcome)
+    and @refunded >= earlier.refunded
 }
 
 pub fn Ledger.new(amount: Amount) -> Ledger { Ledger { amount } }
@@ -24,4 +35,26 @@ pub fn Ledger.decide(edit self, outcome: Outcome) {
   claim if old @outcome is :undecided { @outcome == outcome }
 
   if @outcome is :undecided { @outcome = outcome }
+}
+
+pub fn Ledger.booked_for(self, refund: Reference) -> Int { Int(@refunds.get(refund) else return 0) }
+
+// The most that this refund can come to, given the others.
+pub fn Ledger.room_for(self, refund: Reference) -> Int { @amount - @refunded + @booked_for(refund) }
+
+// Raises what's booked for a refund to `total`, if the payment is confirmed and has room for all of
+// that. Since it takes a total and not a piece, doing it again changes nothing.
+pub fn Ledger.book_refund(edit self, refund: Reference, total: Int) {
+  claim @outcome == old @outcome
+  claim @booked_for(refund)
+    == if @outcome is :confirmed and total <= (old self).room_for(refund) {
+      max(total, (old self).booked_for(refund))
+    } else {
+      (old self).booked_for(refund)
+    }
+
+  more = total - @booked_for(refund)
+  if @outcome is not :confirmed or more <= 0 or total > @room_for(refund) { return }
+  @refunds[refund] = Amount(total)
+  @refunded += more
 }

@@ -121,3 +121,30 @@ pub fn Office.proposal_for(self, payment: Str) -> Int {
 
 pub fn Office.approve(self, id: Int) -> Reply { @approver.post("/adjustments/{id}/approve", "") }
 pub fn Office.reject(self, id: Int) -> Reply { @approver.post("/adjustments/{id}/reject", "") }
+
+// A payment's refunds, with what's booked for each, as in "r1 600, r2 0 exceeds_payment".
+pub fn Office.refunds_of(self, payment: Str) -> Text {
+  shown = json.parse(@engineer.get("/payments/{payment}").body)
+  var described = List<Text>()
+  for item in shown.at("refunds").items() {
+    booked = "{item.at("refund").text()} {item.at("booked").int()}"
+    described.push(
+      if item.at("issue").opt_text() is some(issue) { "{booked} {issue}" } else { booked }
+    )
+  }
+
+  described.join(", ")
+}
+
+// Loads cycle 1, in which all three sources agree on a payment "p1" of 1000.
+pub fn Office.load_matched_payment(self) {
+  @load_cycle([logged("p1", "succeeded")], [filed("p1", "settled")], [filed("p1", "settled")])
+}
+
+pub fn refund_logged(refund: Str, amount: Int, status: Str = "succeeded") -> Text {
+  logged("p1", status, amount, refund)
+}
+
+pub fn piece(refund: Str, amount: Int, id: Str = "1") -> Text {
+  filed("p1", "settled", amount, refund, id)
+}

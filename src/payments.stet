@@ -5,10 +5,11 @@ import server/db { Tx }
 import server/http { SignedIn }
 import server/verbs { Verbs }
 import ./decisions { Evidence, Verdict }
-import ./dossiers { Issue }
+import ./dossiers { Dossier, Issue }
 import ./ledger { Outcome }
 import ./lines { FileLine, LogLine, Records }
 import ./plans
+import ./refunds
 import ./storage
 
 pub fn add_routes(edit router: http.Router<Text>) {
@@ -32,14 +33,38 @@ fn records_view(records: Records) -> RecordsView {
   }
 }
 
+data RefundView {
+  refund: Text,
+  expected: Int,
+  network_settled: Int,
+  bank_settled: Int,
+  booked: Int,
+  issue: Issue?,
+  records: RecordsView,
+}
+
+fn refund_views(dossier: Dossier, incomplete: Set<Int>) -> List<RefundView> {
+  dossier.refunds.map((refund, item) => RefundView {
+    refund,
+    expected: refunds.expected_amount(item.records),
+    network_settled: refunds.settled_total(item.records.network),
+    bank_settled: refunds.settled_total(item.records.bank),
+    booked: dossier.ledger?.booked_for(refund) else 0,
+    issue: dossier.refund_issue(refund, incomplete),
+    records: records_view(item.records),
+  })
+}
+
 data PaymentView is Json {
   payment: Text,
   amount: Int?,
   outcome: Outcome,
+  refunded: Int,
   issue: Issue?,
   evidence: Evidence,
   verdict: Verdict,
   records: RecordsView,
+  refunds: List<RefundView>,
 }
 
 fn show_payment(_: SignedIn<Text>, edit tx: Tx, reference: http.WithSlashes) -> PaymentView {
@@ -52,9 +77,11 @@ fn show_payment(_: SignedIn<Text>, edit tx: Tx, reference: http.WithSlashes) -> 
     payment,
     amount: dossier.ledger?.amount,
     outcome: dossier.outcome(),
+    refunded: dossier.ledger?.refunded else 0,
     issue: dossier.payment_issue(incomplete),
     evidence,
     verdict: evidence.verdict(),
     records: records_view(dossier.payment.records),
+    refunds: refund_views(dossier, incomplete),
   }
 }

@@ -1,7 +1,7 @@
 // Reads dossiers from the database, and saves what has changed in them.
 import sql { Row }
 import server/db { Tx }
-import ./database { adjustment_rows, payment_rows }
+import ./database { adjustment_rows, payment_rows, refund_rows }
 import ./dossiers { Action, Adjustment, Dossier, State }
 import ./ledger { Ledger, Outcome }
 import ./lines { Amount, FileLine, Line, LogLine, Reference, Source }
@@ -17,7 +17,8 @@ pub fn Loaded.dossier(edit self, payment: Reference) -> edit Dossier {
   @dossiers.get_or_insert(payment, Dossier.new())
 }
 
-data PaymentRow is Row { reference: Reference, amount: Amount, outcome: Outcome }
+data PaymentRow is Row { reference: Reference, amount: Amount, outcome: Outcome, refunded: Int }
+data RefundRow is Row { payment: Reference, reference: Reference, booked: Amount }
 data LogRow is Row { cycle: Int, batch: Int, line: LogLine }
 data FileRow is Row { cycle: Int, source: Source, batch: Int, line: FileLine }
 data AdjustmentRow is Row { payment: Reference, state: State, adjustment: Adjustment }
@@ -60,6 +61,11 @@ fn load_ledgers(edit tx: Tx, payments: [Reference]) -> Map<Reference, Ledger> {
     ledgers[row.reference] = books
   }
 
+  for row in tx.all<RefundRow>("select * from {refund_rows()} where payment = any({payments})") {
+    edit books = ledgers.get(row.payment) else panic("a foreign key gives a refund its payment")
+    books.book_refund(row.reference, row.booked)
+  }
+
   ledgers
 }
 
@@ -87,13 +93,15 @@ pub fn reconcile(edit tx: Tx, take loaded: Loaded, account: Int) {
 // A cycle may have more payments than fit in memory.
 const payments_at_once = 5000
 
-// For when a cycle has become complete, or has stopped being so. It skips confirmed payments, which
-// rest on no missing line.
+// For when a cycle has become complete, or has stopped being so. It skips a confirmed payment's own
+// lines, since a confirmation is final.
 pub fn reconcile_cycle(edit tx: Tx, cycle: Int, account: Int) {
   payments = tx.all<Reference>("""
     select payment from log_line where cycle = {cycle}
     union select payment from file_line where cycle = {cycle}
     except select reference from {payment_rows()} where outcome = 'confirmed'
+    union select payment from log_line where cycle = {cycle} and refund is not null
+    union select payment from file_line where cycle = {cycle} and refund is not null
     """)
   for chunk in payments.chunks(payments_at_once) {
     loaded = load(edit tx, chunk)
@@ -102,14 +110,35 @@ pub fn reconcile_cycle(edit tx: Tx, cycle: Int, account: Int) {
 }
 
 fn save_ledgers(edit tx: Tx, loaded: Loaded) {
-  var changed = List<PaymentRow>()
-  for reference, dossier in loaded.dossiers {
+  var payments = List<PaymentRow>(), refunds = List<RefundRow>()
+  for payment, dossier in loaded.dossiers {
     books = dossier.ledger else continue
-    if loaded.stored_ledgers.get(reference) == books { continue }
-    changed.push(PaymentRow { reference, amount: books.amount, outcome: books.outcome })
+    stored = loaded.stored_ledgers.get(payment)
+    if stored == books { continue }
+    payments.push(PaymentRow {
+      reference: payment,
+      amount: books.amount,
+      outcome: books.outcome,
+      refunded: books.refunded,
+    })
+
+    for reference, booked in books.refunds {
+      if stored?.booked_for(reference) != booked {
+        refunds.push(RefundRow { payment, reference, booked })
+      }
+    }
   }
 
-  _ = tx.insert_all(payment_rows(), changed, "(reference) do update set outcome = excluded.outcome")
+  _ = tx.insert_all(
+    payment_rows(),
+    payments,
+    "(reference) do update set outcome = excluded.outcome, refunded = excluded.refunded",
+  )
+  _ = tx.insert_all(
+    refund_rows(),
+    refunds,
+    "(payment, reference) do update set booked = excluded.booked",
+  )
 }
 
 pub fn save_lines(edit tx: Tx, cycle: Int, batch: Int, added: [Line]) {

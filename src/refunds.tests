@@ -1,0 +1,96 @@
+import keys { KeyChecks }
+import server/scenarios
+import ./office { filed, logged, piece, refund_logged, with_office }
+
+with scenarios
+with Keys, KeyChecks = office.test_keys()
+
+test "a refund is booked as far as both files have settled it, across cycles and repeats" {
+  with_office(team => {
+    team.load_matched_payment()
+    first = piece("r1", 200, "a")
+    team.load_cycle([refund_logged("r1", 600)], [piece("r1", 600)], [first], cycle: 2)
+    expect team.refunds_of("p1") == "r1 200 awaiting_settlement"
+
+    declined = filed("p1", "declined", 400, "r1", "b")
+    team.load_cycle([], [], [first, declined, piece("r1", 200, "c")], cycle: 3)
+    expect team.refunds_of("p1") == "r1 400 awaiting_settlement"
+    team.load_cycle([], [], [piece("r1", 200, "d")], cycle: 4)
+    expect team.refunds_of("p1") == "r1 600"
+
+    team.load_cycle([], [], [piece("r1", 1, "e")], cycle: 5)
+    expect team.refunds_of("p1") == "r1 600 records_disagree"
+    expect team.engineer.get("/payments/p1").int_at("refunded") == 600
+  })
+}
+
+test "refunds can add up to the payment, and no further" {
+  with_office(team => {
+    team.load_matched_payment()
+    amounts: List<(Text, Int)> = [("r1", 600), ("r2", 401), ("r3", 400)]
+    settled = amounts.map(((refund, amount)) => piece(refund, amount))
+    team.load_cycle(
+      amounts.map(((refund, amount)) => refund_logged(refund, amount)),
+      settled,
+      settled,
+      cycle: 2,
+    )
+    expect team.refunds_of("p1") == "r1 600, r2 0 exceeds_payment, r3 400"
+  })
+}
+
+test "a refund waits for its payment to be confirmed" {
+  with_office(team => {
+    settled = [piece("r1", 300), filed("p1", "settled")]
+    team.load_cycle([refund_logged("r1", 300), logged("p1", "timed_out")], settled, settled)
+    expect team.refunds_of("p1") == "r1 0 payment_not_confirmed"
+    _ = team.approve(team.proposal_for("p1"))
+    expect team.refunds_of("p1") == "r1 300"
+  })
+}
+
+test "a payment that was charged by mistake and then refunded isn't reversed as well" {
+  with_office(team => {
+    team.load_cycle([logged("p1", "failed")], [filed("p1", "settled")], [filed("p1", "settled")])
+    team.load_cycle([refund_logged("r1", 1000)], [], [], cycle: 2)
+    expect team.adjustments_of("p1") == "reverse withdrawn"
+    expect team.state_of("p1") == "undecided refund_prevents_reversal"
+  })
+}
+
+test "a payment that was reversed takes no refund" {
+  with_office(team => {
+    team.load_cycle([logged("p1", "timed_out")], [], [])
+    _ = team.approve(team.proposal_for("p1"))
+    team.load_cycle([refund_logged("r1", 300)], [piece("r1", 300)], [piece("r1", 300)], cycle: 2)
+    expect team.refunds_of("p1") == "r1 0 payment_not_confirmed"
+  })
+}
+
+test "refunds whose records don't fit together" {
+  with_office(team => {
+    team.load_matched_payment()
+    both = [
+      piece("paid_anyway", 100),
+      piece("reused_id", 40),
+      piece("reused_id", 60),
+      piece("unlogged", 100),
+    ]
+    log = [
+      refund_logged("failed", 100, "failed"),
+      refund_logged("paid_anyway", 100, "failed"),
+      refund_logged("reused_id", 100),
+    ]
+    team.load_cycle(log, both, both, cycle: 2)
+    expect team.refunds_of("p1").split_text(", ").list() == [
+      "failed 0",
+      "paid_anyway 100 records_disagree",
+      "reused_id 0 records_disagree",
+      "unlogged 0 not_in_log",
+    ]
+
+    // The refund that failed was put aside because no file had it, which now isn't certain.
+    _ = team.plan(2, bank: 2)
+    expect team.refunds_of("p1").starts_with("failed 0 awaiting_batches")
+  })
+}
