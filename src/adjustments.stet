@@ -1,22 +1,23 @@
-// Routes that list adjustments, and let a second person approve or reject them.
+// Routes that list and propose adjustments, and let a second person approve or reject them.
 import error
 import json { Json }
 import sql { Row }
 import server/db { Page, Tx }
-import server/http { SignedIn }
+import server/http { Created, SignedIn }
 import server/owned
 import server/row
 import server/row_ids { Id }
 import server/verbs { Verbs }
-import ./access { Approver }
+import ./access { Approver, Engineer }
 import ./database { Adjustments, adjustment_rows, payment_rows }
 import ./dossiers { Action, Refusal, State }
 import ./lines { Reference }
 import ./plans
-import ./storage
+import ./storage { AdjustmentRow }
 
 pub fn add_routes(edit router: http.Router<Text>) {
   router.read("GET /adjustments", list_adjustments)
+  router.change("POST /adjustments", propose)
   router.change("POST /adjustments/:id/approve", approve)
   router.change("POST /adjustments/:id/reject", reject)
 }
@@ -24,8 +25,10 @@ pub fn add_routes(edit router: http.Router<Text>) {
 data AdjustmentView is Json, Row {
   id: Id<Adjustments>,
   payment: Reference,
+  refund: Reference?,
   action: Action,
-  amount: Int?,
+  amount: Int?,  // A sign-off has none, since it moves no money.
+  note: Text?,   // What the decision table proposes has none.
   state: State,
   proposed_by: Int,
   proposed_at: Moment,
@@ -36,7 +39,7 @@ data AdjustmentView is Json, Row {
 fn views() -> sql.Rows<AdjustmentView> {
   """
     select adjustment.*, payment.amount from {adjustment_rows()}
-    left join {payment_rows()} on payment.reference = adjustment.payment
+    left join {payment_rows()} on payment.reference = adjustment.payment and action <> 'sign_off'
     """
 }
 
@@ -53,12 +56,34 @@ fn list_adjustments(
   db.page<AdjustmentView>(rows, "id", paging.page())
 }
 
+type Note = Text where not it.is_blank() and it.char_count() <= 2000
+data NewAdjustment is Json { payment: Reference, refund: Reference?, action: Action, note: Note }
+
+// For what the decision table leaves to people.
+fn propose(engineer: Engineer, edit tx: Tx, new: NewAdjustment) -> Created<AdjustmentView> {
+  access.take_turn(edit tx)
+  loaded = storage.load(edit tx, [new.payment])
+  dossier = error.found(loaded.dossiers.get(new.payment))
+  incomplete = plans.incomplete(edit tx)
+  lines_seen = dossier.check_proposal(new.refund, new.action, incomplete) catch refusal {
+    fail refused(refusal)
+  }
+
+  id = row.required(tx.execute_one<Int>("""
+    insert into {adjustment_rows()} (payment, refund, action, note, lines_seen, proposed_by)
+    values ({new.payment}, {new.refund}, {new.action}, {new.note}, {lines_seen}, {engineer.id})
+    returning id
+    """))
+  Created(row.required(tx.find<AdjustmentView>(views(), id)))
+}
+
 fn approve(approver: Approver, edit tx: Tx, id: Int) -> AdjustmentView {
   access.take_turn(edit tx)
   proposal = find_proposal(edit tx, id)
   var loaded = storage.load(edit tx, [proposal.payment])
   incomplete = plans.incomplete(edit tx)
-  loaded.dossier(proposal.payment).approve(approver.id, incomplete) catch refusal {
+  loaded.dossier(proposal.payment)
+      .approve(proposal.adjustment, approver.id, incomplete) catch refusal {
     fail refused(refusal)
   }
 
@@ -76,8 +101,8 @@ fn reject(approver: Approver, edit tx: Tx, id: Int) -> AdjustmentView {
   row.required(tx.find<AdjustmentView>(views(), id))
 }
 
-fn find_proposal(edit tx: Tx, id: Int) -> AdjustmentView {
-  found = error.found(tx.find<AdjustmentView>(views(), id))
+fn find_proposal(edit tx: Tx, id: Int) -> AdjustmentRow {
+  found = error.found(tx.find<AdjustmentRow>(adjustment_rows(), id))
   if found.state is not :proposed {
     fail error.conflict("That adjustment has been {found.state}.", code: "{found.state}")
   }
@@ -95,11 +120,13 @@ fn save_answer(edit tx: Tx, id: Int, state: State, approver: Approver) {
 fn refused(refusal: Refusal) -> error.Error { error.conflict(explain(refusal), code: "{refusal}") }
 
 table explain(refusal: Refusal) -> error.Sentence {
-  :not_proposed     => "Nothing is proposed for that."
-  :own_proposal     => "A second person has to approve it."
-  :lines_changed    => "More lines have arrived since it was proposed."
-  :already_decided  => "The payment has been confirmed or reversed already."
-  :not_in_log       => "The company's log has no such payment."
-  :awaiting_batches => "A batch that could change this hasn't arrived."
-  :has_refund       => "A payment that has a refund can't be reversed."
+  :nothing_to_resolve => "Nothing about that is unresolved."
+  :awaiting_batches   => "A batch that could change this hasn't arrived."
+  :only_sign_off      => "Only an undecided payment that's in the log can be confirmed or reversed."
+  :needs_decision     => "The payment has to be confirmed or reversed."
+  :has_refund         => "A payment that has a refund can't be reversed."
+  :already_proposed   => "Another proposal for that is waiting for an answer."
+  :not_proposed       => "That isn't what is proposed."
+  :own_proposal       => "A second person has to approve it."
+  :lines_changed      => "More lines have arrived since it was proposed."
 }

@@ -1,7 +1,7 @@
 import keys { KeyChecks }
 import tasks
 import server/scenarios
-import ./office { add_account, admin, filed, logged, with_office }
+import ./office { add_account, admin, filed, logged, piece, refund_logged, with_office }
 
 with scenarios
 with Keys, KeyChecks = office.test_keys()
@@ -95,5 +95,81 @@ test "when two approvers answer at once, only one answer stands" {
     expect statuses.sorted() == [200, 409]
     expect team.state_of("p1")
       == if statuses[0] == 200 { "reversed" } else { "undecided proposal_rejected" }
+  })
+}
+
+test "a person decides what the table leaves open, but not before the last batch" {
+  with_office(team => {
+    _ = team.plan(1)
+    _ = team.load("log", [logged("p1", "timed_out")])
+    _ = team.load("network", [filed("p1", "settled")])
+    for action in ["confirm", "reverse"] {
+      expect team.propose("p1", action).text_at("code") == "awaiting_batches"
+    }
+
+    _ = team.load("bank", [])
+    expect team.propose("p1", "sign_off").text_at("code") == "needs_decision"
+    expect team.propose("p1", "confirm").text_at("note") == "I rang the bank."
+    expect team.propose("p1", "reverse").text_at("code") == "already_proposed"
+    expect team.state_of("p1") == "undecided awaiting_settlement"
+
+    _ = team.approve(team.proposal_for("p1"))
+    expect team.propose("p1", "reverse").text_at("code") == "nothing_to_resolve"
+    expect team.propose("other", "reverse").status() == 404
+
+    // The bank's line bears the decision out.
+    team.load_cycle([], [], [filed("p1", "settled")], cycle: 2)
+    expect team.state_of("p1") == "confirmed"
+  })
+}
+
+test "a sign-off lasts until the next new line" {
+  with_office(team => {
+    team.load_matched_payment()
+    team.load_cycle([], [], [filed("p1", "settled", id: "2"), filed("stray", "settled")], cycle: 2)
+    for payment in ["p1", "stray"] {
+      expect team.propose(payment, "reverse").text_at("code") == "only_sign_off"
+      team.resolve(payment, "sign_off")
+    }
+
+    team.load_cycle([logged("stray", "failed")], [], [filed("p1", "settled", id: "2")], cycle: 3)
+    expect team.state_of("p1") == "confirmed"
+    expect team.state_of("stray") == "undecided awaiting_settlement"
+  })
+}
+
+test "signing off a refund books no more of it, and leaves the other refunds open" {
+  with_office(team => {
+    team.load_matched_payment()
+    settled = [piece("r1", 700), piece("r2", 700), piece("r3", 700)]
+    team.load_cycle(
+      ["r1", "r2", "r3"].map(name => refund_logged(name, 700)),
+      settled,
+      settled,
+      cycle: 2,
+    )
+    expect team.propose("p1", "confirm", "r2").text_at("code") == "only_sign_off"
+    expect team.propose("p1", "sign_off", "r4").text_at("code") == "nothing_to_resolve"
+    team.resolve("p1", "sign_off", "r2")
+    expect team.refunds_of("p1") == "r1 700, r2 0, r3 0 exceeds_payment"
+  })
+}
+
+test "a person can't reverse a payment that has a refund either" {
+  with_office(team => {
+    team.load_cycle([logged("p1", "timed_out"), refund_logged("r1", 1)], [], [])
+    team.resolve("p1", "sign_off", "r1")
+    expect team.propose("p1", "reverse").text_at("code") == "has_refund"
+    team.resolve("p1", "sign_off")
+    expect team.state_of("p1") == "undecided"
+  })
+}
+
+test "a proposal that's sent again under its key gets the first reply" {
+  with_office(team => {
+    team.load_cycle([logged("p1", "succeeded")], [], [])
+    keyed = office.Office { ..team, engineer: team.engineer.with_header("idempotency-key", "k") }
+    first = keyed.propose("p1", "reverse")
+    expect first.status() == 201 and keyed.propose("p1", "reverse").body == first.body
   })
 }

@@ -159,6 +159,14 @@ pub Migrations is db.Schema {
       "payment",
       "refunded = (select coalesce(sum(booked), 0) from refund where refund.payment = payment.reference)",
     ),
+    db.step(
+      "add_proposals_by_hand",
+      """
+        alter table adjustment add column refund text, add column note text;
+        create unique index one_proposal_at_a_time on adjustment (payment, coalesce(refund, ''))
+          where state = 'proposed'
+        """,
+    ),
   ]
 
   plain = tables.plain(["write_turn", "log_line", "file_line"])

@@ -1,5 +1,6 @@
 // A dossier is all that's known about one payment and its refunds. Nothing here reads or saves.
-// A parameter named `incomplete` has the numbers of the cycles that still lack a batch.
+// A parameter named `incomplete` has the numbers of the cycles that still lack a batch. One
+// named `refund` picks an item: that refund, or the payment itself if it's none.
 import json { Json }
 import sql { Row }
 import ./decisions { Verdict }
@@ -7,7 +8,9 @@ import ./ledger { Ledger, Outcome }
 import ./lines { Line, Novelty, Records, Reference }
 import ./refunds as pieces
 
-pub type Action = confirm | reverse
+// A sign-off books nothing. It says that people have dealt with an item's lines, as its note
+// explains.
+pub type Action = confirm | reverse | sign_off
 pub Action is Json
 pub Action is Row
 
@@ -17,7 +20,13 @@ pub State is Json
 pub State is Row
 
 // `lines_seen` is how many lines its item had when it was proposed.
-pub data Adjustment is Row { id: Int, action: Action, lines_seen: Int, proposed_by: Int }
+pub data Adjustment is Row {
+  id: Int,
+  refund: Reference?,
+  action: Action,
+  lines_seen: Int,
+  proposed_by: Int,
+}
 
 // The payment itself, or one of its refunds. It has its latest adjustment in each state.
 pub data Item {
@@ -82,8 +91,20 @@ pub fn Dossier.add(edit self, cycle: Int, line: Line) -> Novelty {
   @refunds.get_or_insert(refund, Item {}).records.add(cycle, line)
 }
 
+pub fn Dossier.item_names(self) -> List<Reference?> {
+  var names: List<Reference?> = [none]
+  for name, _ in @refunds { names.push(name) }
+  names
+}
+
+pub fn Dossier.item(self, refund: Reference?) -> read Item? {
+  if refund is some(name) { @refunds.get(name) } else { @payment }
+}
+
 pub fn Dossier.remember(edit self, adjustment: Adjustment, state: State) {
-  @payment.remember(adjustment, state)
+  name = adjustment.refund else return @payment.remember(adjustment, state)
+  edit item = @refunds.get(name) else panic("a refund has lines before it has adjustments")
+  item.remember(adjustment, state)
 }
 
 pub fn Dossier.verdict(self, incomplete: Set<Int>) -> Verdict {
@@ -113,8 +134,8 @@ pub fn Dossier.book_matches(edit self, incomplete: Set<Int>) {
   }
 }
 
-pub fn Dossier.payment_issue(self, incomplete: Set<Int>) -> Issue? {
-  if @payment.records.size() == 0 or @payment.is_covered_by(@payment.approved) { return none }
+fn Dossier.payment_issue(self, incomplete: Set<Int>) -> Issue? {
+  if @payment.records.size() == 0 { return none }
   match try issue_for(@outcome(), @verdict(incomplete)) {
     :records_disagree if @ledger is none => :not_in_log
     :awaiting_approval if @payment.is_covered_by(@payment.rejected) => :proposal_rejected
@@ -135,8 +156,7 @@ table issue_for(outcome: Outcome, verdict: Verdict) -> Issue? {
   :undecided              | :review                    => :records_disagree
 }
 
-pub fn Dossier.refund_issue(self, refund: Reference, incomplete: Set<Int>) -> Issue? {
-  item = try @refunds.get(refund)
+fn Dossier.refund_issue(self, refund: Reference, item: Item, incomplete: Set<Int>) -> Issue? {
   expected = pieces.expected_amount(item.records)
   is_disputed = pieces.is_disputed(item.records)
   if not is_disputed and expected > 0 and @ledger?.booked_for(refund) == expected { return none }
@@ -152,80 +172,127 @@ pub fn Dossier.refund_issue(self, refund: Reference, incomplete: Set<Int>) -> Is
   if expected > books.room_for(refund) { :exceeds_payment } else { :awaiting_settlement }
 }
 
+pub fn Dossier.issue(self, refund: Reference?, incomplete: Set<Int>) -> Issue? {
+  item = try @item(refund)
+  if item.is_covered_by(item.approved) { return none }
+  if refund is some(name) {
+    @refund_issue(name, item, incomplete)
+  } else {
+    @payment_issue(incomplete)
+  }
+}
+
 // ## Adjustments
 
 pub type Refusal =
+  | nothing_to_resolve
+  | awaiting_batches
+  | only_sign_off
+  | needs_decision
+  | has_refund
+  | already_proposed
   | not_proposed
   | own_proposal
   | lines_changed
-  | already_decided
-  | not_in_log
-  | awaiting_batches
-  | has_refund
 
 // Why this action can't be taken now, whoever proposes it.
-pub fn Dossier.refusal(self, action: Action, incomplete: Set<Int>) -> Refusal? {
-  if @ledger is none { return :not_in_log }
-  if @outcome() is not :undecided { return :already_decided }
-  if action is :confirm and @verdict(incomplete) is :confirm { return none }
-  if not @payment.is_complete(incomplete) { return :awaiting_batches }
+fn Dossier.refusal(self, refund: Reference?, action: Action, incomplete: Set<Int>) -> Refusal? {
+  item = @item(refund) else return :nothing_to_resolve
+  if @issue(refund, incomplete) is none { return :nothing_to_resolve }
+
+  is_undecided = refund is none and @ledger is some(books) and books.outcome is :undecided
+  match action {
+    // A sign-off mustn't leave a customer without an answer, unless a refund rules one answer out.
+    :sign_off => if is_undecided and @refunds.is_empty() { return :needs_decision }
+    :confirm | :reverse => if not is_undecided { return :only_sign_off }
+  }
 
   // Even a refund that isn't booked may have reached the customer.
   if action is :reverse and not @refunds.is_empty() { return :has_refund }
-  none
+  if action is :confirm and @verdict(incomplete) is :confirm { return none }
+  if item.is_complete(incomplete) { none } else { :awaiting_batches }
+}
+
+// Fails with a Refusal unless a person may propose this. Returns how many lines it rests on.
+pub fn Dossier.check_proposal(
+  self,
+  refund: Reference?,
+  action: Action,
+  incomplete: Set<Int>,
+) -> Int {
+  if @refusal(refund, action, incomplete) is some(refusal) { fail refusal }
+  item = @item(refund) else panic("an item that doesn't exist is refused")
+  if item.proposed is not none { fail Refusal.already_proposed }
+  item.records.size()
 }
 
 // Why an adjustment that was proposed earlier no longer stands.
-pub fn Dossier.lapse(self, adjustment: Adjustment, incomplete: Set<Int>) -> Refusal? {
-  if not @payment.is_covered_by(adjustment) { return :lines_changed }
-  @refusal(adjustment.action, incomplete)
+fn Dossier.lapse(self, item: Item, adjustment: Adjustment, incomplete: Set<Int>) -> Refusal? {
+  if not item.is_covered_by(adjustment) { return :lines_changed }
+  @refusal(adjustment.refund, adjustment.action, incomplete)
 }
 
 // Withdraws the proposals that no longer stand, and returns their ids.
 pub fn Dossier.withdraw_lapsed(edit self, incomplete: Set<Int>) -> List<Int> {
-  adjustment = @payment.proposed else return []
-  if @lapse(adjustment, incomplete) is none { return [] }
-  @remember(adjustment, :withdrawn)
-  [adjustment.id]
+  claim identical(@ledger, old @ledger)
+
+  var lapsed = List<Adjustment>()
+  for refund in @item_names() {
+    item = @item(refund) else panic("each name has an item")
+    adjustment = item.proposed else continue
+    if @lapse(item, adjustment, incomplete) is not none { lapsed.push(adjustment) }
+  }
+
+  for adjustment in lapsed { @remember(adjustment, :withdrawn) }
+  lapsed.map(adjustment => adjustment.id)
 }
 
 // What the decision table calls for, unless that has been proposed or rejected already.
 pub fn Dossier.new_proposal(self, incomplete: Set<Int>) -> Action? {
   claim if result is :confirm { @verdict(incomplete) is :confirm }
-  claim if result is :reverse { @verdict(incomplete) is :reverse }
+  claim if result is :reverse { @verdict(incomplete) is :reverse and @refunds.is_empty() }
 
-  if @payment.proposed is not none or @payment_issue(incomplete) != :awaiting_approval {
-    return none
-  }
-
+  if @payment.proposed is not none or @issue(none, incomplete) != :awaiting_approval { return none }
   if @verdict(incomplete) is :confirm { :confirm } else { :reverse }
 }
 
-pub fn Dossier.approve(edit self, approver: Int, incomplete: Set<Int>) {
+pub fn Dossier.approve(edit self, adjustment: Adjustment, approver: Int, incomplete: Set<Int>) {
   claim if fails { identical(self, old self) }
 
   // It takes a second person, who approves what was proposed on the lines as they are now.
   claim if succeeds {
-    old @payment.proposed is some(adjustment)
+    (old self).item(adjustment.refund) is some(item)
+      and item.proposed == adjustment
       and adjustment.proposed_by != approver
-      and adjustment.lines_seen == @payment.records.size()
-      and (old self).outcome() is :undecided
-      and @outcome() == if adjustment.action is :confirm { :confirmed } else { :reversed }
+      and adjustment.lines_seen == item.records.size()
+  }
+
+  claim if succeeds {
+    match adjustment.action {
+      :confirm => (old self).outcome() is :undecided and @outcome() is :confirmed
+      :reverse => (old self).outcome() is :undecided and @outcome() is :reversed
+      :sign_off => identical(@ledger, old @ledger)
+    }
   }
 
   // While a batch is missing, all that can be approved is to confirm what both files have settled.
-  claim if succeeds and any cycle in @payment.records.cycles { incomplete.has(cycle) } {
-    @outcome() is :confirmed and @verdict(incomplete) is :confirm
+  claim if succeeds and (old self).item(adjustment.refund) is some(item) {
+    item.is_complete(incomplete)
+      or (adjustment.action is :confirm and (old self).verdict(incomplete) is :confirm)
   }
 
   // Nobody is paid back twice.
-  claim if succeeds and @outcome() is :reversed { @refunds.is_empty() }
+  claim if succeeds and adjustment.action is :reverse { @refunds.is_empty() }
 
-  adjustment = @payment.proposed else fail Refusal.not_proposed
+  item = @item(adjustment.refund) else fail Refusal.not_proposed
+  if item.proposed != adjustment { fail Refusal.not_proposed }
   if adjustment.proposed_by == approver { fail Refusal.own_proposal }
-  if @lapse(adjustment, incomplete) is some(refusal) { fail refusal }
+  if @lapse(item, adjustment, incomplete) is some(refusal) { fail refusal }
 
-  edit books = @ledger else panic("a payment that isn't in the log is refused")
-  books.decide(if adjustment.action is :confirm { :confirmed } else { :reversed })
+  if adjustment.action is not :sign_off {
+    edit books = @ledger else panic("a payment that isn't in the log can only be signed off")
+    books.decide(if adjustment.action is :confirm { :confirmed } else { :reversed })
+  }
+
   @remember(adjustment, :approved)
 }

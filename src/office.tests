@@ -148,3 +148,15 @@ pub fn refund_logged(refund: Str, amount: Int, status: Str = "succeeded") -> Tex
 pub fn piece(refund: Str, amount: Int, id: Str = "1") -> Text {
   filed("p1", "settled", amount, refund, id)
 }
+
+pub fn Office.propose(self, payment: Str, action: Str, refund: Str? = none) -> Reply {
+  var body =
+    json.object().text("payment", payment).text("action", action).text("note", "I rang the bank.")
+  if refund is some(name) { body = body.text("refund", name) }
+  @engineer.post("/adjustments", body.finish())
+}
+
+// Proposes an adjustment by hand, and has it approved.
+pub fn Office.resolve(self, payment: Str, action: Str, refund: Str? = none) {
+  expect @approve(@propose(payment, action, refund).int_at("id")).status() == 200
+}

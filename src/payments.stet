@@ -50,7 +50,7 @@ fn refund_views(dossier: Dossier, incomplete: Set<Int>) -> List<RefundView> {
     network_settled: refunds.settled_total(item.records.network),
     bank_settled: refunds.settled_total(item.records.bank),
     booked: dossier.ledger?.booked_for(refund) else 0,
-    issue: dossier.refund_issue(refund, incomplete),
+    issue: dossier.issue(refund, incomplete),
     records: records_view(item.records),
   })
 }
@@ -78,7 +78,7 @@ fn show_payment(_: SignedIn<Text>, edit tx: Tx, reference: http.WithSlashes) -> 
     amount: dossier.ledger?.amount,
     outcome: dossier.outcome(),
     refunded: dossier.ledger?.refunded else 0,
-    issue: dossier.payment_issue(incomplete),
+    issue: dossier.issue(none, incomplete),
     evidence,
     verdict: evidence.verdict(),
     records: records_view(dossier.payment.records),

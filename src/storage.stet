@@ -21,7 +21,7 @@ data PaymentRow is Row { reference: Reference, amount: Amount, outcome: Outcome,
 data RefundRow is Row { payment: Reference, reference: Reference, booked: Amount }
 data LogRow is Row { cycle: Int, batch: Int, line: LogLine }
 data FileRow is Row { cycle: Int, source: Source, batch: Int, line: FileLine }
-data AdjustmentRow is Row { payment: Reference, state: State, adjustment: Adjustment }
+pub data AdjustmentRow is Row { payment: Reference, state: State, adjustment: Adjustment }
 
 // Leaves out a payment that no line has named.
 pub fn load(edit tx: Tx, payments: [Reference]) -> Loaded {
