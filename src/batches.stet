@@ -64,6 +64,10 @@ fn load_batch(engineer: Engineer, edit tx: Tx, batch: Batch) -> http.Response {
   }
 
   cycle = plans.find(edit tx, label.cycle)
+  if cycle.closed_at is not none {
+    fail error.conflict("That cycle is closed.", code: "cycle_closed")
+  }
+
   if label.number > cycle.plan.batches_from(label.source) {
     fail error.conflict("The cycle's plan has no such batch.", code: "unplanned_batch")
   }

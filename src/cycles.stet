@@ -1,28 +1,168 @@
-// The routes for settlement cycles.
-import server/db { Tx }
-import server/http
+// The routes that plan a settlement cycle, show what keeps it open, and close it.
+import error
+import json { Json }
+import sql { Row }
+import server/db { Page, Tx }
+import server/http { SignedIn }
+import server/owned
+import server/row
 import server/verbs { Verbs }
 import ./access { Engineer }
-import ./database { cycle_rows }
-import ./plans { CycleNumber, Plan }
+import ./database { adjustment_rows, batch_rows, cycle_rows }
+import ./dossiers { Issue }
+import ./lines { Source, Totals }
+import ./plans { Cycle, CycleNumber, Plan }
 import ./storage
 
 pub fn add_routes(edit router: http.Router<Text>) {
   router.change("PUT /cycles/:number", plan_cycle)
+  router.query("GET /cycles", list_cycles)
+  router.query("GET /cycles/:number", show_cycle)
+  router.query("GET /cycles/:number/blockers", list_blockers)
+  router.change("POST /cycles/:number/close", close_cycle)
 }
 
 // Opens a cycle, or corrects its plan.
 fn plan_cycle(engineer: Engineer, edit tx: Tx, number: CycleNumber, plan: Plan) {
   access.take_turn(edit tx)
   was_incomplete = plans.incomplete(edit tx).has(number)
-  tx.execute("""
+  changed = tx.execute_and_count("""
     insert into {cycle_rows()} (number, log_batches, network_batches, bank_batches, planned_by)
     values ({number}, {plan.log_batches}, {plan.network_batches}, {plan.bank_batches}, {engineer.id})
     on conflict (number) do update set
       log_batches = excluded.log_batches, network_batches = excluded.network_batches,
       bank_batches = excluded.bank_batches, planned_by = excluded.planned_by
+    where cycle.closed_at is null
     """)
+  if changed == 0 {
+    fail error.conflict("That cycle is closed.", code: "cycle_closed")
+  }
+
   if plans.incomplete(edit tx).has(number) != was_incomplete {
     storage.reconcile_cycle(edit tx, number, engineer.id)
   }
+}
+
+data SourceView { batches: Int, missing_batches: List<Int>, totals: Totals }
+data IssueCount is Row { issue: Issue, count: Int }
+
+data CycleView is Json {
+  number: Int,
+  closed_at: Moment?,
+  can_close: Bool,
+  log: SourceView,
+  network: SourceView,
+  bank: SourceView,
+  blockers: List<IssueCount>,
+}
+
+fn cycle_view(edit tx: Tx, cycle: Cycle) -> CycleView {
+  counts = count_blockers(edit tx, cycle)
+  CycleView {
+    number: cycle.number,
+    closed_at: cycle.closed_at,
+    can_close: cycle.closed_at is none and cycle.is_complete() and counts.is_empty(),
+    log: source_view(edit tx, cycle, :log),
+    network: source_view(edit tx, cycle, :network),
+    bank: source_view(edit tx, cycle, :bank),
+    blockers: counts,
+  }
+}
+
+fn source_view(edit tx: Tx, cycle: Cycle, source: Source) -> SourceView {
+  totals = row.required(tx.one<Totals>("""
+    select
+      coalesce(sum(new_lines), 0) as new_lines,
+      coalesce(sum(repeated_lines), 0) as repeated_lines,
+      coalesce(sum(paid), 0)::bigint as paid,
+      coalesce(sum(refunded), 0)::bigint as refunded
+    from {batch_rows()} where cycle = {cycle.number} and source = {source}
+    """))
+  SourceView {
+    batches: cycle.plan.batches_from(source),
+    missing_batches: cycle.missing_from(source),
+    totals,
+  }
+}
+
+data CycleFilter is http.Query { is_open: Bool? }
+
+fn list_cycles(
+  _: SignedIn<Text>,
+  edit tx: Tx,
+  filter: CycleFilter,
+  paging: owned.Wanted<100>,
+) -> Page<CycleView> {
+  var rows = plans.cycles()
+  if filter.is_open is some(is_open) { rows = rows.where("(closed_at is null) = {is_open}") }
+  page = tx.page<Cycle>(rows, "number", paging.page())
+  Page { items: page.items.map(cycle => cycle_view(edit tx, cycle)), next: page.next }
+}
+
+fn show_cycle(_: SignedIn<Text>, edit tx: Tx, number: CycleNumber) -> CycleView {
+  cycle = plans.find(edit tx, number)
+  cycle_view(edit tx, cycle)
+}
+
+data Blocker is Row {
+  payment: Text,
+  refund: Text?,
+  issue: Issue,
+  customer: Text?,
+  amount: Int?,
+  proposal: Int?,  // The adjustment that's waiting for an answer.
+  item: Text = "",
+}
+
+Blocker is Json { skip item }
+
+// A closed cycle has none. If a late line reopens one of its payments, that blocks the line's
+// cycle.
+fn blockers(cycle: Cycle) -> sql.Rows<Blocker> {
+  """
+    select open_item.*, (
+      select id from {adjustment_rows()}
+      where state = 'proposed' and adjustment.payment = open_item.payment
+        and coalesce(adjustment.refund, '') = open_item.item) as proposal
+    from open_item where {cycle.closed_at is none} and {cycle.number} = any(cycles)
+    """
+}
+
+fn count_blockers(edit tx: Tx, cycle: Cycle) -> List<IssueCount> {
+  tx.all<IssueCount>(
+    "select issue, count(*) as count from {blockers(cycle)} as blocker group by issue order by issue"
+  )
+}
+
+data BlockerFilter is http.Query { issue: Issue? }
+
+fn list_blockers(
+  _: SignedIn<Text>,
+  edit tx: Tx,
+  number: CycleNumber,
+  filter: BlockerFilter,
+  paging: owned.Wanted<1000>,
+) -> Page<Blocker> {
+  var rows = blockers(plans.find(edit tx, number))
+  if filter.issue is some(issue) { rows = rows.where("issue = {issue}") }
+  tx.page<Blocker>(rows, "payment, item", paging.page())
+}
+
+fn close_cycle(engineer: Engineer, edit tx: Tx, number: CycleNumber) -> CycleView {
+  access.take_turn(edit tx)
+  cycle = plans.find(edit tx, number)
+  if not cycle.is_complete() {
+    fail error.conflict("Some batches haven't arrived.", code: "batches_missing")
+  }
+
+  if not count_blockers(edit tx, cycle).is_empty() {
+    fail error.conflict("Some payments or refunds are unresolved.", code: "blocked")
+  }
+
+  tx.execute("""
+    update {cycle_rows()} set closed_at = now(), closed_by = {engineer.id}
+    where number = {number} and closed_at is null
+    """)
+  closed = plans.find(edit tx, number)
+  cycle_view(edit tx, closed)
 }

@@ -167,9 +167,37 @@ pub Migrations is db.Schema {
           where state = 'proposed'
         """,
     ),
+    db.step(
+      "close_cycles",
+      """
+        create table open_item (
+          payment text not null,
+          refund text,
+          item text not null generated always as (coalesce(refund, '')) stored,
+          issue text not null,
+          cycles bigint[] not null,
+          customer text,
+          amount bigint,
+          primary key (payment, item));
+        alter table cycle
+          add column closed_at timestamptz,
+          add column closed_by bigint references account
+        """,
+    ),
+    db_rules.on_update("closing_is_final", "cycle", "old.closed_at is null"),
+    db_rules.on_update(
+      "closes_when_clear",
+      "cycle",
+      """
+        new.closed_at is null or (
+          new.log_batches + new.network_batches + new.bank_batches
+            = (select count(*) from batch where batch.cycle = new.number)
+          and not exists (select 1 from open_item where new.number = any(open_item.cycles)))
+        """,
+    ),
   ]
 
-  plain = tables.plain(["write_turn", "log_line", "file_line"])
+  plain = tables.plain(["write_turn", "log_line", "file_line", "open_item"])
 }
 
 // These tables' rows belong to the whole company, even those that name who wrote them.

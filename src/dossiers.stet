@@ -71,6 +71,7 @@ pub type Issue =
   | exceeds_payment
 
 pub Issue is Json
+pub Issue is Row
 
 pub type Dossier {
   pub readonly ledger: Ledger? = none,  // It's opened once the log has the payment.

@@ -160,3 +160,5 @@ pub fn Office.propose(self, payment: Str, action: Str, refund: Str? = none) -> R
 pub fn Office.resolve(self, payment: Str, action: Str, refund: Str? = none) {
   expect @approve(@propose(payment, action, refund).int_at("id")).status() == 200
 }
+
+pub fn Office.close(self, cycle: Int) -> Reply { @engineer.post("/cycles/{cycle}/close", "") }

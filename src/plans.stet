@@ -29,6 +29,7 @@ pub fn Plan.batches_from(self, source: Source) -> BatchNumber {
 pub data Cycle is Row {
   number: Int,
   plan: Plan,
+  closed_at: Moment?,
   log_loaded: Set<Int>,
   network_loaded: Set<Int>,
   bank_loaded: Set<Int>,
@@ -79,6 +80,6 @@ pub fn find(edit tx: Tx, number: Int) -> Cycle {
 
 // The numbers of the cycles that still lack a batch.
 pub fn incomplete(edit tx: Tx) -> Set<Int> {
-  found = tx.all<Cycle>("select * from {cycles()} as found")
+  found = tx.all<Cycle>("select * from {cycles()} as found where closed_at is null")
   Set.of(found.filter(cycle => not cycle.is_complete()).map(cycle => cycle.number))
 }

@@ -5,6 +5,7 @@ import ./database { adjustment_rows, payment_rows, refund_rows }
 import ./dossiers { Action, Adjustment, Dossier, State }
 import ./ledger { Ledger, Outcome }
 import ./lines { Amount, FileLine, Line, LogLine, Reference, Source }
+import ./open_items
 import ./plans
 
 // Both are by their payments' references.
@@ -88,18 +89,21 @@ pub fn reconcile(edit tx: Tx, take loaded: Loaded, account: Int) {
   save_ledgers(edit tx, loaded)
   tx.execute("update {adjustment_rows()} set state = 'withdrawn' where id = any({withdrawn})")
   _ = tx.insert_all(adjustment_rows(), proposals)
+  open_items.replace_for(edit tx, loaded.dossiers, incomplete)
 }
 
 // A cycle may have more payments than fit in memory.
 const payments_at_once = 5000
 
-// For when a cycle has become complete, or has stopped being so. It skips a confirmed payment's own
-// lines, since a confirmation is final.
+// For when a cycle has become complete, or has stopped being so. It skips a payment that's
+// confirmed and resolved, unless the cycle has a refund of it, since no missing line can change
+// that.
 pub fn reconcile_cycle(edit tx: Tx, cycle: Int, account: Int) {
   payments = tx.all<Reference>("""
     select payment from log_line where cycle = {cycle}
     union select payment from file_line where cycle = {cycle}
     except select reference from {payment_rows()} where outcome = 'confirmed'
+    union select payment from open_item where {cycle} = any(cycles)
     union select payment from log_line where cycle = {cycle} and refund is not null
     union select payment from file_line where cycle = {cycle} and refund is not null
     """)
