@@ -195,6 +195,17 @@ pub Migrations is db.Schema {
           and not exists (select 1 from open_item where new.number = any(open_item.cycles)))
         """,
     ),
+    db.step(
+      "add_waiting_customers",
+      """
+        alter table open_item
+          add column logged_at timestamptz,
+          add column awaited bigint not null default 0,
+          add constraint waiter_is_known
+            check (awaited = 0 or (customer is not null and logged_at is not null));
+        create index open_item_by_customer on open_item (customer, logged_at) where awaited > 0
+        """,
+    ),
   ]
 
   plain = tables.plain(["write_turn", "log_line", "file_line", "open_item"])

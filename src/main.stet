@@ -16,6 +16,7 @@ import ./batches
 import ./cycles
 import ./database
 import ./payments
+import ./waiting
 
 fn add_routes(edit router: http.Router<Text>) {
   accounts.add_routes(edit router)
@@ -23,6 +24,7 @@ fn add_routes(edit router: http.Router<Text>) {
   batches.add_routes(edit router)
   payments.add_routes(edit router)
   adjustments.add_routes(edit router)
+  waiting.add_routes(edit router)
   router.health("/healthz", () => true)
 }
 

@@ -4,6 +4,7 @@ import sql { Row }
 import server/db { Tx }
 import ./dossiers { Dossier, Issue }
 import ./lines { Reference }
+import ./waiting
 
 data OpenItem is Row {
   payment: Reference,
@@ -12,6 +13,8 @@ data OpenItem is Row {
   cycles: List<Int>,  // It keeps each of these from closing.
   customer: Reference?,
   amount: Int?,
+  logged_at: Moment?,
+  awaited: Int,
 }
 
 fn open_items(payment: Reference, dossier: Dossier, incomplete: Set<Int>) -> List<OpenItem> {
@@ -27,6 +30,8 @@ fn open_items(payment: Reference, dossier: Dossier, incomplete: Set<Int>) -> Lis
       cycles: item.records.cycles.keys(),
       customer: logged?.customer,
       amount: logged?.amount,
+      logged_at: logged?.at,
+      awaited: waiting.amount_awaited(dossier, refund, item),
     })
   }
 
