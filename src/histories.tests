@@ -26,13 +26,13 @@ data Model {
 
 fn pick<T: Copy>(edit rng: Rng, choices: [T]) -> T { choices[rng.below(choices.size)] }
 
-fn random_line(edit rng: Rng, source: Text) -> Line {
-  payment = pick(edit rng, payments)
-  refund = pick<Text?>(edit rng, [none, none, none, "r1", "r2"])
+fn random_line(edit rng: Rng, source: Text, among: [Text]) -> Line {
+  payment = pick(edit rng, among)
+  refund = pick<Text?>(edit rng, [none, none, "r1", "r2"])
   amount = pick(edit rng, if refund is none { [10, 10, 10, 10, 9] } else { [6, 6, 6, 3, 3] })
   if source == "log" {
     status = pick<Text>(edit rng, ["succeeded", "timed_out", "timed_out", "failed"])
-    return Line { source, payment, refund, status, amount, id: "" }
+    return Line { source, payment, refund, status, amount, id: "a" }
   }
 
   status = pick<Text>(edit rng, ["settled", "settled", "settled", "declined"])
@@ -177,7 +177,22 @@ fn load_next(team: Office, edit model: Model, edit rng: Rng) {
   missing = cycles.flat_map(cycle => model.missing(cycle))
   if missing.is_empty() { return }
   var batch = pick(edit rng, missing.first_items(4))
-  for _ in 0..rng.below(5) { batch.lines.push(random_line(edit rng, batch.source)) }
+
+  // Random lines seldom agree. So p1 matches in cycle 1, and the later cycles are mostly about it.
+  if batch.cycle == 1 {
+    status = if batch.source == "log" { "succeeded" } else { "settled" }
+    batch.lines.push(Line {
+      source: batch.source,
+      payment: "p1",
+      refund: none,
+      status,
+      amount: 10,
+      id: "a",
+    })
+  }
+
+  among: List<Text> = if batch.cycle == 1 { ["p2", "p3"] } else { ["p1", "p1", "p1", "p2", "p3"] }
+  for _ in 0..rng.below(5) { batch.lines.push(random_line(edit rng, batch.source, among)) }
   expect send(team, batch) == 201
   model.batches.push(batch)
 }
