@@ -1,0 +1,60 @@
+// The database keeps the main rules by itself, so a bug or another program can't break them.
+import keys { KeyChecks }
+import server/db { Db, Pool }
+import server/scenarios
+import server/test_db
+import ./office { filed, logged, piece, refund_logged, with_office }
+
+with scenarios
+with Keys, KeyChecks = office.test_keys()
+
+fn is_refused(statement: sql.Statement) -> Bool {
+  with Pool = db.new_pool(), Db = test_db.of_scene() {
+    _ = db.execute(statement) catch _ { return true }
+    false
+  }
+}
+
+test "the database refuses writes that would break a rule" {
+  with_office(team => {
+    // p1 is confirmed and partly refunded, p2 is reversed, and p3's reversal is only proposed.
+    settled = [filed("p1", "settled"), piece("r1", 600)]
+    log = [logged("p1", "succeeded"), refund_logged("r1", 600), logged("p2", "timed_out")]
+    team.load_cycle(log, settled, settled)
+    _ = team.approve(team.proposal_for("p2"))
+    _ = team.close(1)
+    team.load_cycle([logged("p3", "timed_out")], [], [], cycle: 2)
+    _ = team.plan(3)
+
+    expect not is_refused("update payment set refunded = 600 where reference = 'p1'")
+    expect is_refused("update payment set outcome = 'confirmed' where reference = 'p2'")
+    expect is_refused("update payment set outcome = 'reversed' where reference = 'p3'")
+    expect is_refused("insert into refund values ('p1', 'r2', 1)")
+    expect is_refused("""
+      with added as (insert into refund values ('p1', 'r2', 401))
+      update payment set refunded = 1001 where reference = 'p1'
+      """)
+    expect is_refused("""
+      with added as (insert into refund values ('p2', 'r1', 1))
+      update payment set refunded = 1 where reference = 'p2'
+      """)
+
+    expect is_refused("update adjustment set state = 'rejected' where payment = 'p2'")
+    expect is_refused("update adjustment set state = 'approved' where payment = 'p3'")
+    expect is_refused(
+      "update adjustment set state = 'approved', answered_by = proposed_by where payment = 'p3'"
+    )
+    expect is_refused("""
+      insert into adjustment (payment, action, lines_seen, state, proposed_by, answered_by)
+      values ('p2', 'confirm', 1, 'approved', 2, 3)
+      """)
+
+    expect is_refused("update cycle set closed_at = null where number = 1")
+    expect is_refused("update cycle set closed_at = now() where number = 2")
+    expect is_refused("update cycle set closed_at = now() where number = 3")
+    expect not is_refused(
+      "update adjustment set state = 'rejected', answered_by = 3 where payment = 'p3'"
+    )
+    expect not is_refused("update cycle set bank_batches = 2 where number = 3")
+  })
+}
