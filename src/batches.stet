@@ -13,7 +13,7 @@ import ./plans { BatchNumber, CycleNumber }
 import ./storage
 
 pub fn add_routes(edit router: http.Router<Text>) {
-  router.with(http.Options { max_body: 16 << 20 }, group => {
+  router.with(http.Options { max_body: 16 << 20, time_limit: storage.cycle_time_limit }, group => {
     // A batch's number already makes a retry safe.
     group.change("POST /batches", load_batch, key: :ignored)
   })

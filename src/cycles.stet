@@ -15,7 +15,10 @@ import ./plans { Cycle, CycleNumber, Plan }
 import ./storage
 
 pub fn add_routes(edit router: http.Router<Text>) {
-  router.change("PUT /cycles/:number", plan_cycle)
+  router.with(http.Options { time_limit: storage.cycle_time_limit }, group => {
+    group.change("PUT /cycles/:number", plan_cycle)
+  })
+
   router.query("GET /cycles", list_cycles)
   router.query("GET /cycles/:number", show_cycle)
   router.query("GET /cycles/:number/blockers", list_blockers)

@@ -206,9 +206,13 @@ pub Migrations is db.Schema {
         create index open_item_by_customer on open_item (customer, logged_at) where awaited > 0
         """,
     ),
+    db.step(
+      "create_to_reconcile",
+      "create table to_reconcile (position bigint primary key, payment text not null)",
+    ),
   ]
 
-  plain = tables.plain(["write_turn", "log_line", "file_line", "open_item"])
+  plain = tables.plain(["write_turn", "log_line", "file_line", "open_item", "to_reconcile"])
 }
 
 // These tables' rows belong to the whole company, even those that name who wrote them.

@@ -38,7 +38,8 @@ pub fn main() {
     fail config.invalid("ADMIN_TOKEN", "it's under 16 bytes, so it could be guessed")
   }
 
-  http_config = http.Config { max_body: 65_536, staff_role: Int(Role.admin) }
+  // A full batch, or a payment with thousands of refunds, can take more than the default CPU time.
+  http_config = http.Config { max_body: 65_536, cpu: 5s, staff_role: Int(Role.admin) }
 
   // Check the settings first, since a migration can't be undone.
   http_config.validate(host)
@@ -46,6 +47,7 @@ pub fn main() {
   // Writes take turns (see access.stet), so what a handler has read is still true when it commits.
   var opened =
     db.open_from_settings(db.all_read_committed(), plain: db.plain_of<database.Migrations>)
+  opened.idle_transaction_timeout = 30s  // It has to outlast that CPU time.
   opened.migrate<database.Migrations>()
 
   // Up to four cores serve requests. They share what's created above, and the database's

@@ -92,23 +92,33 @@ pub fn reconcile(edit tx: Tx, take loaded: Loaded, account: Int) {
   open_items.replace_for(edit tx, loaded.dossiers, incomplete)
 }
 
-// A cycle may have more payments than fit in memory.
 const payments_at_once = 5000
+
+// How long a request that calls `reconcile_cycle` may take. It does about a million payments a
+// minute.
+pub const cycle_time_limit = 30m
 
 // For when a cycle has become complete, or has stopped being so. It skips a payment that's
 // confirmed and resolved, unless the cycle has a refund of it, since no missing line can change
 // that.
 pub fn reconcile_cycle(edit tx: Tx, cycle: Int, account: Int) {
-  payments = tx.all<Reference>("""
-    select payment from log_line where cycle = {cycle}
-    union select payment from file_line where cycle = {cycle}
-    except select reference from {payment_rows()} where outcome = 'confirmed'
-    union select payment from open_item where {cycle} = any(cycles)
-    union select payment from log_line where cycle = {cycle} and refund is not null
-    union select payment from file_line where cycle = {cycle} and refund is not null
+  // Even the references of a cycle's payments may not fit in memory, so they wait in a table.
+  count = tx.execute_and_count("""
+    insert into to_reconcile (position, payment)
+    select row_number() over (order by payment), payment from (
+      select payment from log_line where cycle = {cycle}
+      union select payment from file_line where cycle = {cycle}
+      except select reference from {payment_rows()} where outcome = 'confirmed'
+      union select payment from open_item where {cycle} = any(cycles)
+      union select payment from log_line where cycle = {cycle} and refund is not null
+      union select payment from file_line where cycle = {cycle} and refund is not null) as affected
     """)
-  for chunk in payments.chunks(payments_at_once) {
-    loaded = load(edit tx, chunk)
+  for done in 0..count by payments_at_once {
+    payments = tx.execute_all<Reference>("""
+      delete from to_reconcile where position > {done} and position <= {done + payments_at_once}
+      returning payment
+      """)
+    loaded = load(edit tx, payments)
     reconcile(edit tx, loaded, account)
   }
 }

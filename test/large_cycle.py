@@ -1,0 +1,141 @@
+#!/usr/bin/env python3
+"""Loads a cycle of full batches into two copies of the built server that share a database.
+
+BATCHES sets how many batches each source has in the first cycle. Each of the log's has 10,000
+payments.
+"""
+import json
+import os
+import subprocess
+import time
+import urllib.error
+import urllib.request
+from concurrent.futures import ThreadPoolExecutor
+
+ADMIN = "an admin's token for this script"
+BATCHES = int(os.environ.get("BATCHES", 2))
+LINES = 10_000
+MOST = 100_000_000_000
+PORTS = [int(os.environ["PORT"]), int(os.environ["PORT"]) + 1]
+
+
+def call(token, method, path, body=None, copy=0):
+    data = None if body is None else json.dumps(body, ensure_ascii=False).encode()
+    headers = {"authorization": f"Bearer {token}", "content-type": "application/json"}
+    request = urllib.request.Request(f"http://127.0.0.1:{PORTS[copy]}{path}", data, headers, method=method)
+    began = time.monotonic()
+    try:
+        reply = urllib.request.urlopen(request, timeout=1800)
+    except urllib.error.HTTPError as refusal:
+        reply = refusal
+    text = reply.read()
+    if (took := time.monotonic() - began) > 3:
+        print(f"{method} {path} took {took:.1f} s", flush=True)
+    return reply.status, json.loads(text) if text else None
+
+
+def ok(*args, **named):
+    status, body = call(*args, **named)
+    assert status < 300, (args[1:3], status, body)
+    return body
+
+
+def wait_until_up(copy):
+    for _ in range(600):
+        try:
+            if call(ADMIN, "GET", "/cycles", copy=copy)[0] == 200:
+                return
+        except OSError:
+            pass
+        time.sleep(0.1)
+    raise SystemExit("the server didn't start")
+
+
+def add_account(role):
+    account = ok(ADMIN, "POST", "/accounts", {"name": role, "role": role})
+    return ok(ADMIN, "POST", f"/accounts/{account['id']}/token")["token"]
+
+
+def plan(engineer, cycle, log, network, bank):
+    ok(engineer, "PUT", f"/cycles/{cycle}", {"log_batches": log, "network_batches": network, "bank_batches": bank})
+
+
+def line(source, payment, other, amount, status="succeeded", **more):
+    if source == "log":
+        return dict(payment=payment, customer=other, amount=amount, status=status, at="2027-01-01T00:00:00Z", **more)
+    return dict(payment=payment, id=other, amount=amount, status="settled", **more)
+
+
+def blockers(token, cycle):
+    return {row["issue"]: row["count"] for row in ok(token, "GET", f"/cycles/{cycle}")["blockers"]}
+
+
+def many_payments(engineer, approver):
+    """Even payments match. Odd ones timed out and are in neither file."""
+    def load(source, number, copy):
+        numbers = range((number - 1) * LINES, number * LINES, 1 if source == "log" else 2)
+        lines = [line(source, f"p{n}", f"c{n}", MOST, "timed_out" if n % 2 else "succeeded") for n in numbers]
+        return call(engineer, "POST", "/batches", dict(source=source, cycle=1, number=number, lines=lines), copy)[0]
+
+    plan(engineer, 1, BATCHES, BATCHES, BATCHES)
+    for number in range(1, BATCHES + 1):
+        sends = [(source, number, copy) for source in ["log", "network", "bank"] for copy in [0, 1]]
+        with ThreadPoolExecutor(len(sends)) as pool:
+            statuses = sorted(pool.map(lambda send: load(*send), sends))
+        assert statuses == [200] * 3 + [201] * 3, statuses
+
+    half = BATCHES * LINES // 2
+    assert ok(approver, "GET", "/cycles/1")["bank"]["totals"]["paid"] == half * MOST
+    assert blockers(approver, 1) == {"awaiting_approval": half}
+    for path in ["/cycles/1/blockers", "/customers/waiting", "/adjustments?state=proposed"]:
+        assert len(ok(approver, "GET", path)["items"]) == 1000
+
+    assert ok(approver, "POST", "/adjustments/1/approve")["action"] == "reverse"
+    plan(engineer, 1, BATCHES, BATCHES, BATCHES + 1)
+    assert blockers(approver, 1) == {"awaiting_batches": half - 1}
+    assert ok(approver, "GET", "/adjustments?state=proposed")["items"] == []
+
+
+def many_refunds(engineer, approver):
+    """One payment with a batch full of refunds, the last of which is one too many."""
+    plan(engineer, 2, 1, 1, 1)
+    for source in ["log", "network", "bank"]:
+        lines = [line(source, "big", "c", LINES - 2)]
+        lines += [line(source, "big", "c", 1, refund=f"r{n}") for n in range(LINES - 1)]
+        ok(engineer, "POST", "/batches", dict(source=source, cycle=2, number=1, lines=lines))
+
+    assert ok(approver, "GET", "/payments/big")["refunded"] == LINES - 2
+    assert blockers(approver, 2) == {"exceeds_payment": 1}
+
+
+def longest_names(engineer, approver):
+    plan(engineer, 3, 1000, 1000, 1000)
+    names = [f"{n:05}".rjust(100, "\U0001F4B3") for n in range(LINES + 1)]
+    lines = [line("log", name, name, MOST, refund=name) for name in names]
+    batch = dict(source="log", cycle=3, number=1000)
+    assert call(engineer, "POST", "/batches", dict(batch, lines=lines))[0] == 400
+    assert ok(engineer, "POST", "/batches", dict(batch, lines=lines[1:]))["new_lines"] == LINES
+    assert len(ok(approver, "GET", "/cycles/3/blockers")["items"]) == 1000
+
+
+def main():
+    servers = []
+    try:
+        for port in PORTS:
+            settings = dict(os.environ, PORT=str(port), ADMIN_TOKEN=ADMIN)
+            servers.append(subprocess.Popen([os.environ["PROGRAM"]], env=settings))
+        for copy in [0, 1]:
+            wait_until_up(copy)
+
+        people = add_account("engineer"), add_account("approver")
+        for case in [many_payments, many_refunds, longest_names]:
+            began = time.monotonic()
+            case(*people)
+            print(f"{case.__name__}: {time.monotonic() - began:.1f} s", flush=True)
+    finally:
+        for server in servers:
+            server.terminate()
+            server.wait()
+
+
+main()
