@@ -83,6 +83,9 @@ pub type Dossier {
     if old @ledger is some(earlier) { @ledger is some(now) and now.follows(earlier) }
   }
 
+  // Only an approval or a match decides a payment.
+  claim every method except [approve, book_matches] { identical(@ledger, old @ledger) }
+
 pub fn Dossier.new(take booked: Ledger? = none) -> Dossier { Dossier { ledger: booked } }
 
 pub fn Dossier.outcome(self) -> Outcome { @ledger?.outcome else :undecided }
@@ -109,6 +112,10 @@ pub fn Dossier.remember(edit self, adjustment: Adjustment, state: State) {
 }
 
 pub fn Dossier.verdict(self, incomplete: Set<Int>) -> Verdict {
+  claim if any cycle in @payment.records.cycles { incomplete.has(cycle) } {
+    result is :matched | :confirm | :wait_for_batches
+  }
+
   decisions.verdict(@payment.records, @payment.is_complete(incomplete))
 }
 
@@ -121,6 +128,12 @@ pub fn Dossier.book_matches(edit self, incomplete: Set<Int>) {
     } else {
       (old self).outcome()
     }
+
+  // No more is booked for a refund than its records bear out.
+  claim every name, item in @refunds {
+    (@ledger?.booked_for(name) else 0)
+      <= max((old @ledger)?.booked_for(name) else 0, pieces.agreed_amount(item.records))
+  }
 
   if @ledger is none and @payment.records.first_logged() is some(logged) {
     @ledger = Ledger.new(logged.amount)
@@ -174,6 +187,29 @@ fn Dossier.refund_issue(self, refund: Reference, item: Item, incomplete: Set<Int
 }
 
 pub fn Dossier.issue(self, refund: Reference?, incomplete: Set<Int>) -> Issue? {
+  // A payment that timed out stays on the list until it's decided, or two people sign it off.
+  claim if refund is none
+      and result is none
+      and @outcome() is :undecided
+      and @payment.approved is none {
+    every logged in @payment.records.log { logged.status is not :timed_out }
+  }
+
+  // A refund that the company meant to pay stays there until all of it is booked, or signed off.
+  claim if refund is some(name)
+      and result is none
+      and @refunds.get(name) is some(item)
+      and item.approved is none {
+    every logged in item.records.log {
+      logged.status is :failed or @ledger?.booked_for(name) == Int(logged.amount)
+    }
+  }
+
+  // While a batch is missing, nothing is said to be unlogged, unsettled or in dispute.
+  claim if @item(refund) is some(item) and not item.is_complete(incomplete) {
+    result is not some(:not_in_log | :awaiting_settlement | :records_disagree)
+  }
+
   item = try @item(refund)
   if item.is_covered_by(item.approved) { return none }
   if refund is some(name) {
@@ -235,8 +271,6 @@ fn Dossier.lapse(self, item: Item, adjustment: Adjustment, incomplete: Set<Int>)
 
 // Withdraws the proposals that no longer stand, and returns their ids.
 pub fn Dossier.withdraw_lapsed(edit self, incomplete: Set<Int>) -> List<Int> {
-  claim identical(@ledger, old @ledger)
-
   var lapsed = List<Adjustment>()
   for refund in @item_names() {
     item = @item(refund) else panic("each name has an item")

@@ -16,7 +16,12 @@ import ./batches
 import ./cycles
 import ./database
 import ./payments
+import ./storage
 import ./waiting
+
+// What a change saves is worked out from what it read, so it waits its turn before it reads.
+claim before storage.load(_, _) inside db.change { access.take_turn returned _ }
+claim before storage.reconcile(_, _, _) inside db.change { access.take_turn returned _ }
 
 fn add_routes(edit router: http.Router<Text>) {
   accounts.add_routes(edit router)

@@ -69,8 +69,7 @@ data PaymentView is Json {
 
 fn show_payment(_: SignedIn<Text>, edit tx: Tx, reference: http.WithSlashes) -> PaymentView {
   payment = error.found(lines.Reference.of(reference.text))
-  loaded = storage.load(edit tx, [payment])
-  dossier = error.found(loaded.dossiers.get(payment))
+  dossier = error.found(storage.look_up(edit tx, payment))
   incomplete = plans.incomplete(edit tx)
   evidence = decisions.evidence(dossier.payment.records, dossier.payment.is_complete(incomplete))
   PaymentView {

@@ -24,8 +24,16 @@ data LogRow is Row { cycle: Int, batch: Int, line: LogLine }
 data FileRow is Row { cycle: Int, source: Source, batch: Int, line: FileLine }
 pub data AdjustmentRow is Row { payment: Reference, state: State, adjustment: Adjustment }
 
-// Leaves out a payment that no line has named.
-pub fn load(edit tx: Tx, payments: [Reference]) -> Loaded {
+// For a change, which has to have taken its turn. Leaves out a payment that no line has named.
+pub fn load(edit tx: Tx, payments: [Reference]) -> Loaded { read_dossiers(edit tx, payments) }
+
+// For a query, which needs no turn.
+pub fn look_up(edit tx: Tx, payment: Reference) -> Dossier? {
+  var found = read_dossiers(edit tx, [payment])
+  found.dossiers.swap_remove(payment)
+}
+
+fn read_dossiers(edit tx: Tx, payments: [Reference]) -> Loaded {
   var loaded = Loaded { stored_ledgers: load_ledgers(edit tx, payments) }
   for payment, books in loaded.stored_ledgers { loaded.dossiers[payment] = Dossier.new(books) }
 
