@@ -8,12 +8,42 @@
 - **How does the service learn that every batch has arrived?** Here an engineer states how many
   batches each source has in a cycle, and may correct that until the cycle closes.
 - **Who moves the money?** The service records approved adjustments, and calls no other system.
+- **Should a batch that was loaded by mistake be removable?** Here it isn't. The right one goes in
+  under a further number, and people resolve what the wrong lines disturbed.
 
 ## Rules that must always hold
 1. A payment is never both confirmed and reversed. Once it's one of those, it stays so.
-2. A payment's refunds never exceed it, and nobody gets both a refund and a reversal.
+2. A payment's booked refunds never exceed it, and it's never booked as both refunded and reversed.
 3. A missing line counts as evidence only after every batch for that cycle has arrived.
 4. Loading the same batch again changes no total, and neither does a repeated line.
 5. No adjustment takes effect until a second person approves it, on the lines as they then stand.
 6. A cycle doesn't close while one of its batches is missing or one of its payments or refunds is
    unresolved.
+
+## Other rules
+- Two lines are the same only if their source and all of their fields are. A repeat's amount counts
+  in the cycle that loaded the line first.
+- A batch that comes again with other lines, or with its lines in another order, is refused.
+- A plan can be lowered, but not below a batch that has been loaded.
+- A closed cycle never reopens. A late line goes in an open cycle, and blocks that one.
+- A payment waits for all three sources' batches, in every cycle that mentions it, even by a repeat.
+  Each refund goes by its own lines' cycles, and blocks only those.
+- A payment that the log says succeeded, and that both files settled, is confirmed with no adjustment.
+  One that failed and moved no money stays `undecided`, and blocks nothing.
+- If the log has two different lines for a payment, the first to be loaded gives its amount and its
+  customer, and a person has to decide it. Confirming or reversing is always for that whole amount.
+- What the table proposes goes under the name of the engineer whose batch or plan led to it.
+- A proposal is withdrawn when a new line comes for its payment or refund, or when it's no longer
+  allowed. The table doesn't repeat a rejected one until a new line comes.
+- A sign-off books nothing, and lasts until a new line comes. It's for a refund, or for a payment that
+  is decided, isn't in the log or has a refund. Any other payment has to be confirmed or reversed.
+- A payment that has any refund line can't be reversed. A refund that turns up after a reversal is
+  never booked, and blocks its cycle until it's signed off.
+- A refund is booked with no approval, as far as both files have settled it, up to its amount in the
+  log. If that would take the payment's refunds past its amount, no more of that refund is booked.
+  Nor is any more booked once a source has two versions of one of its lines.
+- A customer is waiting while an unresolved payment of theirs is undecided and timed out, or is
+  undecided and failed but was charged, or while an unresolved refund isn't fully booked. The wait
+  runs from the time in the log line.
+- An account has one role for good. An admin can't load or approve, but can issue anyone's token, so
+  the rule about a second person trusts the admins.
