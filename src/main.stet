@@ -23,6 +23,26 @@ import ./waiting
 claim before storage.load(_, _) inside db.change { access.take_turn returned _ }
 claim before storage.reconcile(_, _, _) inside db.change { access.take_turn returned _ }
 
+// Nothing is written out of turn, except by the admin's routes for accounts.
+claim before Db.write() inside db.change {
+  access.take_turn returned _ or access.accounts_for_admin called
+}
+
+// A handler has read nothing when it asks for its turn. A new one has to be added to this list.
+claim before access.take_turn(_) inside cycles.plan_cycle,
+    cycles.close_cycle,
+    batches.load_batch,
+    adjustments.propose,
+    adjustments.approve,
+    adjustments.reject {
+  Tx.one never called
+    and Tx.all never called
+    and Tx.all_up_to_bytes never called
+    and Tx.raw_rows never called
+    and Tx.find never called
+    and Tx.page never called
+}
+
 fn add_routes(edit router: http.Router<Text>) {
   accounts.add_routes(edit router)
   cycles.add_routes(edit router)

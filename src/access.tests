@@ -1,0 +1,125 @@
+// Changes that overlap take turns, and each sees what the one before it left.
+import keys { KeyChecks }
+import tasks
+import server/scenarios { Reply, wait }
+import ./office { filed, logged, with_office }
+
+with scenarios
+with Keys, KeyChecks = office.test_keys()
+
+// Sends `second` while the commit of `first` is held up, and returns their statuses. So whatever
+// `second` read before its turn is out of date by then, which a search of a few orders can miss.
+fn queued(first: concurrent fn() -> Reply, second: concurrent fn() -> Reply) -> (Int, Int) {
+  simulate(
+    replay: "slow(Db.commit, 1, 2s)",
+    () => tasks.all(() => first().status(), () => after(1s, second)),
+  )
+}
+
+fn after(delay: Duration, request: concurrent fn() -> Reply) -> Int {
+  wait(delay)
+  request().status()
+}
+
+test "a cycle doesn't close behind a plan that adds a batch" {
+  with_office(team => {
+    team.load_matched_payment()
+    expect queued(() => team.plan(1, bank: 2), () => team.close(1)) == (204, 409)
+    expect team.approver.get("/cycles?is_open=true").json_at("items.0.bank.missing_batches")
+      == "[2]"
+  })
+}
+
+test "a plan doesn't change behind a close" {
+  with_office(team => {
+    team.load_matched_payment()
+    expect queued(() => team.close(1), () => team.plan(1, bank: 2)) == (200, 409)
+    expect team.approver.get("/cycles/1").int_at("bank.batches") == 1
+  })
+}
+
+test "a cycle doesn't close behind a late line that reopens one of its payments" {
+  with_office(team => {
+    team.load_cycle([logged("p1", "failed")], [], [])
+    _ = team.plan(2)
+    late = [filed("p1", "settled")]
+    expect queued(() => team.load("bank", late, cycle: 2), () => team.close(1)) == (201, 409)
+    expect team.close(1).text_at("code") == "blocked"
+  })
+}
+
+test "a cycle closes behind its last batch" {
+  with_office(team => {
+    _ = (team.plan(1), team.load("log", []), team.load("network", []))
+    expect queued(() => team.load("bank", []), () => team.close(1)) == (201, 200)
+  })
+}
+
+test "a cycle closes behind the answer to its last blocker" {
+  with_office(team => {
+    team.load_cycle([logged("p1", "timed_out")], [], [])
+    id = team.proposal_for("p1")
+    expect queued(() => team.approve(id), () => team.close(1)) == (200, 200)
+  })
+}
+
+test "a plan that adds a batch behind the last one withdraws what that proposed" {
+  with_office(team => {
+    _ = (team.plan(1), team.load("log", [logged("p1", "timed_out")]), team.load("network", []))
+    expect queued(() => team.load("bank", []), () => team.plan(1, bank: 2)) == (201, 204)
+    expect team.adjustments_of("p1") == "reverse withdrawn"
+    expect team.approver.get("/cycles/1").text_at("blockers.0.issue") == "awaiting_batches"
+  })
+}
+
+test "a batch isn't the last one behind a plan that adds another" {
+  with_office(team => {
+    _ = (team.plan(1), team.load("log", [logged("p1", "timed_out")]), team.load("network", []))
+    expect queued(() => team.plan(1, bank: 2), () => team.load("bank", [])) == (204, 201)
+    expect team.adjustments_of("p1") == ""
+  })
+}
+
+test "a batch is refused behind a plan that drops it" {
+  with_office(team => {
+    _ = team.plan(1, bank: 2)
+    expect queued(() => team.plan(1), () => team.load("bank", [], number: 2)) == (204, 409)
+  })
+}
+
+test "a reversal isn't approved behind a plan that adds a batch" {
+  with_office(team => {
+    team.load_cycle([logged("p1", "timed_out")], [], [])
+    id = team.proposal_for("p1")
+    expect queued(() => team.plan(1, bank: 2), () => team.approve(id)) == (204, 409)
+    expect team.state_of("p1") == "undecided awaiting_batches"
+  })
+}
+
+test "a reversal isn't proposed behind a plan that adds a batch" {
+  with_office(team => {
+    team.load_cycle([logged("p1", "succeeded")], [], [])
+    expect queued(() => team.plan(1, bank: 2), () => team.propose("p1", "reverse")) == (204, 409)
+    expect team.adjustments_of("p1") == ""
+  })
+}
+
+test "a close, a change of plan and an approval that race end as if they came one by one" {
+  with_office(team => {
+    team.load_cycle([logged("p1", "timed_out")], [], [])
+    id = team.proposal_for("p1")
+    statuses = simulate(
+      only: [],
+      () => tasks.all(
+        () => team.approve(id).status(),
+        () => team.close(1).status(),
+        () => team.plan(1, bank: 2).status(),
+      ),
+    )
+
+    is_closed = team.approver.get("/cycles?is_open=false").int_at("items.size") == 1
+    expect (statuses, team.state_of("p1"), is_closed) is ((200, 200, 409), "reversed", true)
+      | ((200, 409, 204), "reversed", false)
+      | ((409, 409, 204), "undecided awaiting_batches", false)
+  })
+}
