@@ -85,3 +85,42 @@ test "blockers come in pages, with a payment ahead of its refunds" {
     expect team.engineer.get("/cycles/2/blockers").status() == 404
   })
 }
+
+test "raising a plan reopens a confirmed payment's refund, whichever source mentions it" {
+  declined = filed("p1", "declined", 5, "r1")
+  failed = refund_logged("r1", 5, "failed")
+  source = each("log", "network", "bank")
+  with_office(team => {
+    team.load_matched_payment()
+
+    // Both cycles mention the refund. It's put aside only because no file has settled it.
+    for cycle in [2, 3] {
+      _ = team.plan(cycle)
+      for sender in ["log", "network", "bank"] {
+        line = if sender == "log" { failed } else { declined }
+        _ = team.load(sender, if sender == source { [line] } else { [] }, cycle)
+      }
+    }
+
+    expect team.blockers_of(2) == "" and team.blockers_of(3) == ""
+
+    _ = team.plan(2, bank: 2)
+    for cycle in [2, 3] { expect team.blockers_of(cycle) == "p1 r1 awaiting_batches" }
+    expect team.close(3).text_at("code") == "blocked"
+    expect team.close(1).status() == 200
+
+    _ = team.load("bank", [], cycle: 2, number: 2)
+    expect team.close(2).status() == 200 and team.close(3).status() == 200
+  })
+}
+
+test "raising a plan reopens a payment that moved no money, whichever source mentions it" {
+  with_office(team => {
+    team.load_cycle([logged("p1", "failed")], [filed("p2", "declined")], [filed("p3", "declined")])
+    expect team.blockers_of(1) == ""
+    _ = team.plan(1, log: 2)
+    expect team.blockers_of(1) == "p1 awaiting_batches, p2 awaiting_batches, p3 awaiting_batches"
+    _ = team.plan(1)
+    expect team.blockers_of(1) == ""
+  })
+}

@@ -162,3 +162,14 @@ pub fn Office.resolve(self, payment: Str, action: Str, refund: Str? = none) {
 }
 
 pub fn Office.close(self, cycle: Int) -> Reply { @engineer.post("/cycles/{cycle}/close", "") }
+
+// What keeps a cycle open, as in "p1 not_in_log, p2 r1 exceeds_payment".
+pub fn Office.blockers_of(self, cycle: Int) -> Text {
+  shown = json.parse(@engineer.get("/cycles/{cycle}/blockers").body)
+  shown.at("items")
+    .items()
+    .map(
+      item => ["payment", "refund", "issue"].filter_map(name => item.at(name).opt_text()).join(" ")
+    )
+    .join(", ")
+}
