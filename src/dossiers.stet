@@ -41,6 +41,11 @@ fn Item.is_covered_by(self, adjustment: Adjustment?) -> Bool {
   adjustment?.lines_seen == @records.size()
 }
 
+// Whether two people have dealt with the item, and no new line has come since.
+spec fn Item.is_answered(self) -> Bool {
+  @approved is some(adjustment) and adjustment.lines_seen == @records.size()
+}
+
 fn Item.remember(edit self, adjustment: Adjustment, state: State) {
   if @proposed?.id == adjustment.id { @proposed = none }
   match state {
@@ -135,6 +140,14 @@ pub fn Dossier.book_matches(edit self, incomplete: Set<Int>) {
       <= max((old @ledger)?.booked_for(name) else 0, pieces.agreed_amount(item.records))
   }
 
+  // All of that is booked on a confirmed payment, unless it would take the refunds past the amount.
+  claim if @ledger is some(books) and books.outcome is :confirmed {
+    every name, item in @refunds {
+      pieces.agreed_amount(item.records) <= books.booked_for(name)
+        or pieces.agreed_amount(item.records) > books.room_for(name)
+    }
+  }
+
   if @ledger is none and @payment.records.first_logged() is some(logged) {
     @ledger = Ledger.new(logged.amount)
   }
@@ -191,18 +204,39 @@ pub fn Dossier.issue(self, refund: Reference?, incomplete: Set<Int>) -> Issue? {
   claim if refund is none
       and result is none
       and @outcome() is :undecided
-      and @payment.approved is none {
+      and not @payment.is_answered() {
     every logged in @payment.records.log { logged.status is not :timed_out }
   }
 
-  // A refund that the company meant to pay stays there until all of it is booked, or signed off.
+  // A refund stays there until it's signed off, or is in order with all that was meant booked.
   claim if refund is some(name)
       and result is none
       and @refunds.get(name) is some(item)
-      and item.approved is none {
-    every logged in item.records.log {
+      and not item.is_answered() {
+    pieces.is_in_order(item.records) and every logged in item.records.log {
       logged.status is :failed or @ledger?.booked_for(name) == Int(logged.amount)
     }
+  }
+
+  // So does a payment whose lines don't bear out its outcome. A match is about to be booked.
+  claim if refund is none
+      and result is none
+      and @payment.records.size() > 0
+      and not @payment.is_answered() {
+    match @outcome() {
+      :undecided => @verdict(incomplete) is :matched | :nothing_moved
+      :confirmed => @verdict(incomplete) is :matched | :confirm
+      :reversed => @verdict(incomplete) is :reverse | :nothing_moved
+    }
+  }
+
+  // While a batch is missing, a refund is put aside only if all of it has been booked.
+  claim if refund is some(name)
+      and result is none
+      and @refunds.get(name) is some(item)
+      and not item.is_answered()
+      and not item.is_complete(incomplete) {
+    any logged in item.records.log { @ledger?.booked_for(name) == Int(logged.amount) }
   }
 
   // While a batch is missing, nothing is said to be unlogged, unsettled or in dispute.

@@ -1,7 +1,20 @@
 // Adds up the pieces of one refund, which each file may split in its own way.
 import ./lines { FileLine, Records }
 
+// These two say for the claims what the code below works out, and share nothing with it.
+pub spec fn money_settled(pieces: Set<FileLine>) -> Int {
+  pieces.keys().filter(piece => piece.status is :settled).sum(piece => piece.amount)
+}
+
+pub spec fn has_two_versions(pieces: Set<FileLine>) -> Bool {
+  any one in pieces {
+    any other in pieces { one != other and one.id == other.id }
+  }
+}
+
 pub fn settled_total(pieces: Set<FileLine>) -> Int {
+  claim result == money_settled(pieces)
+
   pieces.keys().sum(piece => if piece.status is :settled { Int(piece.amount) } else { 0 })
 }
 
@@ -11,6 +24,8 @@ fn is_ambiguous(records: Records) -> Bool {
 }
 
 fn reuses_an_id(pieces: Set<FileLine>) -> Bool {
+  claim result == has_two_versions(pieces)
+
   Set.of(pieces.map(piece => piece.id)).size < pieces.size
 }
 
@@ -20,8 +35,22 @@ pub fn agreed_amount(records: Records) -> Int {
   claim if result > 0 {
     records.log.size == 1
       and (every logged in records.log { result <= logged.amount })
-      and result <= settled_total(records.network)
-      and result <= settled_total(records.bank)
+      and result <= money_settled(records.network)
+      and result <= money_settled(records.bank)
+  }
+
+  // Two versions of one piece never both count.
+  claim if has_two_versions(records.network) or has_two_versions(records.bank) { result == 0 }
+
+  // Otherwise none of what both files have settled is held back.
+  claim if records.log.size == 1
+      and not has_two_versions(records.network)
+      and not has_two_versions(records.bank) {
+    every logged in records.log {
+      result == logged.amount
+        or result == money_settled(records.network)
+        or result == money_settled(records.bank)
+    }
   }
 
   logged = records.first_logged() else return 0
@@ -40,6 +69,18 @@ pub fn expected_amount(records: Records) -> Int {
 
 // Whether something is wrong that no further piece could put right.
 pub fn is_disputed(records: Records) -> Bool {
+  claim result == not is_in_order(records)
+
   is_ambiguous(records)
     or max(settled_total(records.network), settled_total(records.bank)) > expected_amount(records)
+}
+
+// Each source tells one story, and neither file has settled more than the log meant to pay.
+pub spec fn is_in_order(records: Records) -> Bool {
+  most = max(money_settled(records.network), money_settled(records.bank))
+  records.log.size <= 1
+    and not has_two_versions(records.network)
+    and not has_two_versions(records.bank)
+    and (most == 0
+      or any logged in records.log { logged.status is not :failed and most <= logged.amount })
 }

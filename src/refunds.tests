@@ -94,3 +94,17 @@ test "refunds whose records don't fit together" {
     expect team.refunds_of("p1").starts_with("failed 0 awaiting_batches")
   })
 }
+
+test "two versions of a piece in either file stop the booking where it was" {
+  is_network = each(true, false)
+  with_office(team => {
+    team.load_matched_payment()
+    first = [piece("r1", 40, "a")]
+    team.load_cycle([refund_logged("r1", 100)], first, first, cycle: 2)
+
+    // Each file now adds up to the refund, but one of them has used the id "a" again.
+    (network, bank) = if is_network { ("a", "b") } else { ("b", "a") }
+    team.load_cycle([], [piece("r1", 60, network)], [piece("r1", 60, bank)], cycle: 3)
+    expect team.refunds_of("p1") == "r1 40 records_disagree"
+  })
+}
