@@ -43,7 +43,8 @@
   log. If that would take the payment's refunds past its amount, no more of that refund is booked.
   Nor is any more booked once a source has two versions of one of its lines.
 - A customer is waiting while an unresolved payment of theirs is undecided and timed out, or is
-  undecided and failed but was charged, or while an unresolved refund isn't fully booked. The wait
-  runs from the time in the log line.
+  undecided and failed but was charged, or while an unresolved refund isn't fully booked. What's
+  owed for a refund is the amount of its first log line that didn't fail. The wait runs from the time
+  in the first log line.
 - An account has one role for good. An admin can't load or approve, but can issue anyone's token, so
   the rule about a second person trusts the admins.

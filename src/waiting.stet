@@ -6,8 +6,7 @@ import server/http { SignedIn }
 import server/owned
 import server/verbs { Verbs }
 import ./dossiers { Dossier, Item }
-import ./lines { Reference }
-import ./refunds
+import ./lines { Records, Reference }
 
 pub fn add_routes(edit router: http.Router<Text>) {
   router.read("GET /customers/waiting", list_waiting)
@@ -16,9 +15,33 @@ pub fn add_routes(edit router: http.Router<Text>) {
 // For an item that's unresolved: the amount that its customer is waiting on, which is 0 if the
 // trouble is only between the company and the network or the bank.
 pub fn amount_awaited(dossier: Dossier, refund: Reference?, item: Item) -> Int {
+  // A customer with no answer waits for the whole payment, as does one who was charged for a
+  // failure.
+  claim if refund is none and dossier.ledger is some(books) {
+    result
+      == if books.outcome is :undecided and has_no_true_answer(item.records) {
+        Int(books.amount)
+      } else {
+        0
+      }
+  }
+
+  // One who is owed a refund waits for the rest of it, even if another line says it failed.
+  claim if refund is some(name) {
+    booked = dossier.ledger?.booked_for(name) else 0
+    if any logged in item.records.log { logged.status is not :failed } {
+      any logged in item.records.log {
+        logged.status is not :failed and result == max(logged.amount - booked, 0)
+      }
+    } else {
+      result == 0
+    }
+  }
+
   records = item.records
   if refund is some(name) {
-    return max(refunds.expected_amount(records) - (dossier.ledger?.booked_for(name) else 0), 0)
+    owed = records.log.keys().first_where(line => line.status is not :failed)?.amount else return 0
+    return max(owed - (dossier.ledger?.booked_for(name) else 0), 0)
   }
 
   books = dossier.ledger else return 0
@@ -28,6 +51,17 @@ pub fn amount_awaited(dossier: Dossier, refund: Reference?, item: Item) -> Int {
   is_waiting =
     records.log.any(line => line.status is :timed_out or (line.status is :failed and is_charged))
   if is_waiting { books.amount } else { 0 }
+}
+
+spec fn has_no_true_answer(records: Records) -> Bool {
+  any logged in records.log {
+    match logged.status {
+      :succeeded => false
+      :timed_out => true
+      :failed => not (every line in records.network { line.status is :declined })
+        or not (every line in records.bank { line.status is :declined })
+    }
+  }
 }
 
 data WaitingCustomer is Json, Row {

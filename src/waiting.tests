@@ -61,3 +61,44 @@ test "a customer who has had a true answer isn't waiting, but one who is owed mo
     expect waiting(team) == ["charged p3 1000"]
   })
 }
+
+test "a customer who was told that it failed is waiting as soon as either file has charged them" {
+  with_office(team => {
+    team.load_cycle(
+      ["bank", "network", "neither"].map(name => logged(name, "failed", customer: name)),
+      [filed("network", "settled"), filed("neither", "declined")],
+      [filed("bank", "settled"), filed("network", "declined")],
+    )
+    expect waiting(team) == ["bank bank 1000", "network network 1000"]
+  })
+}
+
+test "a customer's row counts only what that customer is waiting for" {
+  with_office(team => {
+    _ = team.plan(1)
+    _ = team.load("log", [
+      logged("p1", "timed_out", 10, customer: "eve", at: "2027-03-01T07:00:00Z"),
+      logged("p1", "succeeded", 4, "r1", "eve", "2027-03-01T07:30:00Z"),
+      logged("p2", "succeeded", 20, customer: "eve", at: "2027-03-01T06:00:00Z"),
+      logged("p3", "timed_out", 30, customer: "flo"),
+    ])
+    expect team.approver.get("/customers/waiting").json_at("items")
+      == `[{"customer":"eve","since":"2027-03-01T07:00:00.000Z","oldest_payment":"p1","items":2,"amount":14},`
+        + `{"customer":"flo","since":"2027-03-01T08:00:00.000Z","oldest_payment":"p3","items":1,"amount":30}]`
+  })
+}
+
+test "a customer waits for a refund that the log says both failed and succeeded, in either order" {
+  statuses = each(["succeeded", "failed"], ["failed", "succeeded"])
+  with_office(team => {
+    team.load_matched_payment()
+    team.load_cycle(
+      statuses.map(status => office.refund_logged("r1", 600, status)),
+      [],
+      [],
+      cycle: 2,
+    )
+    expect team.refunds_of("p1") == "r1 0 records_disagree"
+    expect waiting(team) == ["cy p1 600"]
+  })
+}
