@@ -1,28 +1,18 @@
-// Plays random histories against the server, and checks NOTES.md's rules after every step. The
-// model is a plain list of the batches that were accepted, and calls none of the server's code.
+// Plays random histories against the server. After every step it checks NOTES.md's rules, and
+// compares what the server shows with what src/model.tests has worked out for itself.
 import json
 import keys { KeyChecks }
 import random { Rng }
 import server/scenarios
 import server/test_db
+import ./model { Batch, Line, Model, Subject, Waiting, moved, sources }
 import ./office { Office, filed, logged, with_office }
 
 with scenarios
 with Keys, KeyChecks = office.test_keys()
 
-const sources: List<Text> = ["log", "network", "bank"]
 const payments: List<Text> = ["p1", "p2", "p3"]
 const cycles: List<Int> = [1, 2, 3]
-
-data Line { source: Text, payment: Text, refund: Text?, status: Text, amount: Int, id: Text }
-data Batch { cycle: Int, source: Text, number: Int, lines: List<Line> }
-
-data Model {
-  bank_batches: Map<Int, Int> = Map(),  // By cycle. The other sources have one batch each.
-  batches: List<Batch> = [],
-  closed: Set<Int> = Set(),
-  outcomes: Map<Text, Text> = Map(),
-}
 
 fn pick<T: Copy>(edit rng: Rng, choices: [T]) -> T { choices[rng.below(choices.size)] }
 
@@ -30,145 +20,152 @@ fn random_line(edit rng: Rng, source: Text, among: [Text]) -> Line {
   payment = pick(edit rng, among)
   refund = pick<Text?>(edit rng, [none, none, "r1", "r2"])
   amount = pick(edit rng, if refund is none { [10, 10, 10, 10, 9] } else { [6, 6, 6, 3, 3] })
+  subject = Subject { payment, refund }
   if source == "log" {
     status = pick<Text>(edit rng, ["succeeded", "timed_out", "timed_out", "failed"])
-    return Line { source, payment, refund, status, amount, id: "a" }
+    return Line { source, subject, status, amount }
   }
 
   status = pick<Text>(edit rng, ["settled", "settled", "settled", "declined"])
-  Line { source, payment, refund, status, amount, id: pick<Text>(edit rng, ["a", "a", "a", "b"]) }
+  Line { source, subject, status, amount, id: pick<Text>(edit rng, ["a", "a", "a", "b"]) }
 }
 
 fn send(team: Office, batch: Batch) -> Int {
   sent = batch.lines.map(line => {
-    refund: Str? = line.refund
+    refund: Str? = line.subject.refund
     if line.source == "log" {
-      logged(line.payment, line.status, line.amount, refund)
+      logged(line.subject.payment, line.status, line.amount, refund, line.customer(), line.time())
     } else {
-      filed(line.payment, line.status, line.amount, refund, line.id)
+      filed(line.subject.payment, line.status, line.amount, refund, line.id)
     }
   })
 
   team.load(batch.source, sent, batch.cycle, batch.number).status()
 }
 
-// ## The model
-
-fn Model.missing(self, cycle: Int) -> List<Batch> {
-  var missing = List<Batch>()
-  for source in sources {
-    for number in 1..=if source == "bank" { @bank_batches[cycle] } else { 1 } {
-      if @batches.any(
-        batch => (batch.cycle, batch.source, batch.number) == (cycle, source, number)
-      ) {
-        continue
-      }
-
-      missing.push(Batch { cycle, source, number, lines: [] })
-    }
-  }
-
-  missing
-}
-
-fn Model.cycles_of(self, payment: Text, refund: Text?) -> List<Int> {
-  @batches
-    .filter(batch => batch.lines.any(line => line.payment == payment and line.refund == refund))
-    .map(batch => batch.cycle)
-}
-
-fn Model.lines(self) -> List<Line> { Set.of(@batches.flat_map(batch => batch.lines)).keys() }
-
-fn moved(lines: [Line], source: Str) -> Int {
-  lines
-    .filter(line => line.source == source and line.status is "settled" | "succeeded")
-    .sum(line => line.amount)
-}
-
-// Whether both files have settled the payment, and the log has it, with nothing to the contrary.
-fn Model.is_settled(self, payment: Text) -> Bool {
-  own = @lines().filter(line => line.payment == payment and line.refund is none)
-  own.size == 3
-    and sources.all(source => own.any(line => line.source == source))
-    and own.all(line => line.amount == own[0].amount and line.status is not "declined" | "failed")
-}
-
 // ## The rules
 
-data Open { payment: Text, refund: Text?, issue: Text }
+fn read_json(team: Office, path: Str) -> json.Doc { json.parse(team.approver.get(path).body) }
 
-fn items_of(team: Office, path: Str) -> json.Doc { json.parse(team.approver.get(path).body) }
-
-// Checks each payment's books, and returns what's unresolved.
-fn check_payments(team: Office, edit model: Model) -> List<Open> {
-  var open = List<Open>()
-  for payment in payments {
-    lines = model.lines().filter(line => line.payment == payment)
-    if lines.is_empty() { continue }
-    shown = items_of(team, "/payments/{payment}")
-    outcome = shown.at("outcome").text()
-    earlier = model.outcomes.get(payment) else "undecided"
-    expect earlier == "undecided" or outcome == earlier
-    if outcome != earlier and not team.adjustments_of(payment).contains("approved") {
-      expect outcome == "confirmed" and model.is_settled(payment)
-    }
-
-    if outcome == "reversed" and earlier != "reversed" {
-      expect lines.all(line => line.refund is none)
-    }
-
-    model.outcomes[payment] = outcome
-
-    refunded = shown.at("refunded").int()
-    pieces = lines.filter(line => line.refund is not none)
-    expect refunded <= if outcome == "confirmed" { shown.at("amount").int() } else { 0 }
-    expect refunded <= min(moved(pieces, "network"), moved(pieces, "bank"))
-
-    if shown.at("issue").opt_text() is some(issue) {
-      open.push(Open { payment, refund: none, issue })
-    }
-
-    for refund in shown.at("refunds").items() {
-      issue = refund.at("issue").opt_text() else continue
-      open.push(Open { payment, refund: refund.at("refund").text(), issue })
-    }
-  }
-
-  open
+fn subject_of(item: json.Node) -> Subject {
+  Subject { payment: item.at("payment").text(), refund: item.at("refund").opt_text() }
 }
 
-fn check_rules(team: Office, edit model: Model) -> List<Open> {
-  open = check_payments(team, edit model)
-  for item in open {
-    expect model.cycles_of(item.payment, item.refund).any(cycle => not model.closed.has(cycle))
+// The harm that must never happen to a payment, whatever the model says. `earlier` is its outcome
+// before the step.
+fn check_books(team: Office, model: Model, payment: Text, earlier: Text, shown: json.Doc) {
+  lines = model.lines().filter(line => line.subject.payment == payment)
+  outcome = shown.at("outcome").text()
+  expect earlier == "undecided" or outcome == earlier
+  if outcome != earlier and not team.adjustments_of(payment).contains("approved") {
+    expect outcome == "confirmed" and model.is_settled(payment)
   }
 
-  // What's stored for the reports is what the lines now call for.
+  if outcome == "reversed" and earlier != "reversed" {
+    expect lines.all(line => line.subject.refund is none)
+  }
+
+  refunded = shown.at("refunded").int()
+  pieces = lines.filter(line => line.subject.refund is not none)
+  expect refunded <= if outcome == "confirmed" { shown.at("amount").int() } else { 0 }
+  expect refunded <= min(moved(pieces, "network"), moved(pieces, "bank"))
+}
+
+// No rule says which of two refunds gets the room that's left if both settle in one step. So the
+// model follows the server's choice, once it has checked that the rules allow it.
+fn follow_refunds(edit model: Model, payment: Text, shown: json.Doc) {
+  is_confirmed = model.outcome(payment) == "confirmed"
+  for item in shown.at("refunds").items() {
+    refund = Subject { payment, refund: item.at("refund").text() }
+    (earlier, booked) = (model.booked_for(refund), item.at("booked").int())
+    expect booked == earlier
+      or (is_confirmed and booked == model.agreed(refund) and booked > earlier)
+    model.booked[refund] = booked
+  }
+
+  refunds = model.refunds_of(payment)
+  expect shown.at("refunds").items().count() == refunds.size
+  expect shown.at("refunded").int() == refunds.sum(refund => model.booked_for(refund))
+  for refund in refunds.filter(
+    each_refund => model.booked_for(each_refund) < model.agreed(each_refund)
+  ) {
+    expect not is_confirmed or model.agreed(refund) > model.room_for(refund)
+  }
+}
+
+fn check_payments(team: Office, edit model: Model, earlier: Model) {
+  for payment in payments {
+    if not model.subjects().any(subject => subject.payment == payment) { continue }
+    shown = read_json(team, "/payments/{payment}")
+    check_books(team, model, payment, earlier.outcome(payment), shown)
+    expect shown.at("outcome").text() == model.outcome(payment)
+    expect shown.at("amount").opt_int() == model.amount(payment)
+
+    follow_refunds(edit model, payment, shown)
+    expect shown.at("issue").opt_text() == model.issue(Subject { payment })
+    for item in shown.at("refunds").items() {
+      refund = Subject { payment, refund: item.at("refund").text() }
+      expect item.at("issue").opt_text() == model.issue(refund)
+    }
+  }
+}
+
+fn check_proposals(team: Office, model: Model) {
+  listed = read_json(team, "/adjustments?state=proposed")
+    .at("items")
+    .items()
+    .map(item => (subject_of(item), item.at("action").text()))
+  for (subject, action) in listed {
+    expect model.is_complete(subject) or (action == "confirm" and model.is_settled(subject.payment))
+  }
+
+  expect Set.of(listed)
+    == Set.of(model.proposals.map((subject, proposal) => (subject, proposal.action)))
+}
+
+fn check_cycles(team: Office, model: Model) {
+  for subject in model.unresolved() {
+    expect model.cycles_of(subject).any(cycle => not model.closed.has(cycle))
+  }
+
   for cycle in cycles.filter(number => not model.closed.has(number)) {
-    listed = items_of(team, "/cycles/{cycle}/blockers").at("items").items().map(item => Open {
-      payment: item.at("payment").text(),
-      refund: item.at("refund").opt_text(),
-      issue: item.at("issue").text(),
-    })
-
+    listed = read_json(team, "/cycles/{cycle}/blockers")
+      .at("items")
+      .items()
+      .map(item => (subject_of(item), item.at("issue").opt_text()))
     expect Set.of(listed)
-      == Set.of(open.filter(item => model.cycles_of(item.payment, item.refund).has(cycle)))
+      == Set.of(model.blockers(cycle).map(subject => (subject, model.issue(subject))))
   }
 
-  for proposal in items_of(team, "/adjustments?state=proposed").at("items").items() {
-    (payment, refund) = (proposal.at("payment").text(), proposal.at("refund").opt_text())
-    expect model.cycles_of(payment, refund).all(cycle => model.missing(cycle).is_empty())
-      or (proposal.at("action").text() == "confirm" and model.is_settled(payment))
+  shown = read_json(team, "/cycles")
+  for view in shown.at("items").items() {
+    cycle = view.at("number").int()
+    expect (view.at("closed_at").opt_text() is not none) == model.closed.has(cycle)
+    expect view.at("can_close").bool() == (is_clear(model, cycle) and not model.closed.has(cycle))
   }
 
-  shown = items_of(team, "/cycles")
   for source in sources {
     totals = shown.at("items").items().map(cycle => cycle.at(source).at("totals"))
     expect totals.sum(total => total.at("paid").int() + total.at("refunded").int())
       == moved(model.lines(), source)
   }
+}
 
-  open
+fn is_clear(model: Model, cycle: Int) -> Bool {
+  model.missing(cycle).is_empty() and model.blockers(cycle).is_empty()
+}
+
+// Takes a step in both the server and the model, and then checks them.
+fn checked(team: Office, edit model: Model, step: fn(edit Model)) {
+  earlier = copy model
+  step(edit model)
+  model.confirm_matches()
+  check_payments(team, edit model, earlier)
+  model.review_proposals()
+  check_proposals(team, model)
+  check_cycles(team, model)
+  expect read_json(team, "/customers/waiting").at("items").decode<List<Waiting>>()
+    == model.waiting()
 }
 
 // ## The steps
@@ -183,11 +180,9 @@ fn load_next(team: Office, edit model: Model, edit rng: Rng) {
     status = if batch.source == "log" { "succeeded" } else { "settled" }
     batch.lines.push(Line {
       source: batch.source,
-      payment: "p1",
-      refund: none,
+      subject: Subject { payment: "p1" },
       status,
       amount: 10,
-      id: "a",
     })
   }
 
@@ -197,7 +192,24 @@ fn load_next(team: Office, edit model: Model, edit rng: Rng) {
   model.batches.push(batch)
 }
 
-fn take_step(team: Office, edit model: Model, edit rng: Rng, open: [Open]) {
+// Returns whether the proposal was accepted.
+fn propose(team: Office, edit model: Model, subject: Subject, action: Text) -> Bool {
+  is_accepted = model.propose(subject, action)
+  expect team.propose(subject.payment, action, subject.refund).status()
+    == if is_accepted { 201 } else { 409 }
+  is_accepted
+}
+
+fn answer_oldest(team: Office, edit model: Model, is_approved: Bool) {
+  listed = read_json(team, "/adjustments?state=proposed")
+  oldest = listed.at("items").item(0)
+  id = oldest.at("id").int()
+  reply = if is_approved { team.approve(id) } else { team.reject(id) }
+  expect reply.status() == 200
+  model.answer(subject_of(oldest), is_approved)
+}
+
+fn take_step(team: Office, edit model: Model, edit rng: Rng) {
   cycle = pick(edit rng, cycles)
   match rng.below(12) {
     0 => if not model.batches.is_empty() {
@@ -206,46 +218,39 @@ fn take_step(team: Office, edit model: Model, edit rng: Rng, open: [Open]) {
     }
     1 => {
       count = pick(edit rng, [1, 2])
-      if team.plan(cycle, bank: count).status() == 204 { model.bank_batches[cycle] = count }
+      is_allowed = not model.closed.has(cycle) and not model.has_batch(cycle, "bank", count + 1)
+      expect team.plan(cycle, bank: count).status() == if is_allowed { 204 } else { 409 }
+      if is_allowed { model.bank_batches[cycle] = count }
     }
     2 => {
-      is_clear = model.missing(cycle).is_empty()
-        and not open.any(item => model.cycles_of(item.payment, item.refund).has(cycle))
-      expect team.close(cycle).status()
-        == if is_clear or model.closed.has(cycle) { 200 } else { 409 }
-      if is_clear { model.closed.add(cycle) }
+      if is_clear(model, cycle) { model.closed.add(cycle) }
+      expect team.close(cycle).status() == if model.closed.has(cycle) { 200 } else { 409 }
     }
-    3 | 4 => if not open.is_empty() {
-      item = pick(edit rng, open)
-      action = pick<Text>(edit rng, ["confirm", "reverse", "sign_off"])
-      expect team.propose(item.payment, action, item.refund).status() is 201 | 409
+    3 | 4 => if not model.unresolved().is_empty() {
+      subject = pick(edit rng, model.unresolved())
+      _ = propose(team, edit model, subject, pick<Text>(edit rng, [
+        "confirm", "reverse", "sign_off",
+      ]))
     }
-    5..=7 => if proposal_ids(team).first() is some(id) {
-      reply = if rng.below(4) == 0 { team.reject(id) } else { team.approve(id) }
-      expect reply.status() == 200
+    5..=7 => if not model.proposals.is_empty() {
+      answer_oldest(team, edit model, rng.below(4) != 0)
     }
     else => load_next(team, edit model, edit rng)
   }
 }
 
-fn proposal_ids(team: Office) -> List<Int> {
-  items_of(team, "/adjustments?state=proposed").at("items").items().map(item => item.at("id").int())
-}
-
 // However tangled the history, two people can resolve all of it, and then nobody is waiting.
 fn finish(team: Office, edit model: Model, edit rng: Rng) {
   while cycles.any(cycle => not model.missing(cycle).is_empty()) {
-    load_next(team, edit model, edit rng)
-    _ = check_rules(team, edit model)
+    checked(team, edit model, same => load_next(team, edit same, edit rng))
   }
 
-  while check_rules(team, edit model).first() is some(item) {
-    if proposal_ids(team).is_empty()
-        and team.propose(item.payment, "confirm", item.refund).status() != 201 {
-      expect team.propose(item.payment, "sign_off", item.refund).status() == 201
+  while model.unresolved().first() is some(subject) {
+    if model.proposals.is_empty() and not propose(team, edit model, subject, "confirm") {
+      expect propose(team, edit model, subject, "sign_off")
     }
 
-    expect team.approve(proposal_ids(team)[0]).status() == 200
+    checked(team, edit model, same => answer_oldest(team, edit same, true))
   }
 
   for cycle in cycles { expect team.close(cycle).status() == 200 }
@@ -256,15 +261,14 @@ test "the rules hold through a random history" {
   set_time_limit(5m)
   var rng = random.new(u64(each(0..40)))
   with_office(team => {
-    var model = Model {}, open = List<Open>()
+    var model = Model {}
     for cycle in cycles {
       _ = team.plan(cycle)
       model.bank_batches[cycle] = 1
     }
 
     for _ in 0..30 {
-      take_step(team, edit model, edit rng, open)
-      open = check_rules(team, edit model)
+      checked(team, edit model, same => take_step(team, edit same, edit rng))
     }
 
     finish(team, edit model, edit rng)

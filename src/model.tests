@@ -1,0 +1,297 @@
+// A plain model of the service, for src/histories.tests. It works everything out from the list of
+// accepted batches and answers, and calls none of the server's code.
+
+import json { Json }
+
+pub const sources: List<Text> = ["log", "network", "bank"]
+
+// A payment, or one of its refunds.
+pub data Subject { payment: Text, refund: Text? = none }
+
+pub data Line { source: Text, subject: Subject, status: Text, amount: Int, id: Text = "a" }
+pub data Batch { cycle: Int, source: Text, number: Int, lines: List<Line> }
+
+// These follow from the other fields, so that random lines are often repeats.
+pub fn Line.customer(self) -> Text {
+  if @subject.payment == "p3" or @amount == 9 { "di" } else { "cy" }
+}
+
+pub fn Line.time(self) -> Text {
+  hour = if @subject.refund == "r1" { 5 } else if @status == "timed_out" { 7 } else { 6 }
+  "2027-03-01T0{hour}:00:00.000Z"
+}
+
+pub data Proposal { action: Text, lines_seen: Int }
+
+pub data Model {
+  bank_batches: Map<Int, Int> = Map(),  // By cycle. The other sources have one batch each.
+  batches: List<Batch> = [],
+  closed: Set<Int> = Set(),
+  outcomes: Map<Text, Text> = Map(),
+  booked: Map<Subject, Int> = Map(),
+  proposals: Map<Subject, Proposal> = Map(),
+
+  // How many lines each subject had at its last answer of that kind.
+  approved_at: Map<Subject, Int> = Map(),
+  rejected_at: Map<Subject, Int> = Map(),
+}
+
+// ## Batches and lines
+
+pub fn Model.missing(self, cycle: Int) -> List<Batch> {
+  var missing = List<Batch>()
+  for source in sources {
+    for number in 1..=if source == "bank" { @bank_batches[cycle] } else { 1 } {
+      if not @has_batch(cycle, source, number) {
+        missing.push(Batch { cycle, source, number, lines: [] })
+      }
+    }
+  }
+
+  missing
+}
+
+pub fn Model.has_batch(self, cycle: Int, source: Text, number: Int) -> Bool {
+  @batches.any(batch => (batch.cycle, batch.source, batch.number) == (cycle, source, number))
+}
+
+pub fn Model.cycles_of(self, subject: Subject) -> List<Int> {
+  @batches
+    .filter(batch => batch.lines.any(line => line.subject == subject))
+    .map(batch => batch.cycle)
+}
+
+pub fn Model.is_complete(self, subject: Subject) -> Bool {
+  @cycles_of(subject).all(cycle => @missing(cycle).is_empty())
+}
+
+pub fn Model.lines(self) -> List<Line> { Set.of(@batches.flat_map(batch => batch.lines)).keys() }
+pub fn Model.subjects(self) -> List<Subject> { Set.of(@lines().map(line => line.subject)).keys() }
+
+fn Model.lines_of(self, subject: Subject) -> List<Line> {
+  @lines().filter(line => line.subject == subject)
+}
+
+fn Model.sent_by(self, source: Str, subject: Subject) -> List<Line> {
+  @lines_of(subject).filter(line => line.source == source)
+}
+
+pub fn moved(lines: [Line], source: Str) -> Int {
+  lines
+    .filter(line => line.source == source and line.status is "settled" | "succeeded")
+    .sum(line => line.amount)
+}
+
+// ## Payments
+
+pub fn Model.outcome(self, payment: Text) -> Text { @outcomes.get(payment) else "undecided" }
+
+pub fn Model.amount(self, payment: Text) -> Int? {
+  @sent_by("log", Subject { payment }).first()?.amount
+}
+
+pub fn Model.refunds_of(self, payment: Text) -> List<Subject> {
+  @subjects().filter(subject => subject.payment == payment and subject.refund is not none)
+}
+
+// Whether both files have settled the payment, and the log has it, with nothing to the contrary.
+pub fn Model.is_settled(self, payment: Text) -> Bool {
+  own = @lines_of(Subject { payment })
+  own.size == 3
+    and sources.all(source => own.any(line => line.source == source))
+    and own.all(line => line.amount == own[0].amount and line.status is not "declined" | "failed")
+}
+
+fn Model.verdict(self, payment: Text) -> Text {
+  subject = Subject { payment }
+  log = @sent_by("log", subject)
+  told = log.first()?.status else "nothing"
+  if @is_settled(payment) {
+    return if told == "succeeded" { "matched" } else { "confirm" }
+  }
+
+  if not @is_complete(subject) { return "wait_for_batches" }
+  if log.size > 1 { return "review" }
+
+  filed = @lines_of(subject).filter(line => line.source != "log")
+  if filed.all(line => line.status == "declined") {
+    return match told {
+      "timed_out" => "reverse"
+      "succeeded" => "review"
+      else => "nothing_moved"
+    }
+  }
+
+  if filed.any(line => line.status == "declined" or line.amount != @amount(payment)) {
+    return "review"
+  }
+
+  if filed.size == 1 { return "wait_for_settlement" }
+  if filed.size == 2 and filed[0].source != filed[1].source { "reverse" } else { "review" }
+}
+
+fn Model.payment_issue(self, subject: Subject) -> Text? {
+  verdict = @verdict(subject.payment)
+  if verdict == "wait_for_batches" { return "awaiting_batches" }
+  match (@outcome(subject.payment), verdict) {
+    ("confirmed", "matched" | "confirm") | ("reversed", "reverse" | "nothing_moved") => none
+    ("confirmed" | "reversed", _) => "contradicts_outcome"
+    (_, "nothing_moved") => none
+    (_, "wait_for_settlement") => "awaiting_settlement"
+    (_, "review") => if @amount(subject.payment) is none {
+      "not_in_log"
+    } else {
+      "records_disagree"
+    }
+    _ if @rejected_at.get(subject) == @lines_of(subject).size => "proposal_rejected"
+    (_, "reverse") if not @refunds_of(subject.payment).is_empty() => "refund_prevents_reversal"
+    else => "awaiting_approval"
+  }
+}
+
+// ## Refunds
+
+fn Model.has_two_versions(self, refund: Subject) -> Bool {
+  own = @lines_of(refund)
+  own.any(line => own.count(other => (other.source, other.id) == (line.source, line.id)) > 1)
+}
+
+// What may be booked, if the payment is confirmed and has room.
+pub fn Model.agreed(self, refund: Subject) -> Int {
+  logged = @sent_by("log", refund).first()?.amount else return 0
+  own = @lines_of(refund)
+  if @has_two_versions(refund) {
+    0
+  } else {
+    min(logged, min(moved(own, "network"), moved(own, "bank")))
+  }
+}
+
+pub fn Model.booked_for(self, refund: Subject) -> Int { @booked.get(refund) else 0 }
+
+pub fn Model.room_for(self, refund: Subject) -> Int {
+  others = @refunds_of(refund.payment).filter(other => other != refund)
+  (@amount(refund.payment) else 0) - others.sum(other => @booked_for(other))
+}
+
+fn Model.owed(self, refund: Subject) -> Int {
+  @sent_by("log", refund).filter(line => line.status != "failed").first()?.amount else 0
+}
+
+fn Model.refund_issue(self, refund: Subject) -> Text? {
+  (own, owed) = (@lines_of(refund), @owed(refund))
+  is_disputed =
+    @has_two_versions(refund) or moved(own, "network") > owed or moved(own, "bank") > owed
+  if not is_disputed and 0 < owed and owed == @booked_for(refund) { return none }
+  if not @is_complete(refund) { return "awaiting_batches" }
+  if is_disputed {
+    return if @sent_by("log", refund).is_empty() { "not_in_log" } else { "records_disagree" }
+  }
+
+  if owed == 0 { return none }
+  if @outcome(refund.payment) != "confirmed" { return "payment_not_confirmed" }
+  if owed > @room_for(refund) { "exceeds_payment" } else { "awaiting_settlement" }
+}
+
+// ## What's unresolved
+
+pub fn Model.issue(self, subject: Subject) -> Text? {
+  size = @lines_of(subject).size
+  if size == 0 or @approved_at.get(subject) == size { return none }
+  if subject.refund is none { @payment_issue(subject) } else { @refund_issue(subject) }
+}
+
+pub fn Model.unresolved(self) -> List<Subject> {
+  @subjects().filter(subject => @issue(subject) is not none)
+}
+
+pub fn Model.blockers(self, cycle: Int) -> List<Subject> {
+  @unresolved().filter(subject => @cycles_of(subject).has(cycle))
+}
+
+fn Model.awaited(self, subject: Subject) -> Int {
+  if subject.refund is not none { return @owed(subject) - @booked_for(subject) }
+  statuses = @lines_of(subject).map(line => line.status)
+  is_waiting = statuses.has("timed_out") or (statuses.has("failed") and statuses.has("settled"))
+  if is_waiting and @outcome(subject.payment) == "undecided" {
+    @amount(subject.payment) else 0
+  } else {
+    0
+  }
+}
+
+pub data Waiting is Json {
+  customer: Text,
+  since: Text,
+  oldest_payment: Text,
+  items: Int,
+  amount: Int,
+}
+
+pub fn Model.waiting(self) -> List<Waiting> {
+  logged = @unresolved()
+    .filter(subject => @awaited(subject) > 0)
+    .map(subject => @sent_by("log", subject)[0])
+    .sorted_by(line => (line.time(), line.customer(), copy line.subject.payment))
+  logged.group_by(line => line.customer()).map((customer, own) => Waiting {
+    customer,
+    since: own[0].time(),
+    oldest_payment: own[0].subject.payment,
+    items: own.size,
+    amount: own.sum(line => @awaited(line.subject)),
+  })
+}
+
+// ## Adjustments
+
+fn Model.allows(self, subject: Subject, action: Text) -> Bool {
+  payment = subject.payment
+  is_open_question =
+    subject.refund is none and @amount(payment) is not none and @outcome(payment) == "undecided"
+  has_refund = not @refunds_of(payment).is_empty()
+  @issue(subject) is not none and match action {
+    "confirm" => is_open_question and (@is_complete(subject) or @is_settled(payment))
+    "reverse" => is_open_question and @is_complete(subject) and not has_refund
+    else => @is_complete(subject) and (has_refund or not is_open_question)
+  }
+}
+
+// Returns whether the proposal is accepted.
+pub fn Model.propose(edit self, subject: Subject, action: Text) -> Bool {
+  if @proposals.has(subject) or not @allows(subject, action) { return false }
+  @proposals[subject] = Proposal { action, lines_seen: @lines_of(subject).size }
+  true
+}
+
+pub fn Model.answer(edit self, subject: Subject, is_approved: Bool) {
+  proposal = @proposals.swap_remove(subject) else panic("only a proposal is answered")
+  if not is_approved {
+    @rejected_at[subject] = proposal.lines_seen
+    return
+  }
+
+  @approved_at[subject] = proposal.lines_seen
+  if proposal.action == "confirm" { @outcomes[subject.payment] = "confirmed" }
+  if proposal.action == "reverse" { @outcomes[subject.payment] = "reversed" }
+}
+
+pub fn Model.confirm_matches(edit self) {
+  for payment in @subjects().map(subject => subject.payment) {
+    if @outcome(payment) == "undecided" and @verdict(payment) == "matched" {
+      @outcomes[payment] = "confirmed"
+    }
+  }
+}
+
+// Withdraws the proposals that no longer stand, and makes those that the table calls for.
+pub fn Model.review_proposals(edit self) {
+  for subject in @subjects() {
+    if @proposals.get(subject) is some(proposal)
+        and (proposal.lines_seen != @lines_of(subject).size
+          or not @allows(subject, proposal.action)) {
+      _ = @proposals.swap_remove(subject)
+    }
+
+    if @issue(subject) == "awaiting_approval" { _ = @propose(subject, @verdict(subject.payment)) }
+  }
+}
