@@ -170,26 +170,50 @@ fn checked(team: Office, edit model: Model, step: fn(edit Model)) {
 
 // ## The steps
 
-fn load_next(team: Office, edit model: Model, edit rng: Rng) {
-  missing = cycles.flat_map(cycle => model.missing(cycle))
-  if missing.is_empty() { return }
-  var batch = pick(edit rng, missing.first_items(4))
+// Random lines seldom agree. So p1 matches in cycle 1, and the later cycles are mostly about it. In
+// a history about `refunds`, they have two that don't both fit, and one that moved no money.
+type Theme = anything | refunds
 
-  // Random lines seldom agree. So p1 matches in cycle 1, and the later cycles are mostly about it.
-  if batch.cycle == 1 {
-    status = if batch.source == "log" { "succeeded" } else { "settled" }
-    batch.lines.push(Line {
-      source: batch.source,
-      subject: Subject { payment: "p1" },
-      status,
-      amount: 10,
+fn scripted_lines(theme: Theme, cycle: Int, source: Text, edit rng: Rng) -> List<Line> {
+  (paid, unpaid) = if source == "log" { ("succeeded", "failed") } else { ("settled", "declined") }
+  if cycle == 1 {
+    return [Line { source, subject: Subject { payment: "p1" }, status: paid, amount: 10 }]
+  }
+
+  if theme is :anything { return [] }
+
+  refund = Subject { payment: "p1", refund: "r{cycle - 1}" }
+  var lines: List<Line> = [Line { source, subject: refund, status: paid, amount: 6 }]
+  if rng.below(4) == 0 {
+    lines.push(Line {
+      source,
+      subject: Subject { ..refund, refund: "r3" },
+      status: unpaid,
+      amount: 3,
     })
   }
 
+  lines
+}
+
+fn load_next(team: Office, edit model: Model, theme: Theme, edit rng: Rng) {
+  missing = cycles.flat_map(cycle => model.missing(cycle))
+  if missing.is_empty() { return }
+  var batch = pick(edit rng, missing.first_items(4))
+  batch.lines = scripted_lines(theme, batch.cycle, batch.source, edit rng)
   among: List<Text> = if batch.cycle == 1 { ["p2", "p3"] } else { ["p1", "p1", "p1", "p2", "p3"] }
-  for _ in 0..rng.below(5) { batch.lines.push(random_line(edit rng, batch.source, among)) }
+  for _ in 0..rng.below(if theme is :refunds { 2 } else { 5 }) {
+    batch.lines.push(random_line(edit rng, batch.source, among))
+  }
+
   expect send(team, batch) == 201
   model.batches.push(batch)
+}
+
+fn replan(team: Office, edit model: Model, cycle: Int, count: Int) {
+  is_allowed = not model.closed.has(cycle) and not model.has_batch(cycle, "bank", count + 1)
+  expect team.plan(cycle, bank: count).status() == if is_allowed { 204 } else { 409 }
+  if is_allowed { model.bank_batches[cycle] = count }
 }
 
 // Returns whether the proposal was accepted.
@@ -209,19 +233,14 @@ fn answer_oldest(team: Office, edit model: Model, is_approved: Bool) {
   model.answer(subject_of(oldest), is_approved)
 }
 
-fn take_step(team: Office, edit model: Model, edit rng: Rng) {
+fn take_step(team: Office, edit model: Model, theme: Theme, edit rng: Rng) {
   cycle = pick(edit rng, cycles)
   match rng.below(12) {
     0 => if not model.batches.is_empty() {
       before = test_db.read_rows()
       expect send(team, pick(edit rng, model.batches)) == 200 and test_db.read_rows() == before
     }
-    1 => {
-      count = pick(edit rng, [1, 2])
-      is_allowed = not model.closed.has(cycle) and not model.has_batch(cycle, "bank", count + 1)
-      expect team.plan(cycle, bank: count).status() == if is_allowed { 204 } else { 409 }
-      if is_allowed { model.bank_batches[cycle] = count }
-    }
+    1 => replan(team, edit model, cycle, pick(edit rng, [1, 2]))
     2 => {
       if is_clear(model, cycle) { model.closed.add(cycle) }
       expect team.close(cycle).status() == if model.closed.has(cycle) { 200 } else { 409 }
@@ -235,14 +254,21 @@ fn take_step(team: Office, edit model: Model, edit rng: Rng) {
     5..=7 => if not model.proposals.is_empty() {
       answer_oldest(team, edit model, rng.below(4) != 0)
     }
-    else => load_next(team, edit model, edit rng)
+    else => load_next(team, edit model, theme, edit rng)
   }
 }
 
 // However tangled the history, two people can resolve all of it, and then nobody is waiting.
-fn finish(team: Office, edit model: Model, edit rng: Rng) {
+fn finish(team: Office, edit model: Model, theme: Theme, edit rng: Rng) {
   while cycles.any(cycle => not model.missing(cycle).is_empty()) {
-    checked(team, edit model, same => load_next(team, edit same, edit rng))
+    checked(team, edit model, same => load_next(team, edit same, theme, edit rng))
+  }
+
+  // With all of its batches in, a cycle's plan is raised and then put back.
+  cycle_in_doubt = pick(edit rng, cycles[1..])
+  count = model.bank_batches[cycle_in_doubt]
+  for planned in [count + 1, count] {
+    checked(team, edit model, same => replan(team, edit same, cycle_in_doubt, planned))
   }
 
   while model.unresolved().first() is some(subject) {
@@ -257,9 +283,8 @@ fn finish(team: Office, edit model: Model, edit rng: Rng) {
   expect team.approver.get("/customers/waiting").int_at("items.size") == 0
 }
 
-test "the rules hold through a random history" {
-  set_time_limit(5m)
-  var rng = random.new(u64(each(0..40)))
+fn play(theme: Theme, seed: Int) {
+  var rng = random.new(u64(seed))
   with_office(team => {
     var model = Model {}
     for cycle in cycles {
@@ -268,9 +293,19 @@ test "the rules hold through a random history" {
     }
 
     for _ in 0..30 {
-      checked(team, edit model, same => take_step(team, edit same, edit rng))
+      checked(team, edit model, same => take_step(team, edit same, theme, edit rng))
     }
 
-    finish(team, edit model, edit rng)
+    finish(team, edit model, theme, edit rng)
   })
+}
+
+test "the rules hold through a random history" {
+  set_time_limit(5m)
+  play(:anything, each(0..40))
+}
+
+test "the rules hold through a random history of refunds" {
+  set_time_limit(5m)
+  play(:refunds, each(0..20))
 }
