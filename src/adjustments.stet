@@ -82,8 +82,7 @@ fn approve(approver: Approver, edit tx: Tx, id: Int) -> AdjustmentView {
   proposal = find_proposal(edit tx, id)
   var loaded = storage.load(edit tx, [proposal.payment])
   incomplete = plans.incomplete(edit tx)
-  loaded.dossier(proposal.payment)
-      .approve(proposal.adjustment, approver.id, incomplete) catch refusal {
+  loaded.approve(proposal.payment, proposal.adjustment, approver.id, incomplete) catch refusal {
     fail refused(refusal)
   }
 

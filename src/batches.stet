@@ -9,6 +9,7 @@ import server/verbs { Verbs }
 import ./access { Engineer }
 import ./database { batch_rows }
 import ./lines { FileLine, Line, LogLine, Source, Totals }
+import ./loads { Loaded }
 import ./plans { BatchNumber, CycleNumber }
 import ./storage
 
@@ -91,10 +92,10 @@ fn find_batch(edit tx: Tx, label: Label) -> BatchRow? {
     """)
 }
 
-fn add_lines(edit tx: Tx, edit loaded: storage.Loaded, label: Label, arrived: [Line]) -> Totals {
+fn add_lines(edit tx: Tx, edit loaded: Loaded, label: Label, arrived: [Line]) -> Totals {
   var totals = Totals {}, added = List<Line>()
   for line in arrived {
-    novelty = loaded.dossier(line.payment()).add(label.cycle, line)
+    novelty = loaded.add(label.cycle, line)
     totals.count(line, novelty)
 
     // A repeat is kept if it ties its payment to another cycle, whose batches it then waits for.

@@ -19,13 +19,16 @@ pub type Ledger {
 
   // Its refunds never exceed it, and a payment that's reversed has none.
   claim @refunded == @refunds.values().sum() and 0 <= @refunded <= @amount
-  claim if @outcome is not :confirmed { @refunded == 0 }
+  claim if @outcome is not :confirmed { @refunded == 0 and @refunds.is_empty() }
 
 // Whether this keeps all that `earlier` had booked.
 pub spec fn Ledger.follows(self, earlier: Ledger) -> Bool {
   @amount == earlier.amount
     and (earlier.outcome is :undecided or @outcome == earlier.outcome)
     and @refunded >= earlier.refunded
+    and (every refund, booked in earlier.refunds {
+      @refunds.get(refund) is some(now) and now >= booked
+    })
 }
 
 pub fn Ledger.new(amount: Amount) -> Ledger { Ledger { amount } }

@@ -43,6 +43,14 @@ claim before access.take_turn(_) inside cycles.plan_cycle,
     and Tx.page never called
 }
 
+// Whichever route saves a payment, its row keeps the outcome that was just read, and its refunds
+// fit it and never fall.
+claim before storage.save_ledgers(_, saved, refunds) inside db.change {
+  last storage.load_ledgers returned stored
+    and (every row in saved { row.may_replace(stored) })
+    and (every row in refunds { row.may_replace(stored) })
+}
+
 fn add_routes(edit router: http.Router<Text>) {
   accounts.add_routes(edit router)
   cycles.add_routes(edit router)

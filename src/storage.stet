@@ -3,23 +3,12 @@ import sql { Row }
 import server/db { Tx }
 import ./database { adjustment_rows, payment_rows, refund_rows }
 import ./dossiers { Action, Adjustment, Dossier, State }
-import ./ledger { Ledger, Outcome }
-import ./lines { Amount, FileLine, Line, LogLine, Reference, Source }
+import ./ledger { Ledger }
+import ./lines { FileLine, Line, LogLine, Reference, Source }
+import ./loads { Loaded, PaymentRow, RefundRow }
 import ./open_items
 import ./plans
 
-// Both are by their payments' references.
-pub type Loaded {
-  pub dossiers: Map<Reference, Dossier> = Map(),
-  stored_ledgers: Map<Reference, Ledger> = Map(),
-}
-
-pub fn Loaded.dossier(edit self, payment: Reference) -> edit Dossier {
-  @dossiers.get_or_insert(payment, Dossier.new())
-}
-
-data PaymentRow is Row { reference: Reference, amount: Amount, outcome: Outcome, refunded: Int }
-data RefundRow is Row { payment: Reference, reference: Reference, booked: Amount }
 data LogRow is Row { cycle: Int, batch: Int, line: LogLine }
 data FileRow is Row { cycle: Int, source: Source, batch: Int, line: FileLine }
 pub data AdjustmentRow is Row { payment: Reference, state: State, adjustment: Adjustment }
@@ -29,53 +18,35 @@ pub fn load(edit tx: Tx, payments: [Reference]) -> Loaded { read_dossiers(edit t
 
 // For a query, which needs no turn.
 pub fn look_up(edit tx: Tx, payment: Reference) -> Dossier? {
-  var found = read_dossiers(edit tx, [payment])
-  found.dossiers.swap_remove(payment)
+  found = read_dossiers(edit tx, [payment])
+  found.dossiers.get(payment)
 }
 
 fn read_dossiers(edit tx: Tx, payments: [Reference]) -> Loaded {
-  var loaded = Loaded { stored_ledgers: load_ledgers(edit tx, payments) }
-  for payment, books in loaded.stored_ledgers { loaded.dossiers[payment] = Dossier.new(books) }
-
+  var loaded = Loaded.new(load_ledgers(edit tx, payments))
   logged = tx.all<LogRow>("select * from log_line where payment = any({payments}) order by arrival")
-  for row in logged {
-    _ = loaded.dossier(row.line.payment).add(row.cycle, :log(row.line))
-  }
+  for row in logged { _ = loaded.add(row.cycle, :log(row.line)) }
 
   filed =
     tx.all<FileRow>("select * from file_line where payment = any({payments}) order by arrival")
   for row in filed {
     line: Line = if row.source is :network { :network(row.line) } else { :bank(row.line) }
-    _ = loaded.dossier(row.line.payment).add(row.cycle, line)
+    _ = loaded.add(row.cycle, line)
   }
 
   adjustments = tx.all<AdjustmentRow>("""
     select * from {adjustment_rows()}
     where payment = any({payments}) and state <> 'withdrawn' order by id
     """)
-  for row in adjustments {
-    loaded.dossier(row.payment).remember(row.adjustment, row.state)
-  }
+  for row in adjustments { loaded.remember(row.payment, row.adjustment, row.state) }
 
   loaded
 }
 
 fn load_ledgers(edit tx: Tx, payments: [Reference]) -> Map<Reference, Ledger> {
-  var ledgers = Map<Reference, Ledger>()
-  for row in tx.all<PaymentRow>(
-    "select * from {payment_rows()} where reference = any({payments})"
-  ) {
-    var books = Ledger.new(row.amount)
-    books.decide(row.outcome)
-    ledgers[row.reference] = books
-  }
-
-  for row in tx.all<RefundRow>("select * from {refund_rows()} where payment = any({payments})") {
-    edit books = ledgers.get(row.payment) else panic("a foreign key gives a refund its payment")
-    books.book_refund(row.reference, row.booked)
-  }
-
-  ledgers
+  stored = tx.all<PaymentRow>("select * from {payment_rows()} where reference = any({payments})")
+  refunds = tx.all<RefundRow>("select * from {refund_rows()} where payment = any({payments})")
+  loads.ledgers_from(stored, refunds)
 }
 
 data ProposalRow is Row { payment: Reference, action: Action, lines_seen: Int, proposed_by: Int }
@@ -84,17 +55,16 @@ data ProposalRow is Row { payment: Reference, action: Action, lines_seen: Int, p
 // proposes goes under the name of `account`, whose request led to it.
 pub fn reconcile(edit tx: Tx, take loaded: Loaded, account: Int) {
   incomplete = plans.incomplete(edit tx)
-  var withdrawn = List<Int>(), proposals = List<ProposalRow>()
-  for payment, edit dossier in loaded.dossiers {
-    dossier.book_matches(incomplete)
-    withdrawn += dossier.withdraw_lapsed(incomplete)
+  withdrawn = loaded.catch_up(incomplete)
+  var proposals = List<ProposalRow>()
+  for payment, dossier in loaded.dossiers {
     if dossier.new_proposal(incomplete) is some(action) {
       lines_seen = dossier.payment.records.size()
       proposals.push(ProposalRow { payment, action, lines_seen, proposed_by: account })
     }
   }
 
-  save_ledgers(edit tx, loaded)
+  save_ledgers(edit tx, loaded.changed_payments(), loaded.changed_refunds())
   tx.execute("update {adjustment_rows()} set state = 'withdrawn' where id = any({withdrawn})")
   _ = tx.insert_all(adjustment_rows(), proposals)
   open_items.replace_for(edit tx, loaded.dossiers, incomplete)
@@ -131,26 +101,7 @@ pub fn reconcile_cycle(edit tx: Tx, cycle: Int, account: Int) {
   }
 }
 
-fn save_ledgers(edit tx: Tx, loaded: Loaded) {
-  var payments = List<PaymentRow>(), refunds = List<RefundRow>()
-  for payment, dossier in loaded.dossiers {
-    books = dossier.ledger else continue
-    stored = loaded.stored_ledgers.get(payment)
-    if stored == books { continue }
-    payments.push(PaymentRow {
-      reference: payment,
-      amount: books.amount,
-      outcome: books.outcome,
-      refunded: books.refunded,
-    })
-
-    for reference, booked in books.refunds {
-      if stored?.booked_for(reference) != booked {
-        refunds.push(RefundRow { payment, reference, booked })
-      }
-    }
-  }
-
+fn save_ledgers(edit tx: Tx, payments: [PaymentRow], refunds: [RefundRow]) {
   _ = tx.insert_all(
     payment_rows(),
     payments,
