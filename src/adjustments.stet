@@ -12,6 +12,7 @@ import ./access { Approver, Engineer }
 import ./database { Adjustments, adjustment_rows, payment_rows }
 import ./dossiers { Action, Refusal, State }
 import ./lines { Reference }
+import ./loads { Loaded }
 import ./plans
 import ./storage { AdjustmentRow }
 
@@ -78,6 +79,15 @@ fn propose(engineer: Engineer, edit tx: Tx, new: NewAdjustment) -> Created<Adjus
 }
 
 fn approve(approver: Approver, edit tx: Tx, id: Int) -> AdjustmentView {
+  // What an approval decides is saved only after the approval is.
+  claim before storage.save_ledgers(_, _, _) {
+    every Loaded.approve(_, _, adjustment, _, _) returned _ {
+      any save_answer(_, answered, state, _) returned _ {
+        answered == adjustment.id and state is :approved
+      }
+    }
+  }
+
   access.take_turn(edit tx)
   proposal = find_proposal(edit tx, id)
   var loaded = storage.load(edit tx, [proposal.payment])
@@ -86,7 +96,7 @@ fn approve(approver: Approver, edit tx: Tx, id: Int) -> AdjustmentView {
     fail refused(refusal)
   }
 
-  save_answer(edit tx, id, :approved, approver)
+  save_answer(edit tx, proposal.adjustment.id, :approved, approver)
   storage.reconcile(edit tx, loaded, approver.id)
   row.required(tx.find<AdjustmentView>(views(), id))
 }

@@ -3,7 +3,7 @@ import error
 import json { Json }
 import sha256
 import sql { Row }
-import server/db { Tx }
+import server/db { Db, Tx }
 import server/http
 import server/verbs { Verbs }
 import ./access { Engineer }
@@ -52,6 +52,11 @@ fn Batch.lines(self) -> List<Line> {
 data BatchRow is Row { label: Label, digest: List<u8>, totals: Totals, loaded_by: Int }
 
 fn load_batch(engineer: Engineer, edit tx: Tx, batch: Batch) -> http.Response {
+  // Nothing at all is written for a batch that's found to have been loaded before.
+  claim before Db.write() {
+    last find_batch(_, sought) returned none and sought == batch.label()
+  }
+
   label = batch.label()
   digest: List<u8> = copy sha256.sha256(json.encode(batch))[..]
 

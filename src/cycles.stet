@@ -162,10 +162,14 @@ fn close_cycle(engineer: Engineer, edit tx: Tx, number: CycleNumber) -> CycleVie
     fail error.conflict("Some payments or refunds are unresolved.", code: "blocked")
   }
 
+  mark_closed(edit tx, number, engineer)
+  closed = plans.find(edit tx, number)
+  cycle_view(edit tx, closed)
+}
+
+fn mark_closed(edit tx: Tx, number: Int, engineer: Engineer) {
   tx.execute("""
     update {cycle_rows()} set closed_at = now(), closed_by = {engineer.id}
     where number = {number} and closed_at is null
     """)
-  closed = plans.find(edit tx, number)
-  cycle_view(edit tx, closed)
 }

@@ -226,11 +226,13 @@ pub fn batch_rows() -> sql.Writable<Batches, sql.Everyone> { Batches.rows() }
 
 pub type Payments {}
 Payments is tables.Shared { name = "payment" }
-pub fn payment_rows() -> sql.Writable<Payments, sql.Everyone> { Payments.rows() }
+pub fn payment_rows() -> sql.Rows<Payments> { Payments.rows().read_only() }
+pub fn payments_to_save() -> sql.Writable<Payments, sql.Everyone> { Payments.rows() }
 
 pub type Refunds {}
 Refunds is tables.Shared { name = "refund" }
-pub fn refund_rows() -> sql.Writable<Refunds, sql.Everyone> { Refunds.rows() }
+pub fn refund_rows() -> sql.Rows<Refunds> { Refunds.rows().read_only() }
+pub fn refunds_to_save() -> sql.Writable<Refunds, sql.Everyone> { Refunds.rows() }
 
 pub type Adjustments {}
 Adjustments is tables.Shared { name = "adjustment" }

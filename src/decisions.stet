@@ -88,6 +88,20 @@ pub fn verdict(records: Records, is_complete: Bool) -> Verdict {
       })
   }
 
+  // It needs no second person only if the log says that it succeeded.
+  claim if result is :matched {
+    every logged in records.log { logged.status is :succeeded }
+  }
+
+  // It's reversed only if neither file moved money, or both charged for what the log says failed.
+  claim if result is :reverse {
+    (moved_nothing(records.network) and moved_nothing(records.bank)) or any logged in records.log {
+      logged.status is :failed
+        and (any line in records.network { settles(line, logged) })
+        and (any line in records.bank { settles(line, logged) })
+    }
+  }
+
   // A customer who was told that it succeeded never has it reversed by the table.
   claim if result is :reverse {
     every logged in records.log { logged.status is not :succeeded }
@@ -95,8 +109,8 @@ pub fn verdict(records: Records, is_complete: Bool) -> Verdict {
 
   // Nothing is set aside while a file shows money moving, or a customer is left without an answer.
   claim if result is :nothing_moved {
-    (every line in records.network { line.status is :declined })
-      and (every line in records.bank { line.status is :declined })
+    moved_nothing(records.network)
+      and moved_nothing(records.bank)
       and (every logged in records.log { logged.status is :failed })
   }
 
@@ -105,6 +119,10 @@ pub fn verdict(records: Records, is_complete: Bool) -> Verdict {
 
 spec fn settles(line: FileLine, logged: LogLine) -> Bool {
   line.status is :settled and line.amount == logged.amount
+}
+
+spec fn moved_nothing(filed: Set<FileLine>) -> Bool {
+  every line in filed { line.status is :declined }
 }
 
 pub data TableRow is Json { evidence: Evidence, verdict: Verdict }

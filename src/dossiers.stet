@@ -101,6 +101,8 @@ pub fn Dossier.add(edit self, cycle: Int, line: Line) -> Novelty {
 }
 
 pub fn Dossier.item_names(self) -> List<Reference?> {
+  claim result.has(none) and every name, _ in @refunds { result.has(name) }
+
   var names: List<Reference?> = [none]
   for name, _ in @refunds { names.push(name) }
   names

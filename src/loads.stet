@@ -1,6 +1,7 @@
 // The dossiers that one change has loaded, and the rows that it has to save for them. Nothing here
 // reads or saves. It's a module of its own so that a route can't swap a dossier for another.
 import sql { Row }
+import ./decisions
 import ./dossiers { Adjustment, Dossier, State }
 import ./ledger { Ledger, Outcome }
 import ./lines { Amount, Line, Novelty, Reference }
@@ -20,8 +21,24 @@ pub unique type Loaded {
 
   claim every method { identical(@stored, old @stored) }
 
+  // Without an approval, all that can happen to a payment is that a match confirms it.
+  claim every method except [approve] {
+    every payment, dossier in @dossiers {
+      dossier.outcome() == (old self).outcome_of(payment)
+        or (dossier.outcome() is :confirmed
+          and decisions.verdict(dossier.payment.records, false) is :matched)
+    }
+  }
+
+spec fn Loaded.outcome_of(self, payment: Reference) -> Outcome {
+  if @dossiers.get(payment) is some(dossier) { dossier.outcome() } else { :undecided }
+}
+
 pub fn Loaded.new(take stored: Map<Reference, Ledger>) -> Loaded {
   claim identical(result.stored, stored)
+  claim every payment, dossier in result.dossiers {
+    stored.get(payment) is some(books) and dossier.outcome() == books.outcome
+  }
 
   var opened = Map<Reference, Dossier>()
   for payment, books in stored { opened[payment] = Dossier.new(books) }
@@ -44,6 +61,15 @@ pub fn Loaded.approve(
   approver: Int,
   incomplete: Set<Int>,
 ) {
+  // It goes through the dossier's own checks, and decides no other payment.
+  claim if succeeds {
+    Dossier.approve(_, adjustment, approver, incomplete) returned _
+  }
+
+  claim every other: Reference {
+    other == payment or @outcome_of(other) == (old self).outcome_of(other)
+  }
+
   edit dossier = @dossiers.get(payment) else panic("a payment has lines before it has adjustments")
   dossier.approve(adjustment, approver, incomplete)
 }

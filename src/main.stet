@@ -15,7 +15,11 @@ import ./adjustments
 import ./batches
 import ./cycles
 import ./database
+import ./dossiers { Dossier }
+import ./loads { Loaded }
+import ./open_items
 import ./payments
+import ./plans
 import ./storage
 import ./waiting
 
@@ -49,6 +53,40 @@ claim before storage.save_ledgers(_, saved, refunds) inside db.change {
   last storage.load_ledgers returned stored
     and (every row in saved { row.may_replace(stored) })
     and (every row in refunds { row.may_replace(stored) })
+}
+
+// Nothing else writes those two tables.
+claim never uses database.payments_to_save except [storage.save_ledgers]
+claim never uses database.refunds_to_save except [storage.save_ledgers]
+
+// An adjustment is saved as approved only once its dossier has accepted that approver.
+claim before adjustments.save_answer(_, id, state, approver) inside db.change {
+  if state is :approved {
+    last Loaded.approve(_, _, adjustment, account, _) returned _
+      and adjustment.id == id
+      and account == approver.id
+  }
+}
+
+// Only that route approves anything, and it has a claim of its own.
+claim never uses Loaded.approve except [adjustments.approve]
+
+// Approvals and the table's proposals go by the batches that this change last found missing.
+claim before Loaded.approve(_, _, _, _, incomplete) inside db.change { is_current(incomplete) }
+claim before Dossier.new_proposal(_, incomplete) inside db.change { is_current(incomplete) }
+claim before open_items.replace_for(_, _, incomplete) inside db.change { is_current(incomplete) }
+
+spec fn is_current(incomplete: Set<Int>) -> Bool {
+  last plans.incomplete returned found and identical(found, incomplete)
+}
+
+// A cycle is closed only after it was found to have all of its batches, and no blocker.
+claim before cycles.mark_closed(_, number, _) inside db.change {
+  last plans.find(_, number) returned cycle
+    and cycle.is_complete()
+    and last cycles.count_blockers(_, counted) returned counts
+    and counted.number == cycle.number
+    and counts.is_empty()
 }
 
 fn add_routes(edit router: http.Router<Text>) {

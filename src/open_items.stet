@@ -2,7 +2,7 @@
 // the dossiers whenever one changes, so that reports needn't read any lines.
 import sql { Row }
 import server/db { Tx }
-import ./dossiers { Dossier, Issue }
+import ./dossiers { Dossier, Issue, Item }
 import ./lines { Reference }
 import ./waiting
 
@@ -18,8 +18,24 @@ data OpenItem is Row {
 }
 
 fn open_items(payment: Reference, dossier: Dossier, incomplete: Set<Int>) -> List<OpenItem> {
+  // Whatever is unresolved gets a row, which blocks every cycle that mentions it.
+  claim if dossier.issue(none, incomplete) is not none {
+    lists(result, payment, none, dossier.payment)
+  }
+
+  claim every name, item in dossier.refunds {
+    if dossier.issue(name, incomplete) is not none { lists(result, payment, name, item) }
+  }
+
   var found = List<OpenItem>()
-  for refund in dossier.item_names() {
+  names = dossier.item_names()
+  for at, refund in names {
+    invariant every name in names[..at] {
+      if dossier.issue(name, incomplete) is not none and dossier.item(name) is some(done) {
+        lists(found, payment, name, done)
+      }
+    }
+
     issue = dossier.issue(refund, incomplete) else continue
     item = dossier.item(refund) else panic("each name has an item")
     logged = item.records.first_logged()
@@ -36,6 +52,12 @@ fn open_items(payment: Reference, dossier: Dossier, incomplete: Set<Int>) -> Lis
   }
 
   found
+}
+
+spec fn lists(rows: [OpenItem], payment: Reference, refund: Reference?, item: Item) -> Bool {
+  any row in rows {
+    row.payment == payment and row.refund == refund and row.cycles == item.records.cycles.keys()
+  }
 }
 
 pub fn replace_for(edit tx: Tx, changed: Map<Reference, Dossier>, incomplete: Set<Int>) {

@@ -80,6 +80,14 @@ pub fn find(edit tx: Tx, number: Int) -> Cycle {
 
 // The numbers of the cycles that still lack a batch.
 pub fn incomplete(edit tx: Tx) -> Set<Int> {
+  claim if succeeds {
+    last Tx.all<Cycle> returned found
+      and (every cycle in found { cycle.is_complete() or result.has(cycle.number) })
+      and (every number in result {
+        any cycle in found { cycle.number == number and not cycle.is_complete() }
+      })
+  }
+
   found = tx.all<Cycle>("select * from {cycles()} as found where closed_at is null")
   Set.of(found.filter(cycle => not cycle.is_complete()).map(cycle => cycle.number))
 }

@@ -103,12 +103,12 @@ pub fn reconcile_cycle(edit tx: Tx, cycle: Int, account: Int) {
 
 fn save_ledgers(edit tx: Tx, payments: [PaymentRow], refunds: [RefundRow]) {
   _ = tx.insert_all(
-    payment_rows(),
+    database.payments_to_save(),
     payments,
     "(reference) do update set outcome = excluded.outcome, refunded = excluded.refunded",
   )
   _ = tx.insert_all(
-    refund_rows(),
+    database.refunds_to_save(),
     refunds,
     "(payment, reference) do update set booked = excluded.booked",
   )
