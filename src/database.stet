@@ -210,6 +210,12 @@ pub Migrations is db.Schema {
       "create_to_reconcile",
       "create table to_reconcile (position bigint primary key, payment text not null)",
     ),
+
+    // The rules above look at updates, so these stop a delete or an insert from getting round them.
+    db_rules.on_delete("payment_is_kept", "payment", "false"),
+    db_rules.on_delete("adjustment_is_kept", "adjustment", "false"),
+    db_rules.on_delete("batch_is_kept", "batch", "false"),
+    db_rules.on_insert("cycle_starts_open", "cycle", "new.closed_at is null"),
   ]
 
   plain = tables.plain(["write_turn", "log_line", "file_line", "open_item", "to_reconcile"])

@@ -52,9 +52,27 @@ test "the database refuses writes that would break a rule" {
     expect is_refused("update cycle set closed_at = null where number = 1")
     expect is_refused("update cycle set closed_at = now() where number = 2")
     expect is_refused("update cycle set closed_at = now() where number = 3")
+
+    expect is_refused("delete from payment where reference = 'p2'")
+    expect is_refused("delete from adjustment where payment = 'p2'")
+    expect is_refused("delete from batch where cycle = 1 and source = 'bank'")
+    expect is_refused("insert into cycle values (4, 1, 1, 1, 2, now(), 2)")
+
+    expect not is_refused("insert into cycle values (4, 1, 1, 1, 2)")
     expect not is_refused(
       "update adjustment set state = 'rejected', answered_by = 3 where payment = 'p3'"
     )
     expect not is_refused("update cycle set bank_batches = 2 where number = 3")
+  })
+}
+
+test "an engineer who is made an approver by hand still can't approve their own proposal" {
+  with_office(team => {
+    team.load_cycle([logged("p1", "timed_out")], [], [])
+    id = team.proposal_for("p1")
+    expect not is_refused("update account set role = 'approver' where id = 2")
+    expect team.engineer.post("/adjustments/{id}/approve", "").text_at("code") == "own_proposal"
+    expect team.state_of("p1") == "undecided awaiting_approval"
+    expect team.approve(id).status() == 200
   })
 }
