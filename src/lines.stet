@@ -124,6 +124,11 @@ pub fn Totals.count(edit self, line: Line, novelty: Novelty) {
     self == Totals { ..old self, repeated_lines: @repeated_lines }
   }
 
+  claim if novelty is :new {
+    @new_lines == old @new_lines + 1
+      and @paid + @refunded == old @paid + old @refunded + line.moved()
+  }
+
   if novelty is not :new {
     @repeated_lines += 1
     return

@@ -135,6 +135,16 @@ pub fn Loaded.changed_payments(self) -> List<PaymentRow> {
 pub fn Loaded.changed_refunds(self) -> List<RefundRow> {
   claim every row in result { row.may_replace(@stored) }
 
+  // Each refund that has had more booked is saved as it now is.
+  claim every payment, dossier in @dossiers {
+    if dossier.ledger is some(books) {
+      every reference, booked in books.refunds {
+        @stored.get(payment)?.booked_for(reference) == Int(booked)
+          or result.has(RefundRow { payment, reference, booked })
+      }
+    }
+  }
+
   var rows = List<RefundRow>()
   for payment, dossier in @dossiers {
     books = dossier.ledger else continue
