@@ -2,7 +2,7 @@
 import keys { KeyChecks }
 import tasks
 import server/scenarios { Reply, wait }
-import ./office { filed, logged, with_office }
+import ./office { Office, filed, logged, with_office }
 
 with scenarios
 with Keys, KeyChecks = office.test_keys()
@@ -121,5 +121,45 @@ test "a close, a change of plan and an approval that race end as if they came on
     expect (statuses, team.state_of("p1"), is_closed) is ((200, 200, 409), "reversed", true)
       | ((200, 409, 204), "reversed", false)
       | ((409, 409, 204), "undecided awaiting_batches", false)
+  })
+}
+
+// Runs `meanwhile` while one write has the turn for 20 s, and more are waiting behind it than the
+// server has connections. Returns the statuses of those that waited.
+fn behind_slow_write(
+  team: Office,
+  write: concurrent fn(Int) -> Reply,
+  meanwhile: concurrent fn(),
+) -> List<Int> {
+  (_, statuses, _) = simulate(
+    replay: "slow(Db.commit, 1, 20s)",
+    () => tasks.all(
+      () => team.plan(9).status(),
+      () => tasks.map_index(20, i => after(1s, () => write(i))),
+      () => {
+        wait(2s)
+        meanwhile()
+      },
+    ),
+  )
+
+  statuses
+}
+
+fn expect_prompt(status: Int, request: fn() -> Reply) {
+  began = Clock.monotonic()
+  expect request().status() == status
+  expect Clock.monotonic() - began < 1s
+}
+
+test "a cycle can be read while many batches wait their turn" {
+  with_office(team => {
+    _ = team.plan(1, bank: 20)
+    statuses = behind_slow_write(
+      team,
+      i => team.load("bank", [], number: i + 1),
+      () => expect_prompt(200, () => team.approver.get("/cycles/1")),
+    )
+    expect statuses.all(status => status == 201)
   })
 }
