@@ -2,7 +2,7 @@
 import keys { KeyChecks }
 import tasks
 import server/scenarios { Reply, wait }
-import ./office { Office, filed, logged, with_office }
+import ./office { Office, add_account, admin, filed, logged, with_office }
 
 with scenarios
 with Keys, KeyChecks = office.test_keys()
@@ -161,5 +161,43 @@ test "a cycle can be read while many batches wait their turn" {
       () => expect_prompt(200, () => team.approver.get("/cycles/1")),
     )
     expect statuses.all(status => status == 201)
+  })
+}
+
+test "whichever writes are waiting their turn, nothing that needs no turn waits for them" {
+  set_time_limit(5m)
+  kind = each("plan", "batch", "propose", "approve", "reject", "close")
+  with_office(team => {
+    team.load_cycle([logged("p1", "timed_out"), logged("p2", "succeeded")], [], [])
+    team.load_cycle([], [], [], cycle: 2)
+    id = team.proposal_for("p1")
+    _ = add_account("cy", "engineer")
+
+    statuses = behind_slow_write(
+      team,
+      _ => match kind {
+        "plan" => team.plan(3)
+        "batch" => team.load("bank", [], cycle: 9)
+        "propose" => team.propose("p2", "reverse")
+        "approve" => team.approve(id)
+        "reject" => team.reject(id)
+        else => team.close(2)
+      },
+      () => {
+        for path in office.reports { expect_prompt(200, () => team.approver.get(path)) }
+        expect_prompt(201, () => admin().post("/accounts/4/token", ""))
+      },
+    )
+
+    // Each of them gets its turn in the end, and all but the first find the work done.
+    (first, rest) = match kind {
+      "plan" => (204, 204)
+      "batch" => (201, 200)
+      "propose" => (201, 409)
+      "approve" | "reject" => (200, 409)
+      else => (200, 200)
+    }
+
+    expect statuses.sorted() == List.filled_by(20, i => if i == 0 { first } else { rest }).sorted()
   })
 }

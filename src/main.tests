@@ -31,10 +31,7 @@ test "only an engineer plans a cycle" {
 test "a stranger can read nothing, and only an engineer proposes" {
   with_office(team => {
     team.load_cycle([logged("p1", "succeeded")], [], [])
-    for path in [
-      "/cycles", "/cycles/1", "/cycles/1/blockers", "/payments/p1", "/adjustments",
-      "/customers/waiting", "/decision-table",
-    ] {
+    for path in office.reports {
       expect anonymous().get(path).status() == 401 and admin().get(path).status() == 200
     }
 
