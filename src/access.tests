@@ -201,3 +201,23 @@ test "whichever writes are waiting their turn, nothing that needs no turn waits 
     expect statuses.sorted() == List.filled_by(20, i => if i == 0 { first } else { rest }).sorted()
   })
 }
+
+test "behind long writes, batches wait as long as it takes, and an approval can be sent again" {
+  with_office(team => {
+    team.load_cycle([logged("p1", "timed_out")], [], [])
+    _ = team.plan(2, bank: 20)
+    id = team.proposal_for("p1")
+    slow_commits = "slow(Db.commit, 1, 25s), slow(Db.commit, 2, 25s)"
+    (plans, batches, approvals) = simulate(
+      replay: slow_commits,
+      () => tasks.all(
+        () => tasks.map_index(2, i => team.plan(8 + i).status()),
+        () => tasks.map_index(20, i => after(1s, () => team.load("bank", [], 2, i + 1))),
+        () => tasks.map_index(20, _ => after(1s, () => team.approve(id))),
+      ),
+    )
+
+    expect plans == [204, 204] and batches == List.filled(20, 201)
+    expect approvals == List.filled(20, 503) and team.approve(id).status() == 200
+  })
+}

@@ -11,13 +11,23 @@ import ./database { batch_rows }
 import ./lines { FileLine, Line, LogLine, Source, Totals }
 import ./loads { Loaded }
 import ./plans { BatchNumber, CycleNumber }
+import ./queues
 import ./storage
 
 pub fn add_routes(edit router: http.Router<Text>) {
   router.with(http.Options { max_body: 16 << 20, time_limit: storage.cycle_time_limit }, group => {
-    // A batch's number already makes a retry safe.
-    group.change("POST /batches", load_batch, key: :ignored)
+    // A batch's number makes a retry safe, so it needs no idempotency key.
+    group.write("POST /batches", receive_batch)
   })
+}
+
+// The claims in main.stet are about `db.change`, so use that, though there is no note to record.
+fn receive_batch(engineer: Engineer, batch: Batch) -> http.Response {
+  queues.wait_in(:batches, () => db.change(tx => {
+    reply = load_batch(engineer, edit tx, batch)
+    tx.record(())
+    reply
+  }))
 }
 
 const max_lines = 10_000

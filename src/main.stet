@@ -20,6 +20,7 @@ import ./loads { Loaded }
 import ./open_items
 import ./payments
 import ./plans
+import ./queues
 import ./storage
 import ./waiting
 
@@ -110,7 +111,7 @@ pub fn main() {
   }
 
   // A full batch, or a payment with thousands of refunds, can take more than the default CPU time.
-  http_config = http.Config { max_body: 65_536, cpu: 5s, staff_role: Int(Role.admin) }
+  http_config = http.Config { max_body: queues.max_body, cpu: 5s, staff_role: Int(Role.admin) }
 
   // Check the settings first, since a migration can't be undone.
   http_config.validate(host)
@@ -132,6 +133,7 @@ pub fn main() {
         request => access.sign_in(request, admin_token),
         http.json_errors,
         add_routes,
+        order: queues.ChangesWait {},
       )
     }
   })
