@@ -108,14 +108,29 @@ def many_refunds(engineer, approver):
     assert blockers(approver, 2) == {"exceeds_payment": 1}
 
 
+def longest(name):
+    return name.rjust(100, "\U0001F4B3")
+
+
 def longest_names(engineer, approver):
     plan(engineer, 3, 1000, 1000, 1000)
-    names = [f"{n:05}".rjust(100, "\U0001F4B3") for n in range(LINES + 1)]
+    names = [longest(f"{n:05}") for n in range(LINES + 1)]
     lines = [line("log", name, name, MOST, refund=name) for name in names]
     batch = dict(source="log", cycle=3, number=1000)
     assert call(engineer, "POST", "/batches", dict(batch, lines=lines))[0] == 400
     assert ok(engineer, "POST", "/batches", dict(batch, lines=lines[1:]))["new_lines"] == LINES
     assert len(ok(approver, "GET", "/cycles/3/blockers")["items"]) == 1000
+
+
+def refunded_again_and_again(engineer, approver):
+    """Each batch has one more refund for each of the same payments."""
+    plan(engineer, 4, 5, 1, 1)
+    for number in range(1, 6):
+        lines = [line("log", longest(f"again{n}"), longest("c"), 1, refund=longest(f"r{number}")) for n in range(LINES)]
+        totals = ok(engineer, "POST", "/batches", dict(source="log", cycle=4, number=number, lines=lines))
+        assert totals == dict(new_lines=LINES, repeated_lines=0, paid=0, refunded=LINES), totals
+
+    assert blockers(approver, 4) == {"awaiting_batches": 5 * LINES}
 
 
 def main():
@@ -128,7 +143,7 @@ def main():
             wait_until_up(copy)
 
         people = add_account("engineer"), add_account("approver")
-        for case in [many_payments, many_refunds, longest_names]:
+        for case in [many_payments, many_refunds, longest_names, refunded_again_and_again]:
             began = time.monotonic()
             case(*people)
             print(f"{case.__name__}: {time.monotonic() - began:.1f} s", flush=True)
