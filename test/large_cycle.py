@@ -133,6 +133,46 @@ def refunded_again_and_again(engineer, approver):
     assert blockers(approver, 4) == {"awaiting_batches": 5 * LINES}
 
 
+def too_many_lines_to_hold(engineer, approver):
+    """Each change that goes over many payments, when their stored lines don't all fit in memory."""
+    count = 2500
+    for cycle, source, each, is_own_refund, issue in [
+        (5, "log", 32, True, "payment_not_confirmed"),  # many refunds
+        (6, "bank", 64, False, "not_in_log"),           # one refund in many pieces
+    ]:
+        stored = count * each // LINES
+        open_items = count * (each + 1) if is_own_refund else count
+
+        def about(n, k):
+            refund = longest(f"r{k}" if is_own_refund else "r")
+            return line(source, longest(f"{cycle}-{n}"), longest(f"{k}"), 1, refund=refund)
+
+        def load(sender, number, lines):
+            return ok(engineer, "POST", "/batches", dict(source=sender, cycle=cycle, number=number, lines=lines))
+
+        def expect_batches(extra):
+            counts = {"log": 1, "network": 1, "bank": 1, source: stored + 1 + extra}
+            plan(engineer, cycle, **counts)
+
+        expect_batches(0)
+        lines = [about(n, k) for n in range(count) for k in range(each)]
+        for at in range(stored):
+            load(source, at + 1, lines[at * LINES:(at + 1) * LINES])
+
+        # A late batch names every payment twice, with a line that it has and one that's new.
+        late = [about(n, k) for k in [0, each] for n in range(count)]
+        assert load(source, stored + 1, late) == dict(new_lines=count, repeated_lines=count, paid=0, refunded=count)
+        assert ok(approver, "GET", f"/cycles/{cycle}")[source]["totals"]["refunded"] == count * (each + 1)
+
+        for other in {"log", "network", "bank"} - {source}:
+            load(other, 1, [])
+        assert blockers(approver, cycle) == {issue: open_items}
+        expect_batches(1)
+        assert blockers(approver, cycle) == {"awaiting_batches": open_items}
+        expect_batches(0)
+        assert blockers(approver, cycle) == {issue: open_items}
+
+
 def main():
     servers = []
     try:
@@ -143,7 +183,7 @@ def main():
             wait_until_up(copy)
 
         people = add_account("engineer"), add_account("approver")
-        for case in [many_payments, many_refunds, longest_names, refunded_again_and_again]:
+        for case in [many_payments, many_refunds, longest_names, refunded_again_and_again, too_many_lines_to_hold]:
             began = time.monotonic()
             case(*people)
             print(f"{case.__name__}: {time.monotonic() - began:.1f} s", flush=True)
