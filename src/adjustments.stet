@@ -11,6 +11,7 @@ import server/verbs { Verbs }
 import ./access { Approver, Engineer }
 import ./database { Adjustments, adjustment_rows, payment_rows }
 import ./dossiers { Action, Refusal, State }
+import ./groups { Group }
 import ./lines { Reference }
 import ./loads { Loaded }
 import ./plans
@@ -63,7 +64,7 @@ data NewAdjustment is Json { payment: Reference, refund: Reference?, action: Act
 // For what the decision table leaves to people.
 fn propose(engineer: Engineer, edit tx: Tx, new: NewAdjustment) -> Created<AdjustmentView> {
   access.take_turn(edit tx)
-  loaded = storage.load(edit tx, [new.payment])
+  loaded = storage.load(edit tx, Group.of_one(new.payment))
   dossier = error.found(loaded.dossiers.get(new.payment))
   incomplete = plans.incomplete(edit tx)
   lines_seen = dossier.check_proposal(new.refund, new.action, incomplete) catch refusal {
@@ -90,7 +91,7 @@ fn approve(approver: Approver, edit tx: Tx, id: Int) -> AdjustmentView {
 
   access.take_turn(edit tx)
   proposal = find_proposal(edit tx, id)
-  var loaded = storage.load(edit tx, [proposal.payment])
+  var loaded = storage.load(edit tx, Group.of_one(proposal.payment))
   incomplete = plans.incomplete(edit tx)
   loaded.approve(proposal.payment, proposal.adjustment, approver.id, incomplete) catch refusal {
     fail refused(refusal)
@@ -105,7 +106,7 @@ fn reject(approver: Approver, edit tx: Tx, id: Int) -> AdjustmentView {
   access.take_turn(edit tx)
   proposal = find_proposal(edit tx, id)
   save_answer(edit tx, id, :rejected, approver)
-  loaded = storage.load(edit tx, [proposal.payment])
+  loaded = storage.load(edit tx, Group.of_one(proposal.payment))
   storage.reconcile(edit tx, loaded, approver.id)
   row.required(tx.find<AdjustmentView>(views(), id))
 }

@@ -88,11 +88,19 @@ fn load_batch(engineer: Engineer, edit tx: Tx, batch: Batch) -> http.Response {
     fail error.conflict("The cycle's plan has no such batch.", code: "unplanned_batch")
   }
 
-  arrived = batch.lines()
-  var loaded = storage.load(edit tx, arrived.map(line => line.payment()))
-  totals = add_lines(edit tx, edit loaded, label, arrived)
+  // Its row comes first, so that the batch isn't missing when its own payments are reconciled.
+  var totals = Totals {}
   _ = tx.insert_all(batch_rows(), [BatchRow { label, digest, totals, loaded_by: engineer.id }])
-  storage.reconcile(edit tx, loaded, engineer.id)
+
+  arrived = batch.lines()
+  for group in storage.in_groups(edit tx, arrived.map(line => line.payment())) {
+    var loaded = storage.load(edit tx, group)
+    own_lines = arrived.filter(line => group.payments.has(line.payment()))
+    add_lines(edit tx, edit loaded, edit totals, label, own_lines)
+    storage.reconcile(edit tx, loaded, engineer.id)
+  }
+
+  save_totals(edit tx, label, totals)
   if plans.find(edit tx, label.cycle).is_complete() {
     storage.reconcile_cycle(edit tx, label.cycle, engineer.id)
   }
@@ -107,8 +115,17 @@ fn find_batch(edit tx: Tx, label: Label) -> BatchRow? {
     """)
 }
 
-fn add_lines(edit tx: Tx, edit loaded: Loaded, label: Label, arrived: [Line]) -> Totals {
-  var totals = Totals {}, added = List<Line>()
+fn save_totals(edit tx: Tx, label: Label, totals: Totals) {
+  tx.must_change("""
+    update {batch_rows()} set
+      new_lines = {totals.new_lines}, repeated_lines = {totals.repeated_lines},
+      paid = {totals.paid}, refunded = {totals.refunded}
+    where cycle = {label.cycle} and source = {label.source} and number = {label.number}
+    """)
+}
+
+fn add_lines(edit tx: Tx, edit loaded: Loaded, edit totals: Totals, label: Label, arrived: [Line]) {
+  var added = List<Line>()
   for line in arrived {
     novelty = loaded.add(label.cycle, line)
     totals.count(line, novelty)
@@ -118,5 +135,4 @@ fn add_lines(edit tx: Tx, edit loaded: Loaded, label: Label, arrived: [Line]) ->
   }
 
   storage.save_lines(edit tx, label.cycle, label.number, added)
-  totals
 }

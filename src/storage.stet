@@ -3,6 +3,7 @@ import sql { Row }
 import server/db { Tx }
 import ./database { adjustment_rows, payment_rows, refund_rows }
 import ./dossiers { Action, Adjustment, Dossier, State }
+import ./groups { Group }
 import ./ledger { Ledger }
 import ./lines { FileLine, Line, LogLine, Reference, Source }
 import ./loads { Loaded, PaymentRow, RefundRow }
@@ -13,8 +14,23 @@ data LogRow is Row { cycle: Int, batch: Int, line: LogLine }
 data FileRow is Row { cycle: Int, source: Source, batch: Int, line: FileLine }
 pub data AdjustmentRow is Row { payment: Reference, state: State, adjustment: Adjustment }
 
+// With the longest names, this many fit in a request's memory beside a full batch.
+const lines_at_once = 20_000
+
+data LineCount is Row { payment: Reference, count: Size }
+
+pub fn in_groups(edit tx: Tx, payments: [Reference]) -> List<Group> {
+  counts = tx.all<LineCount>("""
+    select payment, count(*) as count from (
+      select payment from log_line where payment = any({payments})
+      union all select payment from file_line where payment = any({payments})) as line
+    group by payment
+    """)
+  groups.split(Set.of(payments), Map.of(counts, row => (row.payment, row.count)), lines_at_once)
+}
+
 // For a change, which has to have taken its turn. Leaves out a payment that no line has named.
-pub fn load(edit tx: Tx, payments: [Reference]) -> Loaded { read_dossiers(edit tx, payments) }
+pub fn load(edit tx: Tx, group: Group) -> Loaded { read_dossiers(edit tx, group.payments.keys()) }
 
 // For a query, which needs no turn.
 pub fn look_up(edit tx: Tx, payment: Reference) -> Dossier? {
@@ -96,8 +112,10 @@ pub fn reconcile_cycle(edit tx: Tx, cycle: Int, account: Int) {
       delete from to_reconcile where position > {done} and position <= {done + payments_at_once}
       returning payment
       """)
-    loaded = load(edit tx, payments)
-    reconcile(edit tx, loaded, account)
+    for group in in_groups(edit tx, payments) {
+      loaded = load(edit tx, group)
+      reconcile(edit tx, loaded, account)
+    }
   }
 }
 
