@@ -1,6 +1,6 @@
 import keys { KeyChecks }
-import server/scenarios
-import ./office { filed, logged, with_office }
+import server/scenarios { Reply }
+import ./office { Office, filed, logged, with_office }
 
 with scenarios
 with Keys, KeyChecks = office.test_keys()
@@ -54,5 +54,21 @@ test "a payment waits for a side that settles in a later cycle" {
     // A second charge doesn't undo that, but somebody has to look at it.
     team.load_cycle([], [], [filed("p1", "settled", id: "2")], cycle: 3)
     expect team.state_of("p1") == "confirmed contradicts_outcome"
+  })
+}
+
+// Asks by the path, or by the query if the server won't take that path.
+fn look_up(team: Office, payment: Str) -> Reply {
+  by_path = team.approver.get("/payments/{payment.percent_encode()}")
+  if by_path.status() != 400 { return by_path }
+  team.approver.get("/payments?reference={payment.percent_encode()}")
+}
+
+test "a payment whose name kept the end of a file's line can be looked up" {
+  with_office(team => {
+    team.load_cycle([], [], [filed("p1\r", "settled")])
+    expect team.blockers_of(1) == "p1\r not_in_log"
+    shown = look_up(team, "p1\r")
+    expect shown.status() == 200 and shown.int_at("records.bank.0.amount") == 1000
   })
 }
