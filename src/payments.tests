@@ -1,4 +1,5 @@
 import keys { KeyChecks }
+import random
 import server/scenarios { Reply }
 import ./office { Office, filed, logged, with_office }
 
@@ -70,5 +71,46 @@ test "a payment whose name kept the end of a file's line can be looked up" {
     expect team.blockers_of(1) == "p1\r not_in_log"
     shown = look_up(team, "p1\r")
     expect shown.status() == 200 and shown.int_at("records.bank.0.amount") == 1000
+  })
+}
+
+// Whatever has a meaning in a path, a query, JSON or a Postgres array. No batch may have a NUL.
+const awkward: List<Text> = [
+  "a",
+  ".",
+  "..",
+  "/",
+  "\\",
+  "%",
+  "%2F",
+  "?",
+  "#",
+  "&",
+  "+",
+  " ",
+  "\t",
+  "\n",
+  "\u{7f}",
+  "\"",
+  "\{",
+  ",",
+  "NULL",
+  "é",
+]
+
+test "any payment that a batch can name can be looked up and resolved" {
+  var rng = random.new(u64(each(0..5)))
+  drawn = List.filled_by(20, _ => List.filled_by(3, _ => awkward[rng.below(awkward.size)]).join(""))
+  names = Set.of(awkward + drawn).keys()
+  with_office(team => {
+    team.load_cycle(names.map(name => logged(name, "timed_out")), [], [])
+    for name in names {
+      expect team.approve(team.proposal_for(name.percent_encode())).text_at("payment") == name
+      shown = look_up(team, name)
+      expect shown.status() == 200
+      expect shown.text_at("payment") == name and shown.text_at("outcome") == "reversed"
+    }
+
+    expect team.close(1).status() == 200
   })
 }
