@@ -43,8 +43,8 @@ pub fn with_office(scene: fn(Office)) {
 
 // A path for each route that only reads, given a cycle 1 and a payment "p1".
 pub const reports: List<Text> = [
-  "/cycles", "/cycles/1", "/cycles/1/blockers", "/payments/p1", "/adjustments",
-  "/customers/waiting", "/decision-table",
+  "/cycles", "/cycles/1", "/cycles/1/blockers", "/payments/p1", "/payments?reference=p1",
+  "/adjustments", "/customers/waiting", "/decision-table",
 ]
 
 pub fn plan_body(log: Int = 1, network: Int = 1, bank: Int = 1) -> Text {

@@ -7,14 +7,17 @@ import server/verbs { Verbs }
 import ./decisions { Evidence, Verdict }
 import ./dossiers { Dossier, Issue }
 import ./ledger { Outcome }
-import ./lines { FileLine, LogLine, Records }
+import ./lines { FileLine, LogLine, Records, Reference }
 import ./plans
 import ./refunds
 import ./storage
 
 pub fn add_routes(edit router: http.Router<Text>) {
   router.read("GET /decision-table", (_: SignedIn<Text>) => decisions.whole_table())
-  router.query("GET /payments/:reference*", show_payment)
+  router.query("GET /payments/:reference*", show_by_path)
+
+  // A reference can be any text, but a path can't have a control character or a segment like "..".
+  router.query("GET /payments", show_by_query)
 }
 
 data RecordsView {
@@ -67,8 +70,17 @@ data PaymentView is Json {
   refunds: List<RefundView>,
 }
 
-fn show_payment(_: SignedIn<Text>, edit tx: Tx, reference: http.WithSlashes) -> PaymentView {
-  payment = error.found(lines.Reference.of(reference.text))
+fn show_by_path(_: SignedIn<Text>, edit tx: Tx, reference: http.WithSlashes) -> PaymentView {
+  payment_view(edit tx, error.found(Reference.of(reference.text)))
+}
+
+data Sought is http.Query { reference: Reference }
+
+fn show_by_query(_: SignedIn<Text>, edit tx: Tx, sought: Sought) -> PaymentView {
+  payment_view(edit tx, sought.reference)
+}
+
+fn payment_view(edit tx: Tx, payment: Reference) -> PaymentView {
   dossier = error.found(storage.look_up(edit tx, payment))
   incomplete = plans.incomplete(edit tx)
   evidence = decisions.evidence(dossier.payment.records, dossier.payment.is_complete(incomplete))
