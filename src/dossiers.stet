@@ -96,6 +96,11 @@ pub fn Dossier.new(take booked: Ledger? = none) -> Dossier { Dossier { ledger: b
 pub fn Dossier.outcome(self) -> Outcome { @ledger?.outcome else :undecided }
 
 pub fn Dossier.add(edit self, cycle: Int, line: Line) -> Novelty {
+  // The line and its cycle are filed under the payment or the refund that it's about.
+  claim @item(line.refund()) is some(item)
+    and item.records.has(line)
+    and item.records.cycles.has(cycle)
+
   refund = line.refund() else return @payment.records.add(cycle, line)
   @refunds.get_or_insert(refund, Item {}).records.add(cycle, line)
 }
@@ -119,6 +124,8 @@ pub fn Dossier.remember(edit self, adjustment: Adjustment, state: State) {
 }
 
 pub fn Dossier.verdict(self, incomplete: Set<Int>) -> Verdict {
+  // Unless it waits, it's what the table makes of the payment's own lines.
+  claim result is :wait_for_batches or result == decisions.verdict(@payment.records, true)
   claim if any cycle in @payment.records.cycles { incomplete.has(cycle) } {
     result is :matched | :confirm | :wait_for_batches
   }
@@ -293,6 +300,10 @@ pub fn Dossier.check_proposal(
   action: Action,
   incomplete: Set<Int>,
 ) -> Int {
+  claim if succeeds {
+    @item(refund) is some(item) and result == item.records.size()
+  }
+
   if @refusal(refund, action, incomplete) is some(refusal) { fail refusal }
   item = @item(refund) else panic("an item that doesn't exist is refused")
   if item.proposed is not none { fail Refusal.already_proposed }

@@ -85,6 +85,13 @@ pub fn Records.add(edit self, cycle: Int, line: Line) -> Novelty {
     @log == old @log and @network == old @network and @bank == old @bank
   }
 
+  // No line and no cycle is forgotten.
+  claim every earlier: Line {
+    if (old self).has(earlier) { @has(earlier) }
+  }
+
+  claim every earlier in old @cycles { @cycles.has(earlier) }
+
   is_new = match line {
     :log(logged) => @log.add(logged)
     :network(filed) => @network.add(filed)
@@ -128,6 +135,8 @@ pub fn Totals.count(edit self, line: Line, novelty: Novelty) {
     @new_lines == old @new_lines + 1
       and @paid + @refunded == old @paid + old @refunded + line.moved()
   }
+
+  claim if line.refund() is none { @refunded == old @refunded } else { @paid == old @paid }
 
   if novelty is not :new {
     @repeated_lines += 1

@@ -18,13 +18,14 @@ data OpenItem is Row {
 }
 
 fn open_items(payment: Reference, dossier: Dossier, incomplete: Set<Int>) -> List<OpenItem> {
-  // Whatever is unresolved gets a row, which blocks every cycle that mentions it.
+  // Whatever is unresolved gets a row, which blocks every cycle that mentions it, and says who is
+  // waiting for how much.
   claim if dossier.issue(none, incomplete) is not none {
-    lists(result, payment, none, dossier.payment)
+    lists(result, payment, dossier, none, dossier.payment)
   }
 
   claim every name, item in dossier.refunds {
-    if dossier.issue(name, incomplete) is not none { lists(result, payment, name, item) }
+    if dossier.issue(name, incomplete) is not none { lists(result, payment, dossier, name, item) }
   }
 
   var found = List<OpenItem>()
@@ -32,7 +33,7 @@ fn open_items(payment: Reference, dossier: Dossier, incomplete: Set<Int>) -> Lis
   for at, refund in names {
     invariant every name in names[..at] {
       if dossier.issue(name, incomplete) is not none and dossier.item(name) is some(done) {
-        lists(found, payment, name, done)
+        lists(found, payment, dossier, name, done)
       }
     }
 
@@ -54,9 +55,20 @@ fn open_items(payment: Reference, dossier: Dossier, incomplete: Set<Int>) -> Lis
   found
 }
 
-spec fn lists(rows: [OpenItem], payment: Reference, refund: Reference?, item: Item) -> Bool {
+spec fn lists(
+  rows: [OpenItem],
+  payment: Reference,
+  dossier: Dossier,
+  refund: Reference?,
+  item: Item,
+) -> Bool {
   any row in rows {
-    row.payment == payment and row.refund == refund and row.cycles == item.records.cycles.keys()
+    row.payment == payment
+      and row.refund == refund
+      and row.cycles == item.records.cycles.keys()
+      and row.customer == item.records.first_logged()?.customer
+      and row.logged_at == item.records.first_logged()?.at
+      and row.awaited == waiting.amount_awaited(dossier, refund, item)
   }
 }
 
