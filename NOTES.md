@@ -10,6 +10,18 @@
 - **Who moves the money?** The service records approved adjustments, and calls no other system.
 - **Should a batch that was loaded by mistake be removable?** Here it isn't. The right one goes in
   under a further number, and people resolve what the wrong lines disturbed.
+- **Should lowering a plan need a second person?** Here one engineer can drop a batch that hasn't come.
+  Reversals are then proposed, the approver isn't told why, and those that are approved stay.
+- **Should a failed refund prevent a reversal?** Here it does, even if no file has it. A timed-out
+  payment that moved no money can then only be confirmed, or signed off and left `undecided`.
+- **Which amount counts when the files settled less than the log says?** Here the log's. If 100 of
+  1,000 was charged, a person can reverse 1,000, or confirm it and so let 1,000 of refunds be booked.
+- **Who counts as waiting?** Here not a customer who was charged twice, or charged after a reversal.
+  But one does whose refund both files have paid, if it can't be booked.
+- **Can one reference gather more than 100,000 refunds,** as a placeholder like `UNKNOWN` might? Once
+  it outgrows a request's memory, any batch that names it gets 500, and that cycle can't be completed.
+- **How long is history kept?** Here for ever. Opening or completing a cycle reads every stored
+  payment's row, which holds up other writes for about a second for each ten million.
 
 ## Rules that must always hold
 1. A payment is never both confirmed and reversed. Once it's one of those, it stays so.
@@ -38,7 +50,7 @@
 - A sign-off books nothing, and lasts until a new line comes. It's for a refund, or for a payment that
   is decided, isn't in the log or has a refund. Any other payment has to be confirmed or reversed.
 - A payment that has any refund line can't be reversed. A refund that turns up after a reversal is
-  never booked, and blocks its cycle until it's signed off.
+  never booked. Unless it failed and moved no money, it blocks its cycle until it's signed off.
 - A refund is booked with no approval, as far as both files have settled it, up to its amount in the
   log. If that would take the payment's refunds past its amount, no more of that refund is booked.
   Nor is any more booked once a source has two versions of one of its lines.
