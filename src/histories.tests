@@ -61,6 +61,12 @@ fn check_books(team: Office, model: Model, payment: Text, earlier: Text, shown: 
     expect outcome == "confirmed" and model.is_settled(payment)
   }
 
+  if outcome != earlier {
+    (amount, own) = (shown.at("amount").int(), lines.filter(line => line.subject.refund is none))
+    expect own.any(line => line.source == "log" and amount <= line.amount)
+    expect ["network", "bank"].all(file => moved(own, file) == 0 or amount <= moved(own, file))
+  }
+
   if outcome == "reversed" and earlier != "reversed" {
     expect lines.all(line => line.subject.refund is none)
   }
@@ -121,6 +127,12 @@ fn check_proposals(team: Office, model: Model) {
 
   expect Set.of(listed)
     == Set.of(model.proposals.map((subject, proposal) => (subject, proposal.action)))
+
+  amounts = read_json(team, "/adjustments")
+    .at("items")
+    .items()
+    .map(item => (subject_of(item), item.at("amount").opt_int()))
+  expect amounts.group_by(pair => pair) == model.ever_proposed.group_by(pair => pair)
 }
 
 fn check_cycles(team: Office, model: Model) {
@@ -171,11 +183,13 @@ fn checked(team: Office, edit model: Model, step: fn(edit Model)) {
 // ## The steps
 
 // Random lines seldom agree. So p1 matches in cycle 1, and the later cycles are mostly about it. In
-// a history about `refunds`, they have two that don't both fit, and one that moved no money.
-type Theme = anything | refunds
+// a history about `refunds`, they have two that don't both fit, and one that moved no money. In
+// one about `charges`, p1 doesn't match, and the files keep settling parts of it.
+type Theme = anything | refunds | charges
 
 fn scripted_lines(theme: Theme, cycle: Int, source: Text, edit rng: Rng) -> List<Line> {
   (paid, unpaid) = if source == "log" { ("succeeded", "failed") } else { ("settled", "declined") }
+  if theme is :charges { return odd_charges(cycle, source, edit rng) }
   if cycle == 1 {
     return [Line { source, subject: Subject { payment: "p1" }, status: paid, amount: 10 }]
   }
@@ -196,13 +210,34 @@ fn scripted_lines(theme: Theme, cycle: Int, source: Text, edit rng: Rng) -> List
   lines
 }
 
+fn odd_charges(cycle: Int, source: Text, edit rng: Rng) -> List<Line> {
+  subject = Subject { payment: "p1" }
+  var lines = List<Line>()
+  if source == "log" and cycle == 1 {
+    status = pick<Text>(edit rng, ["succeeded", "timed_out", "failed"])
+    lines.push(Line { source, subject, status, amount: 10 })
+  }
+
+  if source != "log" and rng.below(3) != 0 {
+    amount = pick(edit rng, [2, 4, 10])
+    lines.push(Line { source, subject, status: "settled", amount, id: "c{cycle}" })
+  }
+
+  if cycle == 3 {
+    status: Text = if source == "log" { "succeeded" } else { "settled" }
+    lines.push(Line { source, subject: Subject { ..subject, refund: "r1" }, status, amount: 6 })
+  }
+
+  lines
+}
+
 fn load_next(team: Office, edit model: Model, theme: Theme, edit rng: Rng) {
   missing = cycles.flat_map(cycle => model.missing(cycle))
   if missing.is_empty() { return }
   var batch = pick(edit rng, missing.first_items(4))
   batch.lines = scripted_lines(theme, batch.cycle, batch.source, edit rng)
   among: List<Text> = if batch.cycle == 1 { ["p2", "p3"] } else { ["p1", "p1", "p1", "p2", "p3"] }
-  for _ in 0..rng.below(if theme is :refunds { 2 } else { 5 }) {
+  for _ in 0..rng.below(if theme is :anything { 5 } else { 2 }) {
     batch.lines.push(random_line(edit rng, batch.source, among))
   }
 
@@ -308,4 +343,9 @@ test "the rules hold through a random history" {
 test "the rules hold through a random history of refunds" {
   set_time_limit(5m)
   play(:refunds, each(0..20))
+}
+
+test "the rules hold through a random history of odd charges" {
+  set_time_limit(5m)
+  play(:charges, each(0..20))
 }

@@ -28,8 +28,10 @@ pub data Model {
   batches: List<Batch> = [],
   closed: Set<Int> = Set(),
   outcomes: Map<Text, Text> = Map(),
+  decided_for: Map<Text, Int> = Map(),
   booked: Map<Subject, Int> = Map(),
   proposals: Map<Subject, Proposal> = Map(),
+  ever_proposed: List<(Subject, Int?)> = [],  // Each with the amount that it was for.
 
   // How many lines each subject had at its last answer of that kind.
   approved_at: Map<Subject, Int> = Map(),
@@ -86,8 +88,25 @@ pub fn moved(lines: [Line], source: Str) -> Int {
 
 pub fn Model.outcome(self, payment: Text) -> Text { @outcomes.get(payment) else "undecided" }
 
-pub fn Model.amount(self, payment: Text) -> Int? {
+fn Model.logged_amount(self, payment: Text) -> Int? {
   @sent_by("log", Subject { payment }).first()?.amount
+}
+
+// What each file has settled of the payment itself.
+fn Model.charges(self, payment: Text) -> List<Int> {
+  ["network", "bank"].map(source => moved(@lines_of(Subject { payment }), source))
+}
+
+pub fn Model.amount(self, payment: Text) -> Int? {
+  if @decided_for.get(payment) is some(amount) { return amount }
+  var amounts = @charges(payment).filter(total => total > 0)
+  amounts.push(try @logged_amount(payment))
+  amounts.min()
+}
+
+fn Model.decide(edit self, payment: Text, outcome: Text) {
+  @decided_for[payment] = @amount(payment) else panic("only a logged payment is decided")
+  @outcomes[payment] = outcome
 }
 
 pub fn Model.refunds_of(self, payment: Text) -> List<Subject> {
@@ -122,7 +141,7 @@ fn Model.verdict(self, payment: Text) -> Text {
     }
   }
 
-  if filed.any(line => line.status == "declined" or line.amount != @amount(payment)) {
+  if filed.any(line => line.status == "declined" or line.amount != @logged_amount(payment)) {
     return "review"
   }
 
@@ -260,6 +279,7 @@ fn Model.allows(self, subject: Subject, action: Text) -> Bool {
 pub fn Model.propose(edit self, subject: Subject, action: Text) -> Bool {
   if @proposals.has(subject) or not @allows(subject, action) { return false }
   @proposals[subject] = Proposal { action, lines_seen: @lines_of(subject).size }
+  @ever_proposed.push((subject, if action == "sign_off" { none } else { @amount(subject.payment) }))
   true
 }
 
@@ -271,14 +291,14 @@ pub fn Model.answer(edit self, subject: Subject, is_approved: Bool) {
   }
 
   @approved_at[subject] = proposal.lines_seen
-  if proposal.action == "confirm" { @outcomes[subject.payment] = "confirmed" }
-  if proposal.action == "reverse" { @outcomes[subject.payment] = "reversed" }
+  if proposal.action == "confirm" { @decide(subject.payment, "confirmed") }
+  if proposal.action == "reverse" { @decide(subject.payment, "reversed") }
 }
 
 pub fn Model.confirm_matches(edit self) {
   for payment in @subjects().map(subject => subject.payment) {
     if @outcome(payment) == "undecided" and @verdict(payment) == "matched" {
-      @outcomes[payment] = "confirmed"
+      @decide(payment, "confirmed")
     }
   }
 }
