@@ -14,8 +14,6 @@
   Reversals are then proposed, the approver isn't told why, and those that are approved stay.
 - **Should a failed refund prevent a reversal?** Here it does, even if no file has it. A timed-out
   payment that moved no money can then only be confirmed, or signed off and left `undecided`.
-- **Which amount counts when the files settled less than the log says?** Here the log's. If 100 of
-  1,000 was charged, a person can reverse 1,000, or confirm it and so let 1,000 of refunds be booked.
 - **Who counts as waiting?** Here not a customer who was charged twice, or charged after a reversal.
   But one does whose refund both files have paid, if it can't be booked.
 - **Can one reference gather more than 100,000 refunds,** as a placeholder like `UNKNOWN` might? Once
@@ -25,7 +23,8 @@
 
 ## Rules that must always hold
 1. A payment is never both confirmed and reversed. Once it's one of those, it stays so.
-2. A payment's booked refunds never exceed it, and it's never booked as both refunded and reversed.
+2. A payment is never decided for more than the log says, or than a file that charged it had settled
+   by then. Its booked refunds never exceed that amount, and it's never both refunded and reversed.
 3. A missing line counts as evidence only after every batch for that cycle has arrived.
 4. Loading the same batch again changes no total, and neither does a repeated line.
 5. No adjustment takes effect until a second person approves it, on the lines as they then stand.
@@ -42,8 +41,11 @@
   Each refund goes by its own lines' cycles, and blocks only those.
 - A payment that the log says succeeded, and that both files settled, is confirmed with no adjustment.
   One that failed and moved no money stays `undecided`, and blocks nothing.
-- If the log has two different lines for a payment, the first to be loaded gives its amount and its
-  customer, and a person has to decide it. Confirming or reversing is always for that whole amount.
+- If the log has two different lines for a payment, the first to be loaded gives the log's amount and
+  the customer, and a person has to decide it.
+- A file's settled total counts each different line, even two that share an `id`.
+- A proposal that was stored without an amount is for the log's. If less was charged, it can't be
+  approved, and has to be rejected and made again.
 - What the table proposes goes under the name of the engineer whose batch or plan led to it.
 - A proposal is withdrawn when a new line comes for its payment or refund, or when it's no longer
   allowed. The table doesn't repeat a rejected one until a new line comes.

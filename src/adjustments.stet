@@ -9,7 +9,7 @@ import server/row
 import server/row_ids { Id }
 import server/verbs { Verbs }
 import ./access { Approver, Engineer }
-import ./database { Adjustments, adjustment_rows, payment_rows }
+import ./database { Adjustments, adjustment_rows }
 import ./dossiers { Action, Refusal, State }
 import ./groups { Group }
 import ./lines { Reference }
@@ -38,12 +38,7 @@ data AdjustmentView is Json, Row {
   answered_at: Moment?,
 }
 
-fn views() -> sql.Rows<AdjustmentView> {
-  """
-    select adjustment.*, payment.amount from {adjustment_rows()}
-    left join {payment_rows()} on payment.reference = adjustment.payment and action <> 'sign_off'
-    """
-}
+fn views() -> sql.Rows<AdjustmentView> { "select * from {storage.adjustments()} as found" }
 
 data Filter is http.Query { state: State?, payment: Reference? }
 
@@ -72,8 +67,11 @@ fn propose(engineer: Engineer, edit tx: Tx, new: NewAdjustment) -> Created<Adjus
   }
 
   id = row.required(tx.execute_one<Int>("""
-    insert into {adjustment_rows()} (payment, refund, action, note, lines_seen, proposed_by)
-    values ({new.payment}, {new.refund}, {new.action}, {new.note}, {lines_seen}, {engineer.id})
+    insert into {adjustment_rows()}
+      (payment, refund, action, proposed_amount, note, lines_seen, proposed_by)
+    values (
+      {new.payment}, {new.refund}, {new.action}, {dossier.amount_for(new.action)}, {new.note},
+      {lines_seen}, {engineer.id})
     returning id
     """))
   Created(row.required(tx.find<AdjustmentView>(views(), id)))
@@ -112,7 +110,7 @@ fn reject(approver: Approver, edit tx: Tx, id: Int) -> AdjustmentView {
 }
 
 fn find_proposal(edit tx: Tx, id: Int) -> AdjustmentRow {
-  found = error.found(tx.find<AdjustmentRow>(adjustment_rows(), id))
+  found = error.found(tx.find<AdjustmentRow>(storage.adjustments(), id))
   if found.state is not :proposed {
     fail error.conflict("That adjustment has been {found.state}.", code: "{found.state}")
   }
@@ -139,4 +137,5 @@ table explain(refusal: Refusal) -> error.Sentence {
   :not_proposed       => "That isn't what is proposed."
   :own_proposal       => "A second person has to approve it."
   :lines_changed      => "More lines have arrived since it was proposed."
+  :amount_differs     => "It was proposed for more than was charged."
 }

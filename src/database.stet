@@ -216,6 +216,18 @@ pub Migrations is db.Schema {
     db_rules.on_delete("adjustment_is_kept", "adjustment", "false"),
     db_rules.on_delete("batch_is_kept", "batch", "false"),
     db_rules.on_insert("cycle_starts_open", "cycle", "new.closed_at is null"),
+
+    // A payment can be decided for less than the log says.
+    db.step("add_proposed_amount", "alter table adjustment add column proposed_amount bigint"),
+    db_rules.on_update(
+      "decision_is_final",
+      "payment",
+      """
+        new.amount <= old.amount
+          and (old.outcome = 'undecided' or (new.outcome = old.outcome and new.amount = old.amount))
+        """,
+    ),
+    db_rules.drop("outcome_is_final"),
   ]
 
   plain = tables.plain(["write_turn", "log_line", "file_line", "open_item", "to_reconcile"])

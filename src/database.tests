@@ -29,6 +29,9 @@ test "the database refuses writes that would break a rule" {
     expect not is_refused("update payment set refunded = 600 where reference = 'p1'")
     expect is_refused("update payment set outcome = 'confirmed' where reference = 'p2'")
     expect is_refused("update payment set outcome = 'reversed' where reference = 'p3'")
+    expect is_refused("update payment set amount = 999 where reference = 'p1'")
+    expect is_refused("update payment set amount = 999 where reference = 'p2'")
+    expect is_refused("update payment set amount = 1001 where reference = 'p3'")
     expect is_refused("insert into refund values ('p1', 'r2', 1)")
     expect is_refused("""
       with added as (insert into refund values ('p1', 'r2', 401))
@@ -74,5 +77,22 @@ test "an engineer who is made an approver by hand still can't approve their own 
     expect team.engineer.post("/adjustments/{id}/approve", "").text_at("code") == "own_proposal"
     expect team.state_of("p1") == "undecided awaiting_approval"
     expect team.approve(id).status() == 200
+  })
+}
+
+test "a proposal that was stored with no amount is for the log's, and can't pay back too much" {
+  with_office(team => {
+    log = [logged("p1", "failed"), logged("p2", "timed_out")]
+    team.load_cycle(log, [filed("p1", "settled", 100)], [])
+    expect not is_refused("update adjustment set proposed_amount = null")
+    expect team.approve(team.proposal_for("p2")).int_at("amount") == 1000
+
+    id = team.propose("p1", "reverse").int_at("id")
+    expect not is_refused("update adjustment set proposed_amount = null where payment = 'p1'")
+    expect team.approve(id).text_at("code") == "amount_differs"
+    expect team.reject(id).int_at("amount") == 1000
+    team.resolve("p1", "reverse")
+    expect team.approver.get("/adjustments").int_at("items.1.amount") == 1000
+    expect team.approver.get("/payments/p1").int_at("amount") == 100
   })
 }

@@ -3,9 +3,10 @@
 // named `refund` picks an item: that refund, or the payment itself if it's none.
 import json { Json }
 import sql { Row }
+import ./charges
 import ./decisions { Verdict }
 import ./ledger { Ledger, Outcome }
-import ./lines { Line, Novelty, Records, Reference }
+import ./lines { Amount, Line, Novelty, Records, Reference }
 import ./refunds as pieces
 
 // A sign-off books nothing. It says that people have dealt with an item's lines, as its note
@@ -24,6 +25,7 @@ pub data Adjustment is Row {
   id: Int,
   refund: Reference?,
   action: Action,
+  amount: Amount?,
   lines_seen: Int,
   proposed_by: Int,
 }
@@ -95,6 +97,16 @@ pub fn Dossier.new(take booked: Ledger? = none) -> Dossier { Dossier { ledger: b
 
 pub fn Dossier.outcome(self) -> Outcome { @ledger?.outcome else :undecided }
 
+// What the payment was decided for, or else what a decision would now be for.
+pub fn Dossier.amount(self) -> Amount? {
+  if @outcome() is :undecided { charges.least_amount(@payment.records) } else { @ledger?.amount }
+}
+
+// A sign-off has none, since it moves no money.
+pub fn Dossier.amount_for(self, action: Action) -> Amount? {
+  if action is :sign_off { none } else { @amount() }
+}
+
 pub fn Dossier.add(edit self, cycle: Int, line: Line) -> Novelty {
   // The line and its cycle are filed under the payment or the refund that it's about.
   claim @item(line.refund()) is some(item)
@@ -143,6 +155,10 @@ pub fn Dossier.book_matches(edit self, incomplete: Set<Int>) {
       (old self).outcome()
     }
 
+  claim if @outcome() != (old self).outcome() {
+    @ledger is some(books) and charges.is_borne_out(books.amount, @payment.records)
+  }
+
   // No more is booked for a refund than its records bear out.
   claim every name, item in @refunds {
     (@ledger?.booked_for(name) else 0)
@@ -161,9 +177,9 @@ pub fn Dossier.book_matches(edit self, incomplete: Set<Int>) {
     @ledger = Ledger.new(logged.amount)
   }
 
-  is_matched = @verdict(incomplete) is :matched
+  matched_amount = if @verdict(incomplete) is :matched { @amount() } else { none }
   edit books = @ledger else return
-  if is_matched { books.decide(:confirmed) }
+  if matched_amount is some(amount) { books.decide(:confirmed, amount) }
 
   for refund, item in @refunds {
     books.book_refund(refund, pieces.agreed_amount(item.records))
@@ -274,6 +290,7 @@ pub type Refusal =
   | not_proposed
   | own_proposal
   | lines_changed
+  | amount_differs
 
 // Why this action can't be taken now, whoever proposes it.
 fn Dossier.refusal(self, refund: Reference?, action: Action, incomplete: Set<Int>) -> Refusal? {
@@ -313,6 +330,7 @@ pub fn Dossier.check_proposal(
 // Why an adjustment that was proposed earlier no longer stands.
 fn Dossier.lapse(self, item: Item, adjustment: Adjustment, incomplete: Set<Int>) -> Refusal? {
   if not item.is_covered_by(adjustment) { return :lines_changed }
+  if adjustment.amount != @amount_for(adjustment.action) { return :amount_differs }
   @refusal(adjustment.refund, adjustment.action, incomplete)
 }
 
@@ -357,6 +375,13 @@ pub fn Dossier.approve(edit self, adjustment: Adjustment, approver: Int, incompl
     }
   }
 
+  // A decision is for the amount that the approver was shown, which no record falls short of.
+  claim if succeeds and adjustment.action is not :sign_off {
+    @ledger is some(books)
+      and adjustment.amount == books.amount
+      and charges.is_borne_out(books.amount, @payment.records)
+  }
+
   // While a batch is missing, all that can be approved is to confirm what both files have settled.
   claim if succeeds and (old self).item(adjustment.refund) is some(item) {
     item.is_complete(incomplete)
@@ -371,9 +396,9 @@ pub fn Dossier.approve(edit self, adjustment: Adjustment, approver: Int, incompl
   if adjustment.proposed_by == approver { fail Refusal.own_proposal }
   if @lapse(item, adjustment, incomplete) is some(refusal) { fail refusal }
 
-  if adjustment.action is not :sign_off {
+  if adjustment.amount is some(amount) {
     edit books = @ledger else panic("a payment that isn't in the log can only be signed off")
-    books.decide(if adjustment.action is :confirm { :confirmed } else { :reversed })
+    books.decide(if adjustment.action is :confirm { :confirmed } else { :reversed }, amount)
   }
 
   @remember(adjustment, :approved)

@@ -9,6 +9,7 @@ pub Outcome is Json
 pub Outcome is Row
 
 pub type Ledger {
+  // It's the log's amount until the payment is decided, and then what that was for.
   pub readonly amount: Amount,
   pub readonly outcome: Outcome = :undecided,
   pub readonly refunds: Map<Reference, Amount> = Map(),
@@ -23,8 +24,9 @@ pub type Ledger {
 
 // Whether this keeps all that `earlier` had booked.
 pub spec fn Ledger.follows(self, earlier: Ledger) -> Bool {
-  @amount == earlier.amount
-    and (earlier.outcome is :undecided or @outcome == earlier.outcome)
+  @amount <= earlier.amount
+    and (earlier.outcome is :undecided
+      or (@outcome == earlier.outcome and @amount == earlier.amount))
     and @refunded >= earlier.refunded
     and (every refund, booked in earlier.refunds {
       @refunds.get(refund) is some(now) and now >= booked
@@ -34,10 +36,13 @@ pub spec fn Ledger.follows(self, earlier: Ledger) -> Bool {
 pub fn Ledger.new(amount: Amount) -> Ledger { Ledger { amount } }
 
 // Does nothing to a payment that has been decided.
-pub fn Ledger.decide(edit self, outcome: Outcome) {
-  claim if old @outcome is :undecided { @outcome == outcome }
+pub fn Ledger.decide(edit self, outcome: Outcome, amount: Amount) {
+  require amount <= @amount
+  claim if old @outcome is :undecided { @outcome == outcome and @amount == amount }
 
-  if @outcome is :undecided { @outcome = outcome }
+  if @outcome is not :undecided { return }
+  @outcome = outcome
+  @amount = amount
 }
 
 pub fn Ledger.booked_for(self, refund: Reference) -> Int { Int(@refunds.get(refund) else return 0) }

@@ -90,8 +90,9 @@ pub spec fn PaymentRow.may_replace(self, stored: Map<Reference, Ledger>) -> Bool
   0 <= @refunded <= @amount
     and (@refunded == 0 or @outcome is :confirmed)
     and if stored.get(@reference) is some(earlier) {
-      @amount == earlier.amount
-        and (earlier.outcome is :undecided or @outcome == earlier.outcome)
+      @amount <= earlier.amount
+        and (earlier.outcome is :undecided
+          or (@outcome == earlier.outcome and @amount == earlier.amount))
         and @refunded >= earlier.refunded
     }
 }
@@ -171,7 +172,7 @@ pub fn ledgers_from(payments: [PaymentRow], refunds: [RefundRow]) -> Map<Referen
   var ledgers = Map<Reference, Ledger>()
   for row in payments {
     var books = Ledger.new(row.amount)
-    books.decide(row.outcome)
+    books.decide(row.outcome, row.amount)
     ledgers[row.reference] = books
   }
 

@@ -46,7 +46,7 @@ fn open_items(payment: Reference, dossier: Dossier, incomplete: Set<Int>) -> Lis
       issue,
       cycles: item.records.cycles.keys(),
       customer: logged?.customer,
-      amount: logged?.amount,
+      amount: if refund is none { dossier.amount() } else { logged?.amount },
       logged_at: logged?.at,
       awaited: waiting.amount_awaited(dossier, refund, item),
     })

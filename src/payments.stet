@@ -7,7 +7,7 @@ import server/verbs { Verbs }
 import ./decisions { Evidence, Verdict }
 import ./dossiers { Dossier, Issue }
 import ./ledger { Outcome }
-import ./lines { FileLine, LogLine, Records, Reference }
+import ./lines { Amount, FileLine, LogLine, Records, Reference }
 import ./plans
 import ./refunds
 import ./storage
@@ -60,7 +60,7 @@ fn refund_views(dossier: Dossier, incomplete: Set<Int>) -> List<RefundView> {
 
 data PaymentView is Json {
   payment: Text,
-  amount: Int?,
+  amount: Amount?,
   outcome: Outcome,
   refunded: Int,
   issue: Issue?,
@@ -86,7 +86,7 @@ fn payment_view(edit tx: Tx, payment: Reference) -> PaymentView {
   evidence = decisions.evidence(dossier.payment.records, dossier.payment.is_complete(incomplete))
   PaymentView {
     payment,
-    amount: dossier.ledger?.amount,
+    amount: dossier.amount(),
     outcome: dossier.outcome(),
     refunded: dossier.ledger?.refunded else 0,
     issue: dossier.issue(none, incomplete),

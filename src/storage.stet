@@ -5,7 +5,7 @@ import ./database { adjustment_rows, payment_rows, refund_rows }
 import ./dossiers { Action, Adjustment, Dossier, State }
 import ./groups { Group }
 import ./ledger { Ledger }
-import ./lines { FileLine, Line, LogLine, Reference, Source }
+import ./lines { Amount, FileLine, Line, LogLine, Reference, Source }
 import ./loads { Loaded, PaymentRow, RefundRow }
 import ./open_items
 import ./plans
@@ -13,6 +13,26 @@ import ./plans
 data LogRow is Row { cycle: Int, batch: Int, line: LogLine }
 data FileRow is Row { cycle: Int, source: Source, batch: Int, line: FileLine }
 pub data AdjustmentRow is Row { payment: Reference, state: State, adjustment: Adjustment }
+
+pub data FullAdjustmentRow is Row {
+  row: AdjustmentRow,
+  note: Text?,
+  proposed_at: Moment,
+  answered_by: Int?,
+  answered_at: Moment?,
+}
+
+// A confirmation or a reversal that was stored without an amount was proposed for the log's.
+pub fn adjustments() -> sql.Rows<FullAdjustmentRow> {
+  """
+    select adjustment.*, coalesce(proposed_amount, (
+      select amount from log_line
+      where adjustment.action <> 'sign_off'
+        and log_line.payment = adjustment.payment and log_line.refund is null
+      order by arrival limit 1)) as amount
+    from {adjustment_rows()}
+    """
+}
 
 // With the longest names, this many fit in a request's memory beside a full batch.
 const lines_at_once = 20_000
@@ -50,11 +70,12 @@ fn read_dossiers(edit tx: Tx, payments: [Reference]) -> Loaded {
     _ = loaded.add(row.cycle, line)
   }
 
-  adjustments = tx.all<AdjustmentRow>("""
-    select * from {adjustment_rows()}
+  standing = tx.all<AdjustmentRow>("""
+    select payment, state, id, refund, action, amount, lines_seen, proposed_by
+    from {adjustments()} as found
     where payment = any({payments}) and state <> 'withdrawn' order by id
     """)
-  for row in adjustments { loaded.remember(row.payment, row.adjustment, row.state) }
+  for row in standing { loaded.remember(row.payment, row.adjustment, row.state) }
 
   loaded
 }
@@ -65,7 +86,13 @@ fn load_ledgers(edit tx: Tx, payments: [Reference]) -> Map<Reference, Ledger> {
   loads.ledgers_from(stored, refunds)
 }
 
-data ProposalRow is Row { payment: Reference, action: Action, lines_seen: Int, proposed_by: Int }
+data ProposalRow is Row {
+  payment: Reference,
+  action: Action,
+  proposed_amount: Amount?,
+  lines_seen: Int,
+  proposed_by: Int,
+}
 
 // Brings each dossier up to date with its lines, and saves the result. What the decision table
 // proposes goes under the name of `account`, whose request led to it.
@@ -75,8 +102,13 @@ pub fn reconcile(edit tx: Tx, take loaded: Loaded, account: Int) {
   var proposals = List<ProposalRow>()
   for payment, dossier in loaded.dossiers {
     if dossier.new_proposal(incomplete) is some(action) {
-      lines_seen = dossier.payment.records.size()
-      proposals.push(ProposalRow { payment, action, lines_seen, proposed_by: account })
+      proposals.push(ProposalRow {
+        payment,
+        action,
+        proposed_amount: dossier.amount_for(action),
+        lines_seen: dossier.payment.records.size(),
+        proposed_by: account,
+      })
     }
   }
 
@@ -120,11 +152,10 @@ pub fn reconcile_cycle(edit tx: Tx, cycle: Int, account: Int) {
 }
 
 fn save_ledgers(edit tx: Tx, payments: [PaymentRow], refunds: [RefundRow]) {
-  _ = tx.insert_all(
-    database.payments_to_save(),
-    payments,
-    "(reference) do update set outcome = excluded.outcome, refunded = excluded.refunded",
-  )
+  _ = tx.insert_all(database.payments_to_save(), payments, """
+    (reference) do update set
+      amount = excluded.amount, outcome = excluded.outcome, refunded = excluded.refunded
+    """)
   _ = tx.insert_all(
     database.refunds_to_save(),
     refunds,

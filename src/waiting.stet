@@ -17,10 +17,10 @@ pub fn add_routes(edit router: http.Router<Text>) {
 pub fn amount_awaited(dossier: Dossier, refund: Reference?, item: Item) -> Int {
   // A customer with no answer waits for the whole payment, as does one who was charged for a
   // failure.
-  claim if refund is none and dossier.ledger is some(books) {
+  claim if refund is none and dossier.amount() is some(amount) {
     result
-      == if books.outcome is :undecided and has_no_true_answer(item.records) {
-        Int(books.amount)
+      == if dossier.outcome() is :undecided and has_no_true_answer(item.records) {
+        Int(amount)
       } else {
         0
       }
@@ -44,13 +44,13 @@ pub fn amount_awaited(dossier: Dossier, refund: Reference?, item: Item) -> Int {
     return max(owed - (dossier.ledger?.booked_for(name) else 0), 0)
   }
 
-  books = dossier.ledger else return 0
-  if books.outcome is not :undecided { return 0 }
+  amount = dossier.amount() else return 0
+  if dossier.outcome() is not :undecided { return 0 }
   is_charged = records.network.any(line => line.status is :settled)
     or records.bank.any(line => line.status is :settled)
   is_waiting =
     records.log.any(line => line.status is :timed_out or (line.status is :failed and is_charged))
-  if is_waiting { books.amount } else { 0 }
+  if is_waiting { amount } else { 0 }
 }
 
 spec fn has_no_true_answer(records: Records) -> Bool {
