@@ -1,0 +1,51 @@
+import keys { KeyChecks }
+import server/scenarios
+import ./office { Office, logged, plan_body, with_office }
+
+with scenarios
+with Keys, KeyChecks = office.test_keys()
+
+// The counts that a cycle expects, and any that are proposed, as in "1/2/2, proposed 1/1/1".
+fn plan_of(team: Office, cycle: Int) -> Text {
+  shown = json.parse(team.approver.get("/cycles/{cycle}").body)
+  sources = ["log", "network", "bank"]
+  expected = sources.map(source => "{shown.at(source).at("batches").int()}").join("/")
+  proposed =
+    sources.filter_map(source => shown.at("proposed_plan").at("{source}_batches").opt_int())
+  if proposed.is_empty() { return expected }
+  "{expected}, proposed {proposed.map(count => "{count}").join("/")}"
+}
+
+test "a batch that's dropped from a plan is still due until a second person agrees" {
+  with_office(team => {
+    _ = team.plan(1, network: 2, bank: 2)
+    _ = team.load("log", [logged("p3", "timed_out")])
+    _ = (team.load("network", []), team.load("bank", []))
+    lowered = team.plan(1)
+    expect team.state_of("p3") == "undecided awaiting_batches" and team.adjustments_of("p3") == ""
+    expect lowered.status() == 202
+
+    shown = team.approver.get("/cycles/1")
+    expect shown.json_at("proposed_plan") == plan_body()
+    expect shown.json_at("network.missing_batches") == "[2]"
+    expect shown.json_at("bank.missing_batches") == "[2]"
+
+    expect team.engineer.post("/cycles/1/plan/approve", plan_body()).status() == 403
+    expect team.approve_plan(1, bank: 2).status() == 409
+    expect team.approve_plan(1).status() == 204
+    expect team.adjustments_of("p3") == "reverse proposed"
+    expect team.approver.get("/adjustments").int_at("items.0.proposed_by") == 2
+    expect not team.approver.get("/cycles/1").body.contains("proposed_plan")
+    expect team.approve_plan(1).status() == 409
+  })
+}
+
+test "counts that are raised apply at once, and a batch beyond the lowered ones ends the request" {
+  with_office(team => {
+    _ = team.plan(1, network: 2)
+    expect team.plan(1, bank: 2).status() == 202
+    expect plan_of(team, 1) == "1/2/2, proposed 1/1/2"
+    expect team.load("network", [], number: 2).status() == 201
+    expect plan_of(team, 1) == "1/2/2" and team.approve_plan(1, bank: 2).status() == 409
+  })
+}
