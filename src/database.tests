@@ -69,6 +69,22 @@ test "the database refuses writes that would break a rule" {
   })
 }
 
+test "the database lets a count fall only to what a second person approves" {
+  with_office(team => {
+    _ = team.plan(1, 3, 3, 3)
+    expect is_refused("update cycle set log_batches = 2")
+    expect is_refused("update cycle set network_batches = 2")
+    expect is_refused("update cycle set bank_batches = 2")
+    expect is_refused("update cycle set bank_batches = 2, approved_by = 3")
+
+    _ = team.plan(1, 3, 3, 2)
+    expect is_refused("update cycle set bank_batches = 2")
+    expect is_refused("update cycle set bank_batches = 2, approved_by = planned_by")
+    expect is_refused("update cycle set bank_batches = 1, approved_by = 3")
+    expect not is_refused("update cycle set bank_batches = 2, approved_by = 3")
+  })
+}
+
 test "an engineer who is made an approver by hand still can't approve their own proposal" {
   with_office(team => {
     team.load_cycle([logged("p1", "timed_out")], [], [])

@@ -154,6 +154,9 @@ fn check_cycles(team: Office, model: Model) {
     cycle = view.at("number").int()
     expect (view.at("closed_at").opt_text() is not none) == model.closed.has(cycle)
     expect view.at("can_close").bool() == (is_clear(model, cycle) and not model.closed.has(cycle))
+    expect sources.map(source => view.at(source).at("batches").int()) == model.plans[cycle]
+    expect sources.filter_map(source => view.at("proposed_plan").at("{source}_batches").opt_int())
+      == (model.proposed_plans.get(cycle) else List<Int>())
   }
 
   for source in sources {
@@ -184,8 +187,9 @@ fn checked(team: Office, edit model: Model, step: fn(edit Model)) {
 
 // Random lines seldom agree. So p1 matches in cycle 1, and the later cycles are mostly about it. In
 // a history about `refunds`, they have two that don't both fit, and one that moved no money. In
-// one about `charges`, p1 doesn't match, and the files keep settling parts of it.
-type Theme = anything | refunds | charges
+// one about `charges`, p1 doesn't match, and the files keep settling parts of it. In one about
+// `plans`, half of the steps change one.
+type Theme = anything | refunds | charges | plans
 
 fn scripted_lines(theme: Theme, cycle: Int, source: Text, edit rng: Rng) -> List<Line> {
   (paid, unpaid) = if source == "log" { ("succeeded", "failed") } else { ("settled", "declined") }
@@ -194,7 +198,7 @@ fn scripted_lines(theme: Theme, cycle: Int, source: Text, edit rng: Rng) -> List
     return [Line { source, subject: Subject { payment: "p1" }, status: paid, amount: 10 }]
   }
 
-  if theme is :anything { return [] }
+  if theme is :anything | :plans { return [] }
 
   refund = Subject { payment: "p1", refund: "r{cycle - 1}" }
   var lines: List<Line> = [Line { source, subject: refund, status: paid, amount: 6 }]
@@ -237,18 +241,30 @@ fn load_next(team: Office, edit model: Model, theme: Theme, edit rng: Rng) {
   var batch = pick(edit rng, missing.first_items(4))
   batch.lines = scripted_lines(theme, batch.cycle, batch.source, edit rng)
   among: List<Text> = if batch.cycle == 1 { ["p2", "p3"] } else { ["p1", "p1", "p1", "p2", "p3"] }
-  for _ in 0..rng.below(if theme is :anything { 5 } else { 2 }) {
+  for _ in 0..rng.below(if theme is :anything | :plans { 5 } else { 2 }) {
     batch.lines.push(random_line(edit rng, batch.source, among))
   }
 
   expect send(team, batch) == 201
-  model.batches.push(batch)
+  model.load(batch)
 }
 
-fn replan(team: Office, edit model: Model, cycle: Int, count: Int) {
-  is_allowed = not model.closed.has(cycle) and not model.has_batch(cycle, "bank", count + 1)
-  expect team.plan(cycle, bank: count).status() == if is_allowed { 204 } else { 409 }
-  if is_allowed { model.bank_batches[cycle] = count }
+fn replan(team: Office, edit model: Model, cycle: Int, counts: List<Int>) {
+  expect team.plan(cycle, counts[0], counts[1], counts[2]).status() == model.plan(cycle, counts)
+}
+
+fn approve_plan(team: Office, edit model: Model, cycle: Int, counts: List<Int>) {
+  expect team.approve_plan(cycle, counts[0], counts[1], counts[2]).status()
+    == model.approve_plan(cycle, counts)
+}
+
+fn change_plan(team: Office, edit model: Model, cycle: Int, edit rng: Rng) {
+  counts = List.filled_by(3, _ => pick(edit rng, [1, 1, 1, 2]))
+  match (rng.below(6), model.proposed_plans.get(cycle)) {
+    (0, _) => approve_plan(team, edit model, cycle, counts)
+    (1 | 2, some(waiting)) => approve_plan(team, edit model, cycle, waiting)
+    else => replan(team, edit model, cycle, counts)
+  }
 }
 
 // Returns whether the proposal was accepted.
@@ -270,12 +286,12 @@ fn answer_oldest(team: Office, edit model: Model, is_approved: Bool) {
 
 fn take_step(team: Office, edit model: Model, theme: Theme, edit rng: Rng) {
   cycle = pick(edit rng, cycles)
-  match rng.below(12) {
+  match if theme is :plans and rng.below(2) == 0 { 1 } else { rng.below(12) } {
     0 => if not model.batches.is_empty() {
       before = test_db.read_rows()
       expect send(team, pick(edit rng, model.batches)) == 200 and test_db.read_rows() == before
     }
-    1 => replan(team, edit model, cycle, pick(edit rng, [1, 2]))
+    1 => change_plan(team, edit model, cycle, edit rng)
     2 => {
       if is_clear(model, cycle) { model.closed.add(cycle) }
       expect team.close(cycle).status() == if model.closed.has(cycle) { 200 } else { 409 }
@@ -301,10 +317,12 @@ fn finish(team: Office, edit model: Model, theme: Theme, edit rng: Rng) {
 
   // With all of its batches in, a cycle's plan is raised and then put back.
   cycle_in_doubt = pick(edit rng, cycles[1..])
-  count = model.bank_batches[cycle_in_doubt]
-  for planned in [count + 1, count] {
+  counts = model.plans[cycle_in_doubt]
+  for planned in [counts.map(count => count + 1), counts] {
     checked(team, edit model, same => replan(team, edit same, cycle_in_doubt, planned))
   }
+
+  checked(team, edit model, same => approve_plan(team, edit same, cycle_in_doubt, counts))
 
   while model.unresolved().first() is some(subject) {
     if model.proposals.is_empty() and not propose(team, edit model, subject, "confirm") {
@@ -324,7 +342,7 @@ fn play(theme: Theme, seed: Int) {
     var model = Model {}
     for cycle in cycles {
       _ = team.plan(cycle)
-      model.bank_batches[cycle] = 1
+      model.plans[cycle] = [1, 1, 1]
     }
 
     for _ in 0..30 {
@@ -348,4 +366,9 @@ test "the rules hold through a random history of refunds" {
 test "the rules hold through a random history of odd charges" {
   set_time_limit(5m)
   play(:charges, each(0..20))
+}
+
+test "the rules hold through a random history of plans" {
+  set_time_limit(5m)
+  play(:plans, each(0..15))
 }

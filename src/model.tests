@@ -24,7 +24,10 @@ pub fn Line.time(self) -> Text {
 pub data Proposal { action: Text, lines_seen: Int }
 
 pub data Model {
-  bank_batches: Map<Int, Int> = Map(),  // By cycle. The other sources have one batch each.
+  // By cycle, with a count for each of `sources`.
+  plans: Map<Int, List<Int>> = Map(),
+  proposed_plans: Map<Int, List<Int>> = Map(),
+
   batches: List<Batch> = [],
   closed: Set<Int> = Set(),
   outcomes: Map<Text, Text> = Map(),
@@ -38,12 +41,46 @@ pub data Model {
   rejected_at: Map<Subject, Int> = Map(),
 }
 
+// ## Plans
+
+fn Model.leaves_out_a_batch(self, cycle: Int, counts: [Int]) -> Bool {
+  @batches.any(batch => batch.cycle == cycle and batch.number > counts[place_of(batch.source)])
+}
+
+fn place_of(source: Text) -> Int { sources.find(source) else panic("there are three sources") }
+
+// These two return the status of the reply.
+pub fn Model.plan(edit self, cycle: Int, counts: List<Int>) -> Int {
+  if @closed.has(cycle) or @leaves_out_a_batch(cycle, counts) { return 409 }
+  _ = @proposed_plans.swap_remove(cycle)
+  for at, count in counts {
+    if count > @plans[cycle][at] { @plans[cycle][at] = count }
+    if count < @plans[cycle][at] { @proposed_plans[cycle] = counts }
+  }
+
+  if @proposed_plans.has(cycle) { 202 } else { 204 }
+}
+
+pub fn Model.approve_plan(edit self, cycle: Int, counts: List<Int>) -> Int {
+  if @proposed_plans.get(cycle) != counts { return 409 }
+  _ = @proposed_plans.swap_remove(cycle)
+  @plans[cycle] = counts
+  204
+}
+
 // ## Batches and lines
+
+pub fn Model.load(edit self, batch: Batch) {
+  @batches.push(batch)
+  if @proposed_plans.get(batch.cycle) is some(counts) and @leaves_out_a_batch(batch.cycle, counts) {
+    _ = @proposed_plans.swap_remove(batch.cycle)
+  }
+}
 
 pub fn Model.missing(self, cycle: Int) -> List<Batch> {
   var missing = List<Batch>()
-  for source in sources {
-    for number in 1..=if source == "bank" { @bank_batches[cycle] } else { 1 } {
+  for at, source in sources {
+    for number in 1..=@plans[cycle][at] {
       if not @has_batch(cycle, source, number) {
         missing.push(Batch { cycle, source, number, lines: [] })
       }
@@ -53,7 +90,7 @@ pub fn Model.missing(self, cycle: Int) -> List<Batch> {
   missing
 }
 
-pub fn Model.has_batch(self, cycle: Int, source: Text, number: Int) -> Bool {
+fn Model.has_batch(self, cycle: Int, source: Text, number: Int) -> Bool {
   @batches.any(batch => (batch.cycle, batch.source, batch.number) == (cycle, source, number))
 }
 
