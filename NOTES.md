@@ -10,8 +10,6 @@
 - **Who moves the money?** The service records approved adjustments, and calls no other system.
 - **Should a batch that was loaded by mistake be removable?** Here it isn't. The right one goes in
   under a further number, and people resolve what the wrong lines disturbed.
-- **Should lowering a plan need a second person?** Here one engineer can drop a batch that hasn't come.
-  Reversals are then proposed, the approver isn't told why, and those that are approved stay.
 - **Should a failed refund prevent a reversal?** Here it does, even if no file has it. A timed-out
   payment that moved no money can then only be confirmed, or signed off and left `undecided`.
 - **Who counts as waiting?** Here not a customer who was charged twice, or charged after a reversal.
@@ -30,12 +28,14 @@
 5. No adjustment takes effect until a second person approves it, on the lines as they then stand.
 6. A cycle doesn't close while one of its batches is missing or one of its payments or refunds is
    unresolved.
+7. No count in a plan falls without a second person's approval.
 
 ## Other rules
 - Two lines are the same only if their source and all of their fields are. A repeat's amount counts
   in the cycle that loaded the line first.
 - A batch that comes again with other lines, or with its lines in another order, is refused.
-- A plan can be lowered, but not below a batch that has been loaded.
+- A plan that leaves out a loaded batch gets 409 at once. It changes nothing, and ends no request.
+- Approving a plan for a cycle that was never planned gets 404.
 - A closed cycle never reopens. A late line goes in an open cycle, and blocks that one.
 - A payment waits for all three sources' batches, in every cycle that mentions it, even by a repeat.
   Each refund goes by its own lines' cycles, and blocks only those.
@@ -46,7 +46,8 @@
 - A file's settled total counts each different line, even two that share an `id`.
 - A proposal that was stored without an amount is for the log's. If less was charged, it can't be
   approved, and has to be rejected and made again.
-- What the table proposes goes under the name of the engineer whose batch or plan led to it.
+- What the table proposes goes under the name of the engineer whose batch or plan led to it,
+  even if an approver applied that plan.
 - A proposal is withdrawn when a new line comes for its payment or refund, or when it's no longer
   allowed. The table doesn't repeat a rejected one until a new line comes.
 - A sign-off books nothing, and lasts until a new line comes. It's for a refund, or for a payment that

@@ -80,10 +80,25 @@ test "a batch isn't the last one behind a plan that adds another" {
   })
 }
 
-test "a batch is refused behind a plan that drops it" {
+test "a batch is refused behind the approval of a plan that drops it" {
   with_office(team => {
-    _ = team.plan(1, bank: 2)
-    expect queued(() => team.plan(1), () => team.load("bank", [], number: 2)) == (204, 409)
+    _ = (team.plan(1, bank: 2), team.plan(1))
+    expect queued(() => team.approve_plan(1), () => team.load("bank", [], number: 2)) == (204, 409)
+  })
+}
+
+test "a plan isn't approved behind a batch that it drops" {
+  with_office(team => {
+    _ = (team.plan(1, bank: 2), team.plan(1))
+    expect queued(() => team.load("bank", [], number: 2), () => team.approve_plan(1)) == (201, 409)
+  })
+}
+
+test "a plan isn't approved behind one that replaces it" {
+  with_office(team => {
+    _ = (team.plan(1, bank: 3), team.plan(1))
+    expect queued(() => team.plan(1, bank: 2), () => team.approve_plan(1)) == (202, 409)
+    expect team.approver.get("/cycles/1").int_at("bank.batches") == 3
   })
 }
 
@@ -166,17 +181,18 @@ test "a cycle can be read while many batches wait their turn" {
 
 test "whichever writes are waiting their turn, nothing that needs no turn waits for them" {
   set_time_limit(5m)
-  kind = each("plan", "batch", "propose", "approve", "reject", "close")
+  kind = each("plan", "approve_plan", "batch", "propose", "approve", "reject", "close")
   with_office(team => {
     team.load_cycle([logged("p1", "timed_out"), logged("p2", "succeeded")], [], [])
     team.load_cycle([], [], [], cycle: 2)
     id = team.proposal_for("p1")
-    _ = add_account("cy", "engineer")
+    _ = (add_account("cy", "engineer"), team.plan(4, bank: 2), team.plan(4))
 
     statuses = behind_slow_write(
       team,
       _ => match kind {
         "plan" => team.plan(3)
+        "approve_plan" => team.approve_plan(4)
         "batch" => team.load("bank", [], cycle: 9)
         "propose" => team.propose("p2", "reverse")
         "approve" => team.approve(id)
@@ -192,6 +208,7 @@ test "whichever writes are waiting their turn, nothing that needs no turn waits 
     // Each of them gets its turn in the end, and all but the first find the work done.
     (first, rest) = match kind {
       "plan" => (204, 204)
+      "approve_plan" => (204, 409)
       "batch" => (201, 200)
       "propose" => (201, 409)
       "approve" | "reject" => (200, 409)

@@ -56,7 +56,7 @@ test "a reversal is withdrawn while its cycle expects another batch" {
     team.load_cycle([logged("p1", "timed_out")], [], [])
     _ = team.plan(1, bank: 2)
     expect team.adjustments_of("p1") == "reverse withdrawn"
-    _ = team.plan(1)
+    _ = (team.plan(1), team.approve_plan(1))
     expect team.adjustments_of("p1") == "reverse withdrawn, reverse proposed"
   })
 }

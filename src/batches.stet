@@ -88,6 +88,10 @@ fn load_batch(engineer: Engineer, edit tx: Tx, batch: Batch) -> http.Response {
     fail error.conflict("The cycle's plan has no such batch.", code: "unplanned_batch")
   }
 
+  if cycle.proposed_plan is some(asked) and label.number > asked.value.batches_from(label.source) {
+    plans.end_request(edit tx, label.cycle)
+  }
+
   // Its row comes first, so that the batch isn't missing when its own payments are reconciled.
   var totals = Totals {}
   _ = tx.insert_all(batch_rows(), [BatchRow { label, digest, totals, loaded_by: engineer.id }])

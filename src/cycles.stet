@@ -7,7 +7,7 @@ import server/http { SignedIn }
 import server/owned
 import server/row
 import server/verbs { Verbs }
-import ./access { Engineer }
+import ./access { Approver, Engineer }
 import ./database { adjustment_rows, batch_rows, cycle_rows }
 import ./dossiers { Issue }
 import ./lines { Source, Totals }
@@ -17,6 +17,7 @@ import ./storage
 pub fn add_routes(edit router: http.Router<Text>) {
   router.with(http.Options { time_limit: storage.cycle_time_limit }, group => {
     group.change("PUT /cycles/:number", plan_cycle)
+    group.change("POST /cycles/:number/plan/approve", approve_plan)
   })
 
   router.query("GET /cycles", list_cycles)
@@ -25,24 +26,67 @@ pub fn add_routes(edit router: http.Router<Text>) {
   router.change("POST /cycles/:number/close", close_cycle)
 }
 
-// Opens a cycle, or corrects its plan.
-fn plan_cycle(engineer: Engineer, edit tx: Tx, number: CycleNumber, plan: Plan) {
+// Opens a cycle, or corrects its plan. The counts that it lowers wait for an approver, since a
+// batch that's dropped makes its missing lines count as evidence.
+fn plan_cycle(engineer: Engineer, edit tx: Tx, number: CycleNumber, asked: Plan) -> http.Response {
   access.take_turn(edit tx)
-  was_incomplete = plans.incomplete(edit tx).has(number)
-  changed = tx.execute_and_count("""
-    insert into {cycle_rows()} (number, log_batches, network_batches, bank_batches, planned_by)
-    values ({number}, {plan.log_batches}, {plan.network_batches}, {plan.bank_batches}, {engineer.id})
-    on conflict (number) do update set
-      log_batches = excluded.log_batches, network_batches = excluded.network_batches,
-      bank_batches = excluded.bank_batches, planned_by = excluded.planned_by
-    where cycle.closed_at is null
-    """)
-  if changed == 0 {
-    fail error.conflict("That cycle is closed.", code: "cycle_closed")
+  var plan = asked
+  if plans.look_up(edit tx, number) is some(cycle) {
+    if cycle.closed_at is not none {
+      fail error.conflict("That cycle is closed.", code: "cycle_closed")
+    }
+
+    if cycle.has_batch_beyond(asked) {
+      fail error.conflict("A plan can't leave out a batch that has been loaded.")
+    }
+
+    plan = cycle.plan.raised_to(asked)
   }
 
-  if plans.incomplete(edit tx).has(number) != was_incomplete {
-    storage.reconcile_cycle(edit tx, number, engineer.id)
+  proposed_plan = if plan == asked { none } else { some(json.AsText(asked)) }
+  save_plan(edit tx, PlanRow { number, plan, proposed_plan, planned_by: engineer.id })
+  http.empty(if plan == asked { 204 } else { 202 })
+}
+
+// The approver sends the counts, so that a request that has replaced the one they saw isn't
+// applied.
+fn approve_plan(approver: Approver, edit tx: Tx, number: CycleNumber, plan: Plan) {
+  access.take_turn(edit tx)
+  cycle = plans.find(edit tx, number)
+  if cycle.proposed_plan?.value != plan {
+    fail error.conflict("No such plan is waiting for an answer.", code: "not_proposed")
+  }
+
+  if cycle.planned_by == approver.id {
+    fail error.conflict("A second person has to approve it.", code: "own_proposal")
+  }
+
+  save_plan(edit tx, PlanRow {
+    number,
+    plan,
+    planned_by: cycle.planned_by,
+    approved_by: approver.id,
+  })
+}
+
+data PlanRow is Row {
+  number: Int,
+  plan: Plan,
+  proposed_plan: json.AsText<Plan>? = none,
+  planned_by: Int,
+  approved_by: Int? = none,
+}
+
+fn save_plan(edit tx: Tx, saved: PlanRow) {
+  was_incomplete = plans.incomplete(edit tx).has(saved.number)
+  _ = tx.insert_all(cycle_rows(), [saved], """
+    (number) do update set
+      log_batches = excluded.log_batches, network_batches = excluded.network_batches,
+      bank_batches = excluded.bank_batches, proposed_plan = excluded.proposed_plan,
+      planned_by = excluded.planned_by, approved_by = excluded.approved_by
+    """)
+  if plans.incomplete(edit tx).has(saved.number) != was_incomplete {
+    storage.reconcile_cycle(edit tx, saved.number, saved.planned_by)
   }
 }
 
@@ -56,6 +100,7 @@ data CycleView is Json {
   log: SourceView,
   network: SourceView,
   bank: SourceView,
+  proposed_plan: Plan?,
   blockers: List<IssueCount>,
 }
 
@@ -68,6 +113,7 @@ fn cycle_view(edit tx: Tx, cycle: Cycle) -> CycleView {
     log: source_view(edit tx, cycle, :log),
     network: source_view(edit tx, cycle, :network),
     bank: source_view(edit tx, cycle, :bank),
+    proposed_plan: cycle.proposed_plan?.value,
     blockers: counts,
   }
 }

@@ -120,7 +120,7 @@ test "raising a plan reopens a payment that moved no money, whichever source men
     expect team.blockers_of(1) == ""
     _ = team.plan(1, log: 2)
     expect team.blockers_of(1) == "p1 awaiting_batches, p2 awaiting_batches, p3 awaiting_batches"
-    _ = team.plan(1)
+    _ = (team.plan(1), team.approve_plan(1))
     expect team.blockers_of(1) == ""
   })
 }

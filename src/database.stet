@@ -228,6 +228,27 @@ pub Migrations is db.Schema {
         """,
     ),
     db_rules.drop("outcome_is_final"),
+    db.step(
+      "add_proposed_plan",
+      """
+        alter table cycle
+          add column proposed_plan jsonb,
+          add column approved_by bigint references account
+        """,
+    ),
+    db_rules.on_update(
+      "lowering_is_approved",
+      "cycle",
+      """
+        (new.log_batches >= old.log_batches
+          and new.network_batches >= old.network_batches
+          and new.bank_batches >= old.bank_batches)
+        or (new.approved_by <> old.planned_by
+          and new.log_batches = (old.proposed_plan ->> 'log_batches')::int
+          and new.network_batches = (old.proposed_plan ->> 'network_batches')::int
+          and new.bank_batches = (old.proposed_plan ->> 'bank_batches')::int)
+        """,
+    ),
   ]
 
   plain = tables.plain(["write_turn", "log_line", "file_line", "open_item", "to_reconcile"])

@@ -96,6 +96,16 @@ test "an engineer who is made an approver by hand still can't approve their own 
   })
 }
 
+test "nor can they approve their own plan" {
+  with_office(team => {
+    _ = (team.plan(1, bank: 2), team.plan(1))
+    expect not is_refused("update account set role = 'approver' where id = 2")
+    swapped = office.Office { ..team, approver: team.engineer }
+    expect swapped.approve_plan(1).text_at("code") == "own_proposal"
+    expect team.approve_plan(1).status() == 204
+  })
+}
+
 test "a proposal that was stored with no amount is for the log's, and can't pay back too much" {
   with_office(team => {
     log = [logged("p1", "failed"), logged("p2", "timed_out")]

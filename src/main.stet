@@ -35,6 +35,7 @@ claim before Db.write() inside db.change {
 
 // A handler has read nothing when it asks for its turn. A new one has to be added to this list.
 claim before access.take_turn(_) inside cycles.plan_cycle,
+    cycles.approve_plan,
     cycles.close_cycle,
     batches.load_batch,
     adjustments.propose,
@@ -79,6 +80,17 @@ claim before open_items.replace_for(_, _, incomplete) inside db.change { is_curr
 
 spec fn is_current(incomplete: Set<Int>) -> Bool {
   last plans.incomplete returned found and identical(found, incomplete)
+}
+
+// A count falls only to what was asked for, and only if someone else has approved that.
+claim before cycles.save_plan(_, saved) inside db.change {
+  last plans.look_up(_, number) returned found
+    and number == saved.number
+    and if found is some(cycle) and saved.plan.lowers(cycle.plan) {
+      cycle.proposed_plan?.value == saved.plan
+        and saved.approved_by is some(approver)
+        and approver != cycle.planned_by
+    }
 }
 
 // A cycle is closed only after it was found to have all of its batches, and no blocker.

@@ -18,13 +18,17 @@ test "only the admin hands out tokens, and a new token ends the last one" {
   })
 }
 
-test "only an engineer plans a cycle" {
+test "only an engineer plans a cycle, and only an approver lets a count fall" {
   with_office(team => {
     expect anonymous().put("/cycles/1", plan_body()).status() == 401
     expect team.approver.put("/cycles/1", plan_body()).status() == 403
     expect admin().put("/cycles/1", plan_body()).status() == 403
     expect team.plan(1, bank: 0).status() == 400
     expect team.plan(1).status() == 204
+
+    _ = (team.plan(1, bank: 2), team.plan(1))
+    expect anonymous().post("/cycles/1/plan/approve", plan_body()).status() == 401
+    expect admin().post("/cycles/1/plan/approve", plan_body()).status() == 403
   })
 }
 

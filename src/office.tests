@@ -59,7 +59,13 @@ pub fn Office.plan(self, cycle: Int, log: Int = 1, network: Int = 1, bank: Int =
   @engineer.put("/cycles/{cycle}", plan_body(log, network, bank))
 }
 
-pub fn Office.approve_plan(self, cycle: Int, log: Int = 1, network: Int = 1, bank: Int = 1) -> Reply {
+pub fn Office.approve_plan(
+  self,
+  cycle: Int,
+  log: Int = 1,
+  network: Int = 1,
+  bank: Int = 1,
+) -> Reply {
   @approver.post("/cycles/{cycle}/plan/approve", plan_body(log, network, bank))
 }
 

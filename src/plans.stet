@@ -26,9 +26,26 @@ pub fn Plan.batches_from(self, source: Source) -> BatchNumber {
   }
 }
 
+// Takes the higher of each pair of counts.
+pub fn Plan.raised_to(self, other: Plan) -> Plan {
+  Plan {
+    log_batches: max(@log_batches, other.log_batches),
+    network_batches: max(@network_batches, other.network_batches),
+    bank_batches: max(@bank_batches, other.bank_batches),
+  }
+}
+
+pub spec fn Plan.lowers(self, earlier: Plan) -> Bool {
+  @log_batches < earlier.log_batches
+    or @network_batches < earlier.network_batches
+    or @bank_batches < earlier.bank_batches
+}
+
 pub data Cycle is Row {
   number: Int,
   plan: Plan,
+  proposed_plan: json.AsText<Plan>?,  // What `planned_by` asked for, if that waits for an approver.
+  planned_by: Int,
   closed_at: Moment?,
   log_loaded: Set<Int>,
   network_loaded: Set<Int>,
@@ -42,6 +59,12 @@ pub fn Cycle.missing_from(self, source: Source) -> List<Int> {
   }
 
   missing
+}
+
+pub fn Cycle.has_batch_beyond(self, plan: Plan) -> Bool {
+  @log_loaded.any(number => number > plan.log_batches)
+    or @network_loaded.any(number => number > plan.network_batches)
+    or @bank_loaded.any(number => number > plan.bank_batches)
 }
 
 fn Cycle.has_batch(self, source: Source, number: Int) -> Bool {
@@ -73,9 +96,17 @@ pub fn cycles() -> sql.Rows<Cycle> {
     """
 }
 
-pub fn find(edit tx: Tx, number: Int) -> Cycle {
+pub fn look_up(edit tx: Tx, number: Int) -> Cycle? {
   tx.one<Cycle>("select * from {cycles()} as found where number = {number}")
+}
+
+pub fn find(edit tx: Tx, number: Int) -> Cycle {
+  look_up(edit tx, number)
     else fail error.new(404, "No such cycle has been planned.", code: "unknown_cycle")
+}
+
+pub fn end_request(edit tx: Tx, number: Int) {
+  tx.must_change("update {cycle_rows()} set proposed_plan = null where number = {number}")
 }
 
 // The numbers of the cycles that still lack a batch.

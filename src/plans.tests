@@ -49,3 +49,22 @@ test "counts that are raised apply at once, and a batch beyond the lowered ones 
     expect plan_of(team, 1) == "1/2/2" and team.approve_plan(1, bank: 2).status() == 409
   })
 }
+
+test "a later plan replaces or ends a request, unless it's refused" {
+  with_office(team => {
+    other = Office { ..team, engineer: office.add_account("cy", "engineer") }
+    _ = team.plan(1, bank: 4)
+    _ = (team.load("log", [logged("p1", "timed_out")]), team.load("network", []))
+    expect team.plan(1).status() == 202 and team.plan(1, bank: 4).status() == 204
+    expect plan_of(team, 1) == "1/1/4"
+
+    _ = (team.plan(1, bank: 3), other.plan(1, bank: 2))
+    _ = (team.load("bank", []), team.load("bank", [], number: 2))
+    expect team.plan(1, log: 2).status() == 409
+    expect plan_of(team, 1) == "1/1/4, proposed 1/1/2"
+    expect team.approve_plan(1, bank: 3).status() == 409
+    expect team.approve_plan(1, bank: 2).status() == 204
+    expect team.approver.get("/adjustments").int_at("items.0.proposed_by") == 4
+    expect team.approve_plan(2).text_at("code") == "unknown_cycle"
+  })
+}

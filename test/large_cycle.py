@@ -57,8 +57,11 @@ def add_account(role):
     return ok(ADMIN, "POST", f"/accounts/{account['id']}/token")["token"]
 
 
-def plan(engineer, cycle, log, network, bank):
-    ok(engineer, "PUT", f"/cycles/{cycle}", {"log_batches": log, "network_batches": network, "bank_batches": bank})
+def plan(engineer, cycle, log, network, bank, approver=None):
+    counts = {"log_batches": log, "network_batches": network, "bank_batches": bank}
+    ok(engineer, "PUT", f"/cycles/{cycle}", counts)
+    if approver:
+        ok(approver, "POST", f"/cycles/{cycle}/plan/approve", counts)
 
 
 def line(source, payment, other, amount, status="succeeded", **more):
@@ -95,6 +98,8 @@ def many_payments(engineer, approver):
     plan(engineer, 1, BATCHES, BATCHES, BATCHES + 1)
     assert blockers(approver, 1) == {"awaiting_batches": half - 1}
     assert ok(approver, "GET", "/adjustments?state=proposed")["items"] == []
+    plan(engineer, 1, BATCHES, BATCHES, BATCHES, approver)
+    assert blockers(approver, 1) == {"awaiting_approval": half - 1}
 
 
 def many_refunds(engineer, approver):
@@ -151,9 +156,9 @@ def too_many_lines_to_hold(engineer, approver):
         def load(sender, number, lines):
             return ok(engineer, "POST", "/batches", dict(source=sender, cycle=cycle, number=number, lines=lines))
 
-        def expect_batches(extra):
+        def expect_batches(extra, approver=None):
             counts = {"log": 1, "network": 1, "bank": 1, source: stored + 1 + extra}
-            plan(engineer, cycle, **counts)
+            plan(engineer, cycle, **counts, approver=approver)
 
         expect_batches(0)
         lines = [about(n, k) for n in range(count) for k in range(each)]
@@ -170,7 +175,7 @@ def too_many_lines_to_hold(engineer, approver):
         assert blockers(approver, cycle) == {issue: open_items}
         expect_batches(1)
         assert blockers(approver, cycle) == {"awaiting_batches": open_items}
-        expect_batches(0)
+        expect_batches(0, approver)
         assert blockers(approver, cycle) == {issue: open_items}
 
 
