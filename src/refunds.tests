@@ -108,3 +108,32 @@ test "two versions of a piece in either file stop the booking where it was" {
     expect team.refunds_of("p1") == "r1 40 records_disagree"
   })
 }
+
+test "a refund that failed doesn't prevent a reversal, until a file settles some of it" {
+  with_office(team => {
+    team.load_cycle([logged("p1", "timed_out"), refund_logged("r1", 400, "failed")], [], [])
+    expect team.adjustments_of("p1") == "reverse proposed"
+    expect team.approver.get("/adjustments").int_at("items.0.amount") == 1000
+
+    team.load_cycle([], [piece("r1", 100)], [], cycle: 2)
+    expect team.adjustments_of("p1") == "reverse withdrawn"
+    expect team.state_of("p1") == "undecided refund_prevents_reversal"
+  })
+}
+
+test "a refund that failed prevents a reversal, and allows a sign-off, only while a batch is due" {
+  with_office(team => {
+    team.load_cycle([logged("p1", "timed_out")], [], [])
+    _ = team.plan(2)
+    _ = team.load("log", [refund_logged("r1", 400, "failed")], cycle: 2)
+    expect team.state_of("p1") == "undecided refund_prevents_reversal"
+    expect team.propose("p1", "reverse").text_at("code") == "has_refund"
+    expect team.propose("p1", "sign_off").status() == 201
+
+    _ = (team.load("network", [filed("p1", "declined", 400, "r1")], 2), team.load("bank", [], 2))
+    expect team.adjustments_of("p1") == "reverse withdrawn, sign_off withdrawn, reverse proposed"
+    expect team.propose("p1", "sign_off").text_at("code") == "needs_decision"
+    expect team.approve(team.proposal_for("p1")).status() == 200
+    expect team.state_of("p1") == "reversed" and team.close(1).status() == 200
+  })
+}
