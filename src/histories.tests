@@ -68,7 +68,9 @@ fn check_books(team: Office, model: Model, payment: Text, earlier: Text, shown: 
   }
 
   if outcome == "reversed" and earlier != "reversed" {
-    expect lines.all(line => line.subject.refund is none)
+    for line in lines.filter(each_line => each_line.subject.refund is not none) {
+      expect line.status is "failed" | "declined" and model.is_complete(line.subject)
+    }
   }
 
   refunded = shown.at("refunded").int()
@@ -185,15 +187,18 @@ fn checked(team: Office, edit model: Model, step: fn(edit Model)) {
 
 // ## The steps
 
-// Random lines seldom agree. So p1 matches in cycle 1, and the later cycles are mostly about it. In
-// a history about `refunds`, they have two that don't both fit, and one that moved no money. In
-// one about `charges`, p1 doesn't match, and the files keep settling parts of it. In one about
-// `plans`, half of the steps change one.
-type Theme = anything | refunds | charges | plans
+// Random lines seldom agree. So p1 matches in cycle 1, and the later cycles are mostly about it.
+type Theme =
+  | anything
+  | refunds         // p1 has two that don't both fit, and one that moved no money.
+  | charges         // p1 doesn't match, and the files keep settling parts of it.
+  | plans           // Half of the steps change one.
+  | failed_refunds  // Every payment timed out, and most of their refunds moved no money.
 
 fn scripted_lines(theme: Theme, cycle: Int, source: Text, edit rng: Rng) -> List<Line> {
   (paid, unpaid) = if source == "log" { ("succeeded", "failed") } else { ("settled", "declined") }
   if theme is :charges { return odd_charges(cycle, source, edit rng) }
+  if theme is :failed_refunds { return failed_refunds(cycle, source, edit rng) }
   if cycle == 1 {
     return [Line { source, subject: Subject { payment: "p1" }, status: paid, amount: 10 }]
   }
@@ -230,6 +235,24 @@ fn odd_charges(cycle: Int, source: Text, edit rng: Rng) -> List<Line> {
   if cycle == 3 {
     status: Text = if source == "log" { "succeeded" } else { "settled" }
     lines.push(Line { source, subject: Subject { ..subject, refund: "r1" }, status, amount: 6 })
+  }
+
+  lines
+}
+
+fn failed_refunds(cycle: Int, source: Text, edit rng: Rng) -> List<Line> {
+  (paid, unpaid) = if source == "log" { ("timed_out", "failed") } else { ("settled", "declined") }
+  var lines = List<Line>()
+  for payment in payments {
+    if source == "log" and cycle == 1 {
+      lines.push(Line { source, subject: Subject { payment }, status: "timed_out", amount: 10 })
+    }
+
+    if rng.below(3) == 0 {
+      subject = Subject { payment, refund: pick<Text>(edit rng, ["r1", "r2"]) }
+      status: Text = if rng.below(6) == 0 { paid } else { unpaid }
+      lines.push(Line { source, subject, status, amount: 3 })
+    }
   }
 
   lines
@@ -371,4 +394,9 @@ test "the rules hold through a random history of odd charges" {
 test "the rules hold through a random history of plans" {
   set_time_limit(5m)
   play(:plans, each(0..15))
+}
+
+test "the rules hold through a random history of failed refunds" {
+  set_time_limit(5m)
+  play(:failed_refunds, each(0..15))
 }

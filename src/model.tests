@@ -200,12 +200,19 @@ fn Model.payment_issue(self, subject: Subject) -> Text? {
       "records_disagree"
     }
     _ if @rejected_at.get(subject) == @lines_of(subject).size => "proposal_rejected"
-    (_, "reverse") if not @refunds_of(subject.payment).is_empty() => "refund_prevents_reversal"
+    (_, "reverse") if @may_be_refunded(subject.payment) => "refund_prevents_reversal"
     else => "awaiting_approval"
   }
 }
 
 // ## Refunds
+
+fn Model.may_be_refunded(self, payment: Text) -> Bool {
+  @refunds_of(payment).any(refund => {
+    not @is_complete(refund)
+      or @lines_of(refund).any(line => line.status is "succeeded" | "timed_out" | "settled")
+  })
+}
 
 fn Model.has_two_versions(self, refund: Subject) -> Bool {
   own = @lines_of(refund)
@@ -304,7 +311,7 @@ fn Model.allows(self, subject: Subject, action: Text) -> Bool {
   payment = subject.payment
   is_open_question =
     subject.refund is none and @amount(payment) is not none and @outcome(payment) == "undecided"
-  has_refund = not @refunds_of(payment).is_empty()
+  has_refund = @may_be_refunded(payment)
   @issue(subject) is not none and match action {
     "confirm" => is_open_question and (@is_complete(subject) or @is_settled(payment))
     "reverse" => is_open_question and @is_complete(subject) and not has_refund
