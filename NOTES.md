@@ -10,8 +10,9 @@
 - **Who moves the money?** The service records approved adjustments, and calls no other system.
 - **Should a batch that was loaded by mistake be removable?** Here it isn't. The right one goes in
   under a further number, and people resolve what the wrong lines disturbed.
-- **Should a failed refund prevent a reversal?** Here it does, even if no file has it. A timed-out
-  payment that moved no money can then only be confirmed, or signed off and left `undecided`.
+- **Should a sign-off end once the refund that allowed it turns out to have failed?** Here it lasts
+  until the payment itself has a new line. So one that's approved while a failed refund's cycle lacks
+  a batch leaves the payment `undecided`, and it can't then be reversed.
 - **Who counts as waiting?** Here not a customer who was charged twice, or charged after a reversal.
   But one does whose refund both files have paid, if it can't be booked.
 - **Can one reference gather more than 100,000 refunds,** as a placeholder like `UNKNOWN` might? Once
@@ -29,6 +30,7 @@
 6. A cycle doesn't close while one of its batches is missing or one of its payments or refunds is
    unresolved.
 7. No count in a plan falls without a second person's approval.
+8. No payment is reversed while one of its refunds may have reached the customer.
 
 ## Other rules
 - Two lines are the same only if their source and all of their fields are. A repeat's amount counts
@@ -51,9 +53,10 @@
 - A proposal is withdrawn when a new line comes for its payment or refund, or when it's no longer
   allowed. The table doesn't repeat a rejected one until a new line comes.
 - A sign-off books nothing, and lasts until a new line comes. It's for a refund, or for a payment that
-  is decided, isn't in the log or has a refund. Any other payment has to be confirmed or reversed.
-- A payment that has any refund line can't be reversed. A refund that turns up after a reversal is
-  never booked. Unless it failed and moved no money, it blocks its cycle until it's signed off.
+  is decided, isn't in the log or has a refund that may have been paid. Any other payment has to be
+  confirmed or reversed.
+- A refund that turns up after a reversal is never booked. Unless it failed and moved no money, it
+  blocks its cycle until it's signed off.
 - A refund is booked with no approval, as far as both files have settled it, up to its amount in the
   log. If that would take the payment's refunds past its amount, no more of that refund is booked.
   Nor is any more booked once a source has two versions of one of its lines.

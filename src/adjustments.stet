@@ -132,7 +132,7 @@ table explain(refusal: Refusal) -> error.Sentence {
   :awaiting_batches   => "A batch that could change this hasn't arrived."
   :only_sign_off      => "Only an undecided payment that's in the log can be confirmed or reversed."
   :needs_decision     => "The payment has to be confirmed or reversed."
-  :has_refund         => "A payment that has a refund can't be reversed."
+  :has_refund         => "A payment can't be reversed while a refund of it may have been paid."
   :already_proposed   => "Another proposal for that is waiting for an answer."
   :not_proposed       => "That isn't what is proposed."
   :own_proposal       => "A second person has to approve it."

@@ -64,6 +64,14 @@ pub fn Item.is_complete(self, incomplete: Set<Int>) -> Bool {
   @records.cycles.all(cycle => not incomplete.has(cycle))
 }
 
+// Whether all of a refund's batches are in, and no line says or suspects that it moved money.
+spec fn Item.surely_moved_nothing(self, incomplete: Set<Int>) -> Bool {
+  (every cycle in @records.cycles { not incomplete.has(cycle) })
+    and (every logged in @records.log { logged.status is :failed })
+    and (every line in @records.network { line.status is :declined })
+    and (every line in @records.bank { line.status is :declined })
+}
+
 // Why an item is unresolved.
 pub type Issue =
   | awaiting_batches
@@ -186,12 +194,28 @@ pub fn Dossier.book_matches(edit self, incomplete: Set<Int>) {
   }
 }
 
+// Whether one of its refunds may have reached the customer, booked or not.
+fn Dossier.may_be_refunded(self, incomplete: Set<Int>) -> Bool {
+  claim result == not @has_no_paid_refund(incomplete)
+
+  @refunds.any((_, item) => {
+    item.records.log.any(line => line.status is not :failed)
+      or item.records.network.any(line => line.status is :settled)
+      or item.records.bank.any(line => line.status is :settled)
+      or not item.is_complete(incomplete)
+  })
+}
+
+spec fn Dossier.has_no_paid_refund(self, incomplete: Set<Int>) -> Bool {
+  every _, item in @refunds { item.surely_moved_nothing(incomplete) }
+}
+
 fn Dossier.payment_issue(self, incomplete: Set<Int>) -> Issue? {
   if @payment.records.size() == 0 { return none }
   match try issue_for(@outcome(), @verdict(incomplete)) {
     :records_disagree if @ledger is none => :not_in_log
     :awaiting_approval if @payment.is_covered_by(@payment.rejected) => :proposal_rejected
-    :awaiting_approval if @verdict(incomplete) is :reverse and not @refunds.is_empty() =>
+    :awaiting_approval if @verdict(incomplete) is :reverse and @may_be_refunded(incomplete) =>
       :refund_prevents_reversal
     found => found
   }
@@ -300,12 +324,11 @@ fn Dossier.refusal(self, refund: Reference?, action: Action, incomplete: Set<Int
   is_undecided = refund is none and @ledger is some(books) and books.outcome is :undecided
   match action {
     // A sign-off mustn't leave a customer without an answer, unless a refund rules one answer out.
-    :sign_off => if is_undecided and @refunds.is_empty() { return :needs_decision }
+    :sign_off => if is_undecided and not @may_be_refunded(incomplete) { return :needs_decision }
     :confirm | :reverse => if not is_undecided { return :only_sign_off }
   }
 
-  // Even a refund that isn't booked may have reached the customer.
-  if action is :reverse and not @refunds.is_empty() { return :has_refund }
+  if action is :reverse and @may_be_refunded(incomplete) { return :has_refund }
   if action is :confirm and @verdict(incomplete) is :confirm { return none }
   if item.is_complete(incomplete) { none } else { :awaiting_batches }
 }
@@ -350,7 +373,9 @@ pub fn Dossier.withdraw_lapsed(edit self, incomplete: Set<Int>) -> List<Int> {
 // What the decision table calls for, unless that has been proposed or rejected already.
 pub fn Dossier.new_proposal(self, incomplete: Set<Int>) -> Action? {
   claim if result is :confirm { @verdict(incomplete) is :confirm }
-  claim if result is :reverse { @verdict(incomplete) is :reverse and @refunds.is_empty() }
+  claim if result is :reverse {
+    @verdict(incomplete) is :reverse and @has_no_paid_refund(incomplete)
+  }
 
   if @payment.proposed is not none or @issue(none, incomplete) != :awaiting_approval { return none }
   if @verdict(incomplete) is :confirm { :confirm } else { :reverse }
@@ -389,7 +414,12 @@ pub fn Dossier.approve(edit self, adjustment: Adjustment, approver: Int, incompl
   }
 
   // Nobody is paid back twice.
-  claim if succeeds and adjustment.action is :reverse { @refunds.is_empty() }
+  claim if succeeds and adjustment.action is :reverse { (old self).has_no_paid_refund(incomplete) }
+
+  // Nobody is left without an answer on account of a refund that moved no money.
+  claim if succeeds and adjustment.action is :sign_off and adjustment.refund is none {
+    @ledger is none or @outcome() is not :undecided or not (old self).has_no_paid_refund(incomplete)
+  }
 
   item = @item(adjustment.refund) else fail Refusal.not_proposed
   if item.proposed != adjustment { fail Refusal.not_proposed }
