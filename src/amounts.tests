@@ -17,11 +17,12 @@ test "a payment that was charged short is confirmed, and refunded, for no more t
     team.load_cycle(log, settled, settled)
     expect team.state_of("p1") == "undecided records_disagree" and amount_of(team, "p1") == 100
     expect team.approver.get("/cycles/1/blockers").int_at("items.0.amount") == 100
+    expect team.waiting() == ["cy p1 100"]
 
     proposed = team.propose("p1", "confirm")
     expect proposed.int_at("amount") == 100
     expect team.approve(proposed.int_at("id")).int_at("amount") == 100
-    expect team.refunds_of("p1") == "r1 0 exceeds_payment, r2 100"
+    expect team.refunds_of("p1") == "r1 0 exceeds_payment, r2 100" and team.waiting().is_empty()
     expect team.close(1).text_at("code") == "blocked"
   })
 }
@@ -37,6 +38,7 @@ test "a payment's amount follows the files until it's decided, and an adjustment
 
     team.load_cycle([], [filed("p2", "settled", 200, id: "3")], [], cycle: 3)
     expect team.state_of("p2") == "reversed contradicts_outcome" and amount_of(team, "p2") == 150
+    expect team.waiting() == ["cy p2 200"]
     listed = team.approver.get("/adjustments")
     expect listed.int_at("items.0.amount") == 100 and listed.int_at("items.1.amount") == 150
   })

@@ -189,3 +189,18 @@ pub fn Office.blockers_of(self, cycle: Int) -> Text {
     )
     .join(", ")
 }
+
+// As in "cy p1 1000", with each customer's oldest payment and total. It reads them one to a page.
+pub fn Office.waiting(self) -> List<Text> {
+  var found = List<Text>(), after = ""
+  loop {
+    page = json.parse(@approver.get("/customers/waiting?limit=1&after={after}").body)
+    for item in page.at("items").items() {
+      found.push(
+        "{item.at("customer").text()} {item.at("oldest_payment").text()} {item.at("amount").int()}"
+      )
+    }
+
+    after = page.at("next").opt_text() else return found
+  }
+}

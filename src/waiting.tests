@@ -1,29 +1,13 @@
-import json
 import keys { KeyChecks }
 import server/scenarios
-import ./office { Office, filed, logged, piece, with_office }
+import ./office { filed, logged, piece, refund_logged, with_office }
 
 with scenarios
 with Keys, KeyChecks = office.test_keys()
 
-// As in "cy p1 1000", with each customer's oldest payment and total. It reads them one to a page.
-fn waiting(team: Office) -> List<Text> {
-  var found = List<Text>(), after = ""
-  loop {
-    page = json.parse(team.approver.get("/customers/waiting?limit=1&after={after}").body)
-    for item in page.at("items").items() {
-      found.push(
-        "{item.at("customer").text()} {item.at("oldest_payment").text()} {item.at("amount").int()}"
-      )
-    }
-
-    after = page.at("next").opt_text() else return found
-  }
-}
-
 test "customers are listed by their oldest wait, and then by name" {
   with_office(team => {
-    expect waiting(team).is_empty()
+    expect team.waiting().is_empty()
     _ = team.plan(1)
     _ = team.load("log", [
       logged("p1", "timed_out", 10, customer: "zed", at: "2027-03-01T08:00:00Z"),
@@ -33,11 +17,11 @@ test "customers are listed by their oldest wait, and then by name" {
       logged("p5", "timed_out", 50, customer: "abe", at: "9999-12-31T00:00:00Z"),
       logged("p6", "timed_out", 60, customer: "old", at: "0000-01-01T00:00:00Z"),
     ])
-    expect waiting(team) == ["old p6 60", "zed p2 30", "eve p4 40", "flo p3 30", "abe p5 50"]
+    expect team.waiting() == ["old p6 60", "zed p2 30", "eve p4 40", "flo p3 30", "abe p5 50"]
 
     _ = (team.load("network", []), team.load("bank", []))
     for payment in ["p2", "p5", "p6"] { _ = team.approve(team.proposal_for(payment)) }
-    expect waiting(team) == ["eve p4 40", "flo p3 30", "zed p1 10"]
+    expect team.waiting() == ["eve p4 40", "flo p3 30", "zed p1 10"]
   })
 }
 
@@ -49,16 +33,16 @@ test "a customer who has had a true answer isn't waiting, but one who is owed mo
       logged("p2", "failed", customer: "refused"),
       logged("p3", "failed", customer: "charged"),
     ])
-    expect waiting(team).is_empty()
+    expect team.waiting().is_empty()
     settled = [filed("p1", "settled"), filed("p3", "settled")]
     _ = (team.load("network", settled), team.load("bank", settled))
-    expect waiting(team) == ["charged p3 1000"]
+    expect team.waiting() == ["charged p3 1000"]
 
     refund = logged("p1", "succeeded", 600, "r1", "paid", "2027-03-01T08:30:00Z")
     team.load_cycle([refund], [piece("r1", 600)], [piece("r1", 250)], cycle: 2)
-    expect waiting(team) == ["charged p3 1000", "paid p1 350"]
+    expect team.waiting() == ["charged p3 1000", "paid p1 350"]
     team.load_cycle([], [], [piece("r1", 350, "2")], cycle: 3)
-    expect waiting(team) == ["charged p3 1000"]
+    expect team.waiting() == ["charged p3 1000"]
   })
 }
 
@@ -69,7 +53,7 @@ test "a customer who was told that it failed is waiting as soon as either file h
       [filed("network", "settled"), filed("neither", "declined")],
       [filed("bank", "settled"), filed("network", "declined")],
     )
-    expect waiting(team) == ["bank bank 1000", "network network 1000"]
+    expect team.waiting() == ["bank bank 1000", "network network 1000"]
   })
 }
 
@@ -92,13 +76,49 @@ test "a customer waits for a refund that the log says both failed and succeeded,
   statuses = each(["succeeded", "failed"], ["failed", "succeeded"])
   with_office(team => {
     team.load_matched_payment()
-    team.load_cycle(
-      statuses.map(status => office.refund_logged("r1", 600, status)),
-      [],
-      [],
-      cycle: 2,
-    )
+    team.load_cycle(statuses.map(status => refund_logged("r1", 600, status)), [], [], cycle: 2)
     expect team.refunds_of("p1") == "r1 0 records_disagree"
-    expect waiting(team) == ["cy p1 600"]
+    expect team.waiting() == ["cy p1 600"]
+  })
+}
+
+test "a customer waits for a second charge, and for one that comes after a reversal" {
+  with_office(team => {
+    twice = [filed("p6", "settled"), filed("p6", "settled", id: "2")]
+    team.load_cycle([logged("p6", "succeeded")], twice, twice)
+    expect team.waiting() == ["cy p6 1000"]
+
+    team.load_cycle([logged("p7", "timed_out", 700, customer: "di")], [], [], cycle: 2)
+    _ = team.approve(team.proposal_for("p7"))
+    expect team.waiting() == ["cy p6 1000"]
+    team.load_cycle([], [filed("p7", "settled", 700)], [filed("p7", "settled", 700)], cycle: 3)
+    expect team.waiting() == ["cy p6 1000", "di p7 700"]
+
+    team.resolve("p6", "confirm")
+    team.resolve("p7", "sign_off")
+    expect team.waiting().is_empty()
+  })
+}
+
+test "a customer with no answer who was charged too much waits for the payment and the excess" {
+  with_office(team => {
+    team.load_cycle(
+      [logged("p1", "timed_out")],
+      [filed("p1", "settled", 1300)],
+      [filed("p1", "settled", 1100)],
+    )
+    expect team.waiting() == ["cy p1 1300"]
+  })
+}
+
+test "a refund that can't be booked is paid as far as both files agree, unless a line is in doubt" {
+  with_office(team => {
+    log = [logged("p1", "succeeded"), refund_logged("r1", 600)]
+    team.load_cycle(log, [piece("r1", 600)], [piece("r1", 250)])
+    expect team.refunds_of("p1") == "r1 0 payment_not_confirmed" and team.waiting() == ["cy p1 350"]
+    team.load_cycle([], [], [piece("r1", 350, "2")], cycle: 2)
+    expect team.waiting().is_empty()
+    team.load_cycle([], [], [piece("r1", 351, "2")], cycle: 3)
+    expect team.waiting() == ["cy p1 600"]
   })
 }
