@@ -32,6 +32,7 @@ pub data Model {
   closed: Set<Int> = Set(),
   outcomes: Map<Text, Text> = Map(),
   decided_for: Map<Text, Int> = Map(),
+  charge_at_reversal: Map<Text, Int> = Map(),
   booked: Map<Subject, Int> = Map(),
   proposals: Map<Subject, Proposal> = Map(),
   ever_proposed: List<(Subject, Int?)> = [],  // Each with the amount that it was for.
@@ -134,6 +135,8 @@ fn Model.charges(self, payment: Text) -> List<Int> {
   ["network", "bank"].map(source => moved(@lines_of(Subject { payment }), source))
 }
 
+fn Model.charge(self, payment: Text) -> Int { max(@charges(payment)[0], @charges(payment)[1]) }
+
 pub fn Model.amount(self, payment: Text) -> Int? {
   if @decided_for.get(payment) is some(amount) { return amount }
   var amounts = @charges(payment).filter(total => total > 0)
@@ -144,6 +147,7 @@ pub fn Model.amount(self, payment: Text) -> Int? {
 fn Model.decide(edit self, payment: Text, outcome: Text) {
   @decided_for[payment] = @amount(payment) else panic("only a logged payment is decided")
   @outcomes[payment] = outcome
+  if outcome == "reversed" { @charge_at_reversal[payment] = @charge(payment) }
 }
 
 pub fn Model.refunds_of(self, payment: Text) -> List<Subject> {
@@ -272,15 +276,20 @@ pub fn Model.blockers(self, cycle: Int) -> List<Subject> {
   @unresolved().filter(subject => @cycles_of(subject).has(cycle))
 }
 
+fn Model.paid(self, refund: Subject) -> Int {
+  if @has_two_versions(refund) { return @booked_for(refund) }
+  min(moved(@lines_of(refund), "network"), moved(@lines_of(refund), "bank"))
+}
+
 fn Model.awaited(self, subject: Subject) -> Int {
-  if subject.refund is not none { return @owed(subject) - @booked_for(subject) }
+  if subject.refund is not none { return @owed(subject) - @paid(subject) }
+  payment = subject.payment
+  if @charge_at_reversal.get(payment) is some(then) { return @charge(payment) - then }
+
+  excess = max(@charge(payment) - (@logged_amount(payment) else return 0), 0)
   statuses = @lines_of(subject).map(line => line.status)
   is_waiting = statuses.has("timed_out") or (statuses.has("failed") and statuses.has("settled"))
-  if is_waiting and @outcome(subject.payment) == "undecided" {
-    @amount(subject.payment) else 0
-  } else {
-    0
-  }
+  excess + if is_waiting and @outcome(payment) == "undecided" { @amount(payment) else 0 } else { 0 }
 }
 
 pub data Waiting is Json {
