@@ -13,8 +13,9 @@
 - **Should a sign-off end once the refund that allowed it turns out to have failed?** Here it lasts
   until the payment itself has a new line. So one that's approved while a failed refund's cycle lacks
   a batch leaves the payment `undecided`, and it can't then be reversed.
-- **Who counts as waiting?** Here not a customer who was charged twice, or charged after a reversal.
-  But one does whose refund both files have paid, if it can't be booked.
+- **Who sees that a second charge is paid back?** A decision is for no more than the log says, and it
+  resolves the payment. So a customer who was charged twice leaves the waiting list once a person's
+  decision or sign-off is approved, with nothing booked for the second charge.
 - **Can one reference gather more than 100,000 refunds,** as a placeholder like `UNKNOWN` might? Once
   it outgrows a request's memory, any batch that names it gets 500, and that cycle can't be completed.
 - **How long is history kept?** Here for ever. Opening or completing a cycle reads every stored
@@ -60,9 +61,12 @@
 - A refund is booked with no approval, as far as both files have settled it, up to its amount in the
   log. If that would take the payment's refunds past its amount, no more of that refund is booked.
   Nor is any more booked once a source has two versions of one of its lines.
-- A customer is waiting while an unresolved payment of theirs is undecided and timed out, or is
-  undecided and failed but was charged, or while an unresolved refund isn't fully booked. What's
-  owed for a refund is the amount of its first log line that didn't fail. The wait runs from the time
-  in the first log line.
+- A customer waits only on what's unresolved, and from the time in its first log line:
+  - for an undecided payment's amount, if it timed out, or failed but was charged
+  - and for any charge beyond the log's amount. The charge is the larger of the two files' totals.
+  - Once it's reversed, they wait instead for what the charge has grown by since then. A reversal that
+    was stored without its charge counts as made when nothing had been charged.
+  - For a refund, they wait for the amount of its first log line that didn't fail, less what both files
+    have settled. If a source has two versions of one of its lines, it's less what's booked.
 - An account has one role for good. An admin can't load or approve, but can issue anyone's token, so
   the rule about a second person trusts the admins.

@@ -2,6 +2,10 @@
 import ./lines { Amount, Records }
 import ./refunds { money_settled, settled_total }
 
+pub fn charge(records: Records) -> Int {
+  max(settled_total(records.network), settled_total(records.bank))
+}
+
 // The least of the log's amount and each file's total, leaving out a file that settled nothing.
 pub fn least_amount(records: Records) -> Amount? {
   claim (result is none) == records.log.is_empty()

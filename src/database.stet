@@ -249,6 +249,7 @@ pub Migrations is db.Schema {
           and new.bank_batches = (old.proposed_plan ->> 'bank_batches')::int)
         """,
     ),
+    db.step("add_charged", "alter table payment add column charged bigint not null default 0"),
   ]
 
   plain = tables.plain(["write_turn", "log_line", "file_line", "open_item", "to_reconcile"])

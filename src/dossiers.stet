@@ -187,7 +187,9 @@ pub fn Dossier.book_matches(edit self, incomplete: Set<Int>) {
 
   matched_amount = if @verdict(incomplete) is :matched { @amount() } else { none }
   edit books = @ledger else return
-  if matched_amount is some(amount) { books.decide(:confirmed, amount) }
+  if matched_amount is some(amount) {
+    books.decide(:confirmed, amount, charges.charge(@payment.records))
+  }
 
   for refund, item in @refunds {
     books.book_refund(refund, pieces.agreed_amount(item.records))
@@ -405,6 +407,7 @@ pub fn Dossier.approve(edit self, adjustment: Adjustment, approver: Int, incompl
     @ledger is some(books)
       and adjustment.amount == books.amount
       and charges.is_borne_out(books.amount, @payment.records)
+      and books.charged == charges.charge(@payment.records)
   }
 
   // While a batch is missing, all that can be approved is to confirm what both files have settled.
@@ -428,7 +431,8 @@ pub fn Dossier.approve(edit self, adjustment: Adjustment, approver: Int, incompl
 
   if adjustment.amount is some(amount) {
     edit books = @ledger else panic("a payment that isn't in the log can only be signed off")
-    books.decide(if adjustment.action is :confirm { :confirmed } else { :reversed }, amount)
+    outcome: Outcome = if adjustment.action is :confirm { :confirmed } else { :reversed }
+    books.decide(outcome, amount, charges.charge(@payment.records))
   }
 
   @remember(adjustment, :approved)

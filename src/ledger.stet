@@ -12,6 +12,7 @@ pub type Ledger {
   // It's the log's amount until the payment is decided, and then what that was for.
   pub readonly amount: Amount,
   pub readonly outcome: Outcome = :undecided,
+  pub readonly charged: Int = 0,  // The payment's charge at the time that it was decided.
   pub readonly refunds: Map<Reference, Amount> = Map(),
   pub readonly refunded: Int = 0,
 }
@@ -26,7 +27,9 @@ pub type Ledger {
 pub spec fn Ledger.follows(self, earlier: Ledger) -> Bool {
   @amount <= earlier.amount
     and (earlier.outcome is :undecided
-      or (@outcome == earlier.outcome and @amount == earlier.amount))
+      or (@outcome == earlier.outcome
+        and @amount == earlier.amount
+        and @charged == earlier.charged))
     and @refunded >= earlier.refunded
     and (every refund, booked in earlier.refunds {
       @refunds.get(refund) is some(now) and now >= booked
@@ -36,13 +39,16 @@ pub spec fn Ledger.follows(self, earlier: Ledger) -> Bool {
 pub fn Ledger.new(amount: Amount) -> Ledger { Ledger { amount } }
 
 // Does nothing to a payment that has been decided.
-pub fn Ledger.decide(edit self, outcome: Outcome, amount: Amount) {
+pub fn Ledger.decide(edit self, outcome: Outcome, amount: Amount, charged: Int) {
   require amount <= @amount
-  claim if old @outcome is :undecided { @outcome == outcome and @amount == amount }
+  claim if old @outcome is :undecided {
+    @outcome == outcome and @amount == amount and @charged == charged
+  }
 
   if @outcome is not :undecided { return }
   @outcome = outcome
   @amount = amount
+  @charged = charged
 }
 
 pub fn Ledger.booked_for(self, refund: Reference) -> Int { Int(@refunds.get(refund) else return 0) }

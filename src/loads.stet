@@ -6,7 +6,14 @@ import ./dossiers { Adjustment, Dossier, State }
 import ./ledger { Ledger, Outcome }
 import ./lines { Amount, Line, Novelty, Reference }
 
-pub data PaymentRow is Row { reference: Reference, amount: Amount, outcome: Outcome, refunded: Int }
+pub data PaymentRow is Row {
+  reference: Reference,
+  amount: Amount,
+  outcome: Outcome,
+  charged: Int,
+  refunded: Int,
+}
+
 pub data RefundRow is Row { payment: Reference, reference: Reference, booked: Amount }
 
 // Both are by their payments' references. It's unique so that one load can't be saved twice.
@@ -92,7 +99,9 @@ pub spec fn PaymentRow.may_replace(self, stored: Map<Reference, Ledger>) -> Bool
     and if stored.get(@reference) is some(earlier) {
       @amount <= earlier.amount
         and (earlier.outcome is :undecided
-          or (@outcome == earlier.outcome and @amount == earlier.amount))
+          or (@outcome == earlier.outcome
+            and @amount == earlier.amount
+            and @charged == earlier.charged))
         and @refunded >= earlier.refunded
     }
 }
@@ -113,6 +122,7 @@ pub fn Loaded.changed_payments(self) -> List<PaymentRow> {
         reference,
         amount: books.amount,
         outcome: books.outcome,
+        charged: books.charged,
         refunded: books.refunded,
       })
     }
@@ -126,6 +136,7 @@ pub fn Loaded.changed_payments(self) -> List<PaymentRow> {
       reference,
       amount: books.amount,
       outcome: books.outcome,
+      charged: books.charged,
       refunded: books.refunded,
     })
   }
@@ -166,13 +177,14 @@ pub fn ledgers_from(payments: [PaymentRow], refunds: [RefundRow]) -> Map<Referen
       result.get(row.reference) is some(books)
         and books.amount == row.amount
         and books.outcome == row.outcome
+        and books.charged == row.charged
     }
   }
 
   var ledgers = Map<Reference, Ledger>()
   for row in payments {
     var books = Ledger.new(row.amount)
-    books.decide(row.outcome, row.amount)
+    books.decide(row.outcome, row.amount, row.charged)
     ledgers[row.reference] = books
   }
 

@@ -58,6 +58,12 @@ pub fn agreed_amount(records: Records) -> Int {
   min(Int(logged.amount), min(settled_total(records.network), settled_total(records.bank)))
 }
 
+// How much of the refund has reached the customer, whether or not it could be booked.
+pub fn paid_amount(records: Records, booked: Int) -> Int {
+  if is_ambiguous(records) { return booked }
+  min(settled_total(records.network), settled_total(records.bank))
+}
+
 // What the company meant to pay.
 pub fn expected_amount(records: Records) -> Int {
   if records.first_logged() is some(logged) and logged.status is not :failed {

@@ -154,7 +154,8 @@ pub fn reconcile_cycle(edit tx: Tx, cycle: Int, account: Int) {
 fn save_ledgers(edit tx: Tx, payments: [PaymentRow], refunds: [RefundRow]) {
   _ = tx.insert_all(database.payments_to_save(), payments, """
     (reference) do update set
-      amount = excluded.amount, outcome = excluded.outcome, refunded = excluded.refunded
+      amount = excluded.amount, outcome = excluded.outcome, charged = excluded.charged,
+        refunded = excluded.refunded
     """)
   _ = tx.insert_all(
     database.refunds_to_save(),

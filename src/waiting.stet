@@ -5,8 +5,10 @@ import server/db { Page }
 import server/http { SignedIn }
 import server/owned
 import server/verbs { Verbs }
+import ./charges
 import ./dossiers { Dossier, Item }
 import ./lines { Records, Reference }
+import ./refunds { has_two_versions, money_settled }
 
 pub fn add_routes(edit router: http.Router<Text>) {
   router.read("GET /customers/waiting", list_waiting)
@@ -15,23 +17,34 @@ pub fn add_routes(edit router: http.Router<Text>) {
 // For an item that's unresolved: the amount that its customer is waiting on, which is 0 if the
 // trouble is only between the company and the network or the bank.
 pub fn amount_awaited(dossier: Dossier, refund: Reference?, item: Item) -> Int {
-  // A customer with no answer waits for the whole payment, as does one who was charged for a
-  // failure.
-  claim if refund is none and dossier.amount() is some(amount) {
+  spec charge = max(money_settled(item.records.network), money_settled(item.records.bank))
+
+  // A customer with no answer waits for the payment's amount, as does one who was charged for a
+  // failure. Any customer waits for what they were charged beyond the log.
+  claim if refund is none
+      and dossier.outcome() is not :reversed
+      and dossier.amount() is some(amount)
+      and item.records.first_logged() is some(logged) {
     result
-      == if dossier.outcome() is :undecided and has_no_true_answer(item.records) {
-        Int(amount)
-      } else {
-        0
-      }
+      == max(charge - logged.amount, 0)
+        + if dossier.outcome() is :undecided and has_no_true_answer(item.records) {
+          amount
+        } else {
+          0
+        }
   }
 
-  // One who is owed a refund waits for the rest of it, even if another line says it failed.
+  // A reversal answers for all that had been charged by then.
+  claim if refund is none and dossier.ledger is some(books) and books.outcome is :reversed {
+    result == charge - books.charged
+  }
+
+  // One who is owed a refund waits for the unpaid part, even if another line says it failed.
   claim if refund is some(name) {
-    booked = dossier.ledger?.booked_for(name) else 0
+    paid = money_paid(item.records, dossier.ledger?.booked_for(name) else 0)
     if any logged in item.records.log { logged.status is not :failed } {
       any logged in item.records.log {
-        logged.status is not :failed and result == max(logged.amount - booked, 0)
+        logged.status is not :failed and result == max(logged.amount - paid, 0)
       }
     } else {
       result == 0
@@ -41,16 +54,30 @@ pub fn amount_awaited(dossier: Dossier, refund: Reference?, item: Item) -> Int {
   records = item.records
   if refund is some(name) {
     owed = records.log.keys().first_where(line => line.status is not :failed)?.amount else return 0
-    return max(owed - (dossier.ledger?.booked_for(name) else 0), 0)
+    return max(owed - refunds.paid_amount(records, dossier.ledger?.booked_for(name) else 0), 0)
   }
 
-  amount = dossier.amount() else return 0
-  if dossier.outcome() is not :undecided { return 0 }
+  charged = charges.charge(records)
+  if dossier.ledger is some(books) and books.outcome is :reversed { return charged - books.charged }
+
+  logged = records.first_logged() else return 0
+  amount = dossier.amount() else panic("a payment that's in the log has an amount")
+  excess = max(charged - logged.amount, 0)
   is_charged = records.network.any(line => line.status is :settled)
     or records.bank.any(line => line.status is :settled)
-  is_waiting =
-    records.log.any(line => line.status is :timed_out or (line.status is :failed and is_charged))
-  if is_waiting { amount } else { 0 }
+  lacks_answer = dossier.outcome() is :undecided
+    and records.log.any(
+      line => line.status is :timed_out or (line.status is :failed and is_charged)
+    )
+  if lacks_answer { amount + excess } else { excess }
+}
+
+spec fn money_paid(records: Records, booked: Int) -> Int {
+  if records.log.size > 1 or has_two_versions(records.network) or has_two_versions(records.bank) {
+    booked
+  } else {
+    min(money_settled(records.network), money_settled(records.bank))
+  }
 }
 
 spec fn has_no_true_answer(records: Records) -> Bool {
