@@ -137,3 +137,17 @@ test "a refund that failed prevents a reversal, and allows a sign-off, only whil
     expect team.state_of("p1") == "reversed" and team.close(1).status() == 200
   })
 }
+
+test "refunds that don't all fit are booked in the log's order, whichever source comes last" {
+  order = each(["network", "bank", "log"], ["bank", "log", "network"], ["log", "network", "bank"])
+  with_office(team => {
+    log = [logged("p1", "succeeded"), refund_logged("r1", 600), refund_logged("r2", 600)]
+    settled = [filed("p1", "settled"), piece("r2", 600), piece("r1", 600)]
+    _ = team.plan(1)
+    for source in order {
+      _ = team.load(source, if source == "log" { log } else { settled })
+    }
+
+    expect team.refunds_of("p1") == "r1 600, r2 0 exceeds_payment" and team.waiting().is_empty()
+  })
+}
