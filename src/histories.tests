@@ -79,42 +79,27 @@ fn check_books(team: Office, model: Model, payment: Text, earlier: Text, shown: 
   expect refunded <= min(moved(pieces, "network"), moved(pieces, "bank"))
 }
 
-// No rule says which of two refunds gets the room that's left if both settle in one step. So the
-// model follows the server's choice, once it has checked that the rules allow it.
-fn follow_refunds(edit model: Model, payment: Text, shown: json.Doc) {
-  is_confirmed = model.outcome(payment) == "confirmed"
+fn check_refunds(model: Model, payment: Text, shown: json.Doc) {
   for item in shown.at("refunds").items() {
     refund = Subject { payment, refund: item.at("refund").text() }
-    (earlier, booked) = (model.booked_for(refund), item.at("booked").int())
-    expect booked == earlier
-      or (is_confirmed and booked == model.agreed(refund) and booked > earlier)
-    model.booked[refund] = booked
+    expect item.at("booked").int() == model.booked_for(refund)
+    expect item.at("issue").opt_text() == model.issue(refund)
   }
 
   refunds = model.refunds_of(payment)
   expect shown.at("refunds").items().count() == refunds.size
   expect shown.at("refunded").int() == refunds.sum(refund => model.booked_for(refund))
-  for refund in refunds.filter(
-    each_refund => model.booked_for(each_refund) < model.agreed(each_refund)
-  ) {
-    expect not is_confirmed or model.agreed(refund) > model.room_for(refund)
-  }
 }
 
-fn check_payments(team: Office, edit model: Model, earlier: Model) {
+fn check_payments(team: Office, model: Model, earlier: Model) {
   for payment in payments {
     if not model.subjects().any(subject => subject.payment == payment) { continue }
     shown = read_json(team, "/payments/{payment}")
     check_books(team, model, payment, earlier.outcome(payment), shown)
     expect shown.at("outcome").text() == model.outcome(payment)
     expect shown.at("amount").opt_int() == model.amount(payment)
-
-    follow_refunds(edit model, payment, shown)
     expect shown.at("issue").opt_text() == model.issue(Subject { payment })
-    for item in shown.at("refunds").items() {
-      refund = Subject { payment, refund: item.at("refund").text() }
-      expect item.at("issue").opt_text() == model.issue(refund)
-    }
+    check_refunds(model, payment, shown)
   }
 }
 
@@ -177,7 +162,8 @@ fn checked(team: Office, edit model: Model, step: fn(edit Model)) {
   earlier = copy model
   step(edit model)
   model.confirm_matches()
-  check_payments(team, edit model, earlier)
+  model.book_refunds()
+  check_payments(team, model, earlier)
   model.review_proposals()
   check_proposals(team, model)
   check_cycles(team, model)
@@ -190,15 +176,17 @@ fn checked(team: Office, edit model: Model, step: fn(edit Model)) {
 // Random lines seldom agree. So p1 matches in cycle 1, and the later cycles are mostly about it.
 type Theme =
   | anything
-  | refunds         // p1 has two that don't both fit, and one that moved no money.
-  | charges         // p1 doesn't match, and the files keep settling parts of it.
-  | plans           // Half of the steps change one.
+  | refunds  // p1 has two that don't both fit, and one that moved no money.
+  | charges  // p1 doesn't match, and the files keep settling parts of it.
+  | plans  // Half of the steps change one.
   | failed_refunds  // Every payment timed out, and most of their refunds moved no money.
+  | rival_refunds  // Each cycle's payment has three that don't all fit, in each source's own order.
 
 fn scripted_lines(theme: Theme, cycle: Int, source: Text, edit rng: Rng) -> List<Line> {
   (paid, unpaid) = if source == "log" { ("succeeded", "failed") } else { ("settled", "declined") }
   if theme is :charges { return odd_charges(cycle, source, edit rng) }
   if theme is :failed_refunds { return failed_refunds(cycle, source, edit rng) }
+  if theme is :rival_refunds { return rival_refunds(payments[cycle - 1], source, edit rng) }
   if cycle == 1 {
     return [Line { source, subject: Subject { payment: "p1" }, status: paid, amount: 10 }]
   }
@@ -255,6 +243,20 @@ fn failed_refunds(cycle: Int, source: Text, edit rng: Rng) -> List<Line> {
     }
   }
 
+  lines
+}
+
+fn rival_refunds(payment: Text, source: Text, edit rng: Rng) -> List<Line> {
+  status: Text = if source == "log" { "succeeded" } else { "settled" }
+  amounts: List<(Text?, Int)> = [(none, 10), ("r1", 6), ("r2", 6), ("r3", 3)]
+  var lines = amounts.map(((refund, amount)) => Line {
+    source,
+    subject: Subject { payment, refund },
+    status,
+    amount,
+  })
+
+  rng.shuffle(edit lines)
   lines
 }
 
@@ -399,4 +401,9 @@ test "the rules hold through a random history of plans" {
 test "the rules hold through a random history of failed refunds" {
   set_time_limit(5m)
   play(:failed_refunds, each(0..15))
+}
+
+test "the rules hold through a random history of rival refunds" {
+  set_time_limit(5m)
+  play(:rival_refunds, each(0..10))
 }

@@ -224,7 +224,7 @@ fn Model.has_two_versions(self, refund: Subject) -> Bool {
 }
 
 // What may be booked, if the payment is confirmed and has room.
-pub fn Model.agreed(self, refund: Subject) -> Int {
+fn Model.agreed(self, refund: Subject) -> Int {
   logged = @sent_by("log", refund).first()?.amount else return 0
   own = @lines_of(refund)
   if @has_two_versions(refund) {
@@ -236,9 +236,22 @@ pub fn Model.agreed(self, refund: Subject) -> Int {
 
 pub fn Model.booked_for(self, refund: Subject) -> Int { @booked.get(refund) else 0 }
 
-pub fn Model.room_for(self, refund: Subject) -> Int {
+fn Model.room_for(self, refund: Subject) -> Int {
   others = @refunds_of(refund.payment).filter(other => other != refund)
   (@amount(refund.payment) else 0) - others.sum(other => @booked_for(other))
+}
+
+// The lines are in the order they were loaded, so each refund is first tried at its first log line.
+pub fn Model.book_refunds(edit self) {
+  for line in @lines() {
+    refund = line.subject
+    if line.source == "log"
+        and refund.refund is not none
+        and @outcome(refund.payment) == "confirmed"
+        and @booked_for(refund) < @agreed(refund) <= @room_for(refund) {
+      @booked[refund] = @agreed(refund)
+    }
+  }
 }
 
 fn Model.owed(self, refund: Subject) -> Int {
