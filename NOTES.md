@@ -61,6 +61,7 @@
 - A refund is booked with no approval, as far as both files have settled it, up to its amount in the
   log. If that would take the payment's refunds past its amount, no more of that refund is booked.
   Nor is any more booked once a source has two versions of one of its lines.
+- Refunds that can be booked at once are taken in the order in which their first log lines were loaded.
 - A customer waits only on what's unresolved, and from the time in its first log line:
   - for an undecided payment's amount, if it timed out, or failed but was charged
   - and for any charge beyond the log's amount. The charge is the larger of the two files' totals.

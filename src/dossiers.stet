@@ -92,7 +92,12 @@ pub type Dossier {
   pub readonly ledger: Ledger? = none,  // It's opened once the log has the payment.
   pub readonly payment: Item = Item {},
   pub readonly refunds: Map<Reference, Item> = Map(),
+
+  // The refunds that the log has, in the order of their first lines there.
+  logged_refunds: Set<Reference> = Set(),
 }
+  claim every name, item in @refunds { item.records.log.is_empty() or @logged_refunds.has(name) }
+
   // No method replaces the ledger, or takes back what it has booked.
   claim every method {
     if old @ledger is some(earlier) { @ledger is some(now) and now.follows(earlier) }
@@ -122,6 +127,7 @@ pub fn Dossier.add(edit self, cycle: Int, line: Line) -> Novelty {
     and item.records.cycles.has(cycle)
 
   refund = line.refund() else return @payment.records.add(cycle, line)
+  if line is :log(_) { @logged_refunds.add(refund) }
   @refunds.get_or_insert(refund, Item {}).records.add(cycle, line)
 }
 
@@ -153,7 +159,7 @@ pub fn Dossier.verdict(self, incomplete: Set<Int>) -> Verdict {
   decisions.verdict(@payment.records, @payment.is_complete(incomplete))
 }
 
-// Books what all three records agree on.
+// Books what all three records agree on. Refunds take the room that's left in the log's order.
 pub fn Dossier.book_matches(edit self, incomplete: Set<Int>) {
   // Without an approval, all that can happen to a payment is that a match confirms it.
   claim @outcome()
@@ -191,7 +197,8 @@ pub fn Dossier.book_matches(edit self, incomplete: Set<Int>) {
     books.decide(:confirmed, amount, charges.charge(@payment.records))
   }
 
-  for refund, item in @refunds {
+  for refund in @logged_refunds {
+    item = @refunds.get(refund) else panic("a refund that the log has is an item")
     books.book_refund(refund, pieces.agreed_amount(item.records))
   }
 }
