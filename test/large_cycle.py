@@ -139,6 +139,19 @@ def refunded_again_and_again(engineer, approver):
     assert blockers(approver, 4) == {"awaiting_batches": 5 * LINES}
 
 
+def crowded_reference(engineer, approver):
+    """Refunds keep coming for a placeholder, until a batch is refused by its name."""
+    plan(engineer, 7, 14, 1, 1)
+    for number in range(1, 15):
+        lines = [line("log", "UNKNOWN", f"{n:036}", 1, refund=f"{number * LINES + n:036}") for n in range(LINES)]
+        status, reply = call(engineer, "POST", "/batches", dict(source="log", cycle=7, number=number, lines=lines))
+        if status != 201:
+            break
+
+    assert status == 409 and "UNKNOWN" in reply["error"], (number, status, reply)
+    assert blockers(approver, 7) == {"awaiting_batches": (number - 1) * LINES}
+
+
 def too_many_lines_to_hold(engineer, approver):
     """Each change that goes over many payments, when their stored lines don't all fit in memory."""
     count = 2500
@@ -189,7 +202,7 @@ def main():
             wait_until_up(copy)
 
         people = add_account("engineer"), add_account("approver")
-        usual = [many_payments, many_refunds, longest_names, refunded_again_and_again]
+        usual = [many_payments, many_refunds, longest_names, refunded_again_and_again, crowded_reference]
         for case in [too_many_lines_to_hold] if "--crowded" in sys.argv else usual:
             began = time.monotonic()
             case(*people)
