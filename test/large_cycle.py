@@ -2,7 +2,8 @@
 """Loads a cycle of full batches into two copies of the built server that share a database.
 
 BATCHES sets how many batches each source has in the first cycle. Each of the log's has 10,000
-payments. With --crowded, it runs just the case that's too slow for the gate.
+payments. With --crowded, it runs just the cases that are too slow for the gate, and with --limit
+just those about the limit on a payment's lines.
 """
 import json
 import os
@@ -10,12 +11,14 @@ import subprocess
 import sys
 import time
 import urllib.error
+import urllib.parse
 import urllib.request
 from concurrent.futures import ThreadPoolExecutor
 
 ADMIN = "an admin's token for this script"
 BATCHES = int(os.environ.get("BATCHES", 2))
 LINES = 10_000
+LIMIT = 30_000  # README.md's limit on the lines of one payment with its refunds
 MOST = 100_000_000_000
 PORTS = [int(os.environ["PORT"]), int(os.environ["PORT"]) + 1]
 
@@ -152,6 +155,58 @@ def crowded_reference(engineer, approver):
     assert blockers(approver, 7) == {"awaiting_batches": (number - 1) * LINES}
 
 
+def fullest_payment(engineer, approver, repeats=1):
+    """Every route, on a payment at the limit. A refund for each log line takes the most memory."""
+    payment, other = longest("fullest"), longest("other")
+    path = "/payments?reference="
+
+    def refund(n, source="log"):
+        return line(source, payment, longest("c"), MOST, refund=longest(f"r{n}"))
+
+    def load(cycle, source, number, lines):
+        return call(engineer, "POST", "/batches", dict(source=source, cycle=cycle, number=number, lines=lines))
+
+    def load_all(cycle):
+        plan(engineer, cycle, len(full), 1, 1)
+        for number, lines in enumerate(full, 1):
+            assert load(cycle, "log", number, lines)[0] == 201
+
+    stored = [line("log", payment, longest("c"), MOST)] + [refund(n) for n in range(1, LIMIT)]
+    full = [stored[at:at + LINES] for at in range(0, LIMIT, LINES)]
+    load_all(8)
+
+    plan(engineer, 9, 1, 1, 1)
+    before = ok(approver, "GET", "/cycles")
+    for source, lines in [
+        ("log", [line("log", other, "c", 1), refund(LIMIT)]),
+        ("log", [refund(LIMIT + n) for n in range(LINES)]),
+        ("network", [refund(1, "network")]),
+        ("bank", [line("bank", payment, "b", 1)]),
+    ]:
+        status, reply = load(9, source, 1, lines)
+        assert status == 409 and reply["payment"] == payment and payment in reply["error"], (status, reply)
+    assert ok(approver, "GET", "/cycles") == before
+    assert call(approver, "GET", path + urllib.parse.quote(other))[0] == 404
+
+    for source in ["network", "bank"]:
+        assert load(8, source, 1, [])[0] == 201
+    for answer in ["reject", "approve"]:
+        proposal = ok(engineer, "POST", "/adjustments", dict(payment=payment, action="confirm", note="n"))
+        ok(approver, "POST", f"/adjustments/{proposal['id']}/{answer}")
+    assert blockers(approver, 8) == {"awaiting_settlement": LIMIT - 1}
+
+    # A repeat isn't counted, but it's stored if it comes in another cycle.
+    for cycle in range(100, 100 + repeats):
+        load_all(cycle)
+    shown = ok(approver, "GET", path + urllib.parse.quote(payment))
+    assert len(shown["refunds"]) == LIMIT - 1 and shown["outcome"] == "confirmed"
+    assert shown["refunds"][-1]["records"]["cycles"] == [8, *range(100, 100 + repeats)]
+
+
+def repeated_in_many_cycles(engineer, approver):
+    fullest_payment(engineer, approver, repeats=10)
+
+
 def too_many_lines_to_hold(engineer, approver):
     """Each change that goes over many payments, when their stored lines don't all fit in memory."""
     count = 2500
@@ -202,8 +257,12 @@ def main():
             wait_until_up(copy)
 
         people = add_account("engineer"), add_account("approver")
-        usual = [many_payments, many_refunds, longest_names, refunded_again_and_again, crowded_reference]
-        for case in [too_many_lines_to_hold] if "--crowded" in sys.argv else usual:
+        usual = [many_payments, many_refunds, longest_names, refunded_again_and_again]
+        others = {
+            "--limit": [crowded_reference, fullest_payment],
+            "--crowded": [too_many_lines_to_hold, repeated_in_many_cycles],
+        }
+        for case in others[sys.argv[1]] if sys.argv[1:] else usual:
             began = time.monotonic()
             case(*people)
             print(f"{case.__name__}: {time.monotonic() - began:.1f} s", flush=True)
