@@ -1,25 +1,14 @@
 # Notes
 
 ## Open questions
-- **What is the company's decision table?** SPEC.md names it but doesn't give it. The one in
-  src/decisions.stet is a cautious guess, which the owner should check row by row.
-- **What do the real files look like?** Batches are JSON here, in one currency, and all three sources
-  name a payment or a refund by the company's own reference.
-- **How does the service learn that every batch has arrived?** Here an engineer states how many
-  batches each source has in a cycle, and may correct that until the cycle closes.
-- **Who moves the money?** The service records approved adjustments, and calls no other system.
-- **Should a batch that was loaded by mistake be removable?** Here it isn't. The right one goes in
-  under a further number, and people resolve what the wrong lines disturbed.
 - **Should a sign-off end once the refund that allowed it turns out to have failed?** Here it lasts
   until the payment itself has a new line. So one that's approved while a failed refund's cycle lacks
   a batch leaves the payment `undecided`, and it can't then be reversed.
 - **Who sees that a second charge is paid back?** A decision is for no more than the log says, and it
   resolves the payment. So a customer who was charged twice leaves the waiting list once a person's
   decision or sign-off is approved, with nothing booked for the second charge.
-- **Can one reference gather more than 100,000 refunds,** as a placeholder like `UNKNOWN` might? Once
-  it outgrows a request's memory, any batch that names it gets 500, and that cycle can't be completed.
-- **How long is history kept?** Here for ever. Opening or completing a cycle reads every stored
-  payment's row, which holds up other writes for about a second for each ten million.
+- **What should happen to the lines of a batch that's refused for a crowded payment?** Here its cycle
+  lacks that batch until an engineer sends it without them, or with other references.
 
 ## Rules that must always hold
 1. A payment is never both confirmed and reversed. Once it's one of those, it stays so.
@@ -34,6 +23,9 @@
 8. No payment is reversed while one of its refunds may have reached the customer.
 
 ## Other rules
+- Batches are JSON, in one currency. Engineers state the batch counts, and are trusted to load the true
+  files. The service moves no money, removes no batch, and keeps history for ever.
+- A payment that was stored with more lines than the limit takes repeats, but no new line.
 - Two lines are the same only if their source and all of their fields are. A repeat's amount counts
   in the cycle that loaded the line first.
 - A batch that comes again with other lines, or with its lines in another order, is refused.

@@ -8,7 +8,7 @@ import server/http
 import server/verbs { Verbs }
 import ./access { Engineer }
 import ./database { batch_rows }
-import ./lines { FileLine, Line, LogLine, Source, Totals }
+import ./lines { FileLine, Line, LogLine, Reference, Source, Totals }
 import ./loads { Loaded }
 import ./plans { BatchNumber, CycleNumber }
 import ./queues
@@ -27,6 +27,25 @@ fn receive_batch(engineer: Engineer, batch: Batch) -> http.Response {
     reply = load_batch(engineer, edit tx, batch)
     tx.record(())
     reply
+  })) catch Crowded(crowded) {
+    crowded.response()
+  }
+}
+
+// The different lines that one payment may have, with its refunds. With the longest names, 35,000
+// just fit in a request's memory beside a full batch, but leave too little for the cycles that
+// repeat them. slow/crowded_payments.sh tries that.
+const max_payment_lines = 30_000
+
+// An error.Error won't do, since its message is logged and so can't hold a name.
+data Crowded { payment: Reference }
+data CrowdedView is Json { error: Text, code: Text, payment: Text }
+
+fn Crowded.response(self) -> http.Response {
+  http.json(409, json.encode(CrowdedView {
+    error: "The payment {@payment} would have more than {max_payment_lines} lines with its refunds.",
+    code: "too_many_lines",
+    payment: @payment,
   }))
 }
 
@@ -132,6 +151,10 @@ fn add_lines(edit tx: Tx, edit loaded: Loaded, edit totals: Totals, label: Label
   var added = List<Line>()
   for line in arrived {
     novelty = loaded.add(label.cycle, line)
+    if novelty is :new and loaded.dossiers[line.payment()].line_count > max_payment_lines {
+      fail Crowded { payment: line.payment() }
+    }
+
     totals.count(line, novelty)
 
     // A repeat is kept if it ties its payment to another cycle, whose batches it then waits for.

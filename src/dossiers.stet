@@ -92,6 +92,7 @@ pub type Dossier {
   pub readonly ledger: Ledger? = none,  // It's opened once the log has the payment.
   pub readonly payment: Item = Item {},
   pub readonly refunds: Map<Reference, Item> = Map(),
+  pub readonly line_count: Int = 0,  // The different lines of the payment and its refunds.
 
   // The refunds that the log has, in the order of their first lines there.
   logged_refunds: Set<Reference> = Set(),
@@ -126,9 +127,17 @@ pub fn Dossier.add(edit self, cycle: Int, line: Line) -> Novelty {
     and item.records.has(line)
     and item.records.cycles.has(cycle)
 
-  refund = line.refund() else return @payment.records.add(cycle, line)
-  if line is :log(_) { @logged_refunds.add(refund) }
-  @refunds.get_or_insert(refund, Item {}).records.add(cycle, line)
+  claim @line_count == old @line_count + if result is :new { 1 } else { 0 }
+
+  novelty = if line.refund() is some(refund) {
+    if line is :log(_) { @logged_refunds.add(refund) }
+    @refunds.get_or_insert(refund, Item {}).records.add(cycle, line)
+  } else {
+    @payment.records.add(cycle, line)
+  }
+
+  if novelty is :new { @line_count += 1 }
+  novelty
 }
 
 pub fn Dossier.item_names(self) -> List<Reference?> {

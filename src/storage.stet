@@ -58,16 +58,31 @@ pub fn look_up(edit tx: Tx, payment: Reference) -> Dossier? {
   found.dossiers.get(payment)
 }
 
+// A line is stored again when it's repeated in another cycle. It's read just once, with its cycles,
+// since the limit on a payment's lines doesn't count those rows.
+data LoggedIn is Row { cycles: List<Int>, line: LogLine }
+data FiledIn is Row { cycles: List<Int>, source: Source, line: FileLine }
+
 fn read_dossiers(edit tx: Tx, payments: [Reference]) -> Loaded {
   var loaded = Loaded.new(load_ledgers(edit tx, payments))
-  logged = tx.all<LogRow>("select * from log_line where payment = any({payments}) order by arrival")
-  for row in logged { _ = loaded.add(row.cycle, :log(row.line)) }
+  logged = tx.all<LoggedIn>("""
+    select payment, refund, customer, amount, status, at, array_agg(cycle) as cycles
+    from log_line where payment = any({payments})
+    group by payment, refund, customer, amount, status, at order by min(arrival)
+    """)
+  for row in logged {
+    line: Line = :log(row.line)
+    for cycle in row.cycles { _ = loaded.add(cycle, line) }
+  }
 
-  filed =
-    tx.all<FileRow>("select * from file_line where payment = any({payments}) order by arrival")
+  filed = tx.all<FiledIn>("""
+    select payment, refund, source, id, amount, status, array_agg(cycle) as cycles
+    from file_line where payment = any({payments})
+    group by payment, refund, source, id, amount, status order by min(arrival)
+    """)
   for row in filed {
     line: Line = if row.source is :network { :network(row.line) } else { :bank(row.line) }
-    _ = loaded.add(row.cycle, line)
+    for cycle in row.cycles { _ = loaded.add(cycle, line) }
   }
 
   standing = tx.all<AdjustmentRow>("""
