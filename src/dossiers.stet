@@ -207,6 +207,13 @@ pub fn Dossier.book_matches(edit self, incomplete: Set<Int>) {
   }
 
   for refund in @logged_refunds {
+    invariant every name, done in @refunds {
+      if books.outcome is :confirmed and not _rest.has(name) {
+        pieces.agreed_amount(done.records) <= books.booked_for(name)
+          or pieces.agreed_amount(done.records) > books.room_for(name)
+      }
+    }
+
     item = @refunds.get(refund) else panic("a refund that the log has is an item")
     books.book_refund(refund, pieces.agreed_amount(item.records))
   }
@@ -445,7 +452,8 @@ pub fn Dossier.approve(edit self, adjustment: Adjustment, approver: Int, incompl
   if adjustment.proposed_by == approver { fail Refusal.own_proposal }
   if @lapse(item, adjustment, incomplete) is some(refusal) { fail refusal }
 
-  if adjustment.amount is some(amount) {
+  if adjustment.action is not :sign_off {
+    amount = adjustment.amount else panic("a payment that's in the log has an amount")
     edit books = @ledger else panic("a payment that isn't in the log can only be signed off")
     outcome: Outcome = if adjustment.action is :confirm { :confirmed } else { :reversed }
     books.decide(outcome, amount, charges.charge(@payment.records))
