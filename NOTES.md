@@ -61,5 +61,7 @@
     was stored without its charge counts as made when nothing had been charged.
   - For a refund, they wait for the amount of its first log line that didn't fail, less what both files
     have settled. If a source has two versions of one of its lines, it's less what's booked.
+- A blocker's row and its wait are worked out when a change touches its payment. One that an older
+  build stored keeps that build's answer until then.
 - An account has one role for good. An admin can't load or approve, but can issue anyone's token, so
   the rule about a second person trusts the admins.
