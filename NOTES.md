@@ -1,14 +1,11 @@
 # Notes
 
 ## Open questions
-- **Should a sign-off end once the refund that allowed it turns out to have failed?** Here it lasts
-  until the payment itself has a new line. So one that's approved while a failed refund's cycle lacks
-  a batch leaves the payment `undecided`, and it can't then be reversed.
-- **Who sees that a second charge is paid back?** A decision is for no more than the log says, and it
-  resolves the payment. So a customer who was charged twice leaves the waiting list once a person's
-  decision or sign-off is approved, with nothing booked for the second charge.
-- **What should happen to the lines of a batch that's refused for a crowded payment?** Here its cycle
-  lacks that batch until an engineer sends it without them, or with other references.
+- **Where does a carried item go if its due cycle then changes?** A cycle that has only a file's line
+  or a repeat can carry it while the cycle that sets its window is still open. If that window is then
+  changed, here the item blocks its new due cycle, and no longer the old one.
+- **Does a carried item block its due cycle again if it's resolved and then reopened?** Here it does,
+  as long as that cycle is open, just as it would if the cycle mentioned it.
 
 ## Rules that must always hold
 1. A payment is never both confirmed and reversed. Once it's one of those, it stays so.
@@ -18,9 +15,12 @@
 4. Loading the same batch again changes no total, and neither does a repeated line.
 5. No adjustment takes effect until a second person approves it, on the lines as they then stand.
 6. A cycle doesn't close while one of its batches is missing or one of its payments or refunds is
-   unresolved.
-7. No count in a plan falls without a second person's approval.
-8. No payment is reversed while one of its refunds may have reached the customer.
+   unresolved, apart from those in transit that it carries to another cycle that hasn't closed.
+7. No count in a plan falls, and no window is shortened, without a second person's approval.
+8. No payment is reversed while one of its refunds may have reached the customer. That includes a
+   failed refund whose window is open.
+9. No payment is reversed while it's in transit.
+10. Nothing that's carried is lost: its due cycle can't close until it's resolved.
 
 ## Other rules
 - Batches are JSON, in one currency. Engineers state the batch counts, and are trusted to load the true
@@ -29,11 +29,18 @@
 - Two lines are the same only if their source and all of their fields are. A repeat's amount counts
   in the cycle that loaded the line first.
 - A batch that comes again with other lines, or with its lines in another order, is refused.
+- A batch that's refused for a crowded payment has to be sent again, without those lines.
 - A plan that leaves out a loaded batch gets 409 at once. It changes nothing, and ends no request.
 - Approving a plan for a cycle that was never planned gets 404.
 - A closed cycle never reopens. A late line goes in an open cycle, and blocks that one.
 - A payment waits for all three sources' batches, in every cycle that mentions it, even by a repeat.
-  Each refund goes by its own lines' cycles, and blocks only those.
+  Each refund goes by its own lines' cycles, and blocks only those and any that it's carried to.
+- An item's window is that of the cycle that loaded its first log line, even if a cycle with a lower
+  number repeats the line later. An item that the log doesn't have has no window.
+- A refund is in transit on its payment's account only while its own window is open too, and the
+  payment's issue is `in_transit`. So it isn't while that payment awaits a batch, or is signed off.
+- A window that opens again changes nothing for a payment that's decided, not even its verdict.
+- Each cycle that mentions an item in transit counts it in `carried`, even if another has carried it.
 - A payment that the log says succeeded, and that both files settled, is confirmed with no adjustment.
   One that failed and moved no money stays `undecided`, and blocks nothing.
 - If the log has two different lines for a payment, the first to be loaded gives the log's amount and
@@ -46,8 +53,11 @@
 - A proposal is withdrawn when a new line comes for its payment or refund, or when it's no longer
   allowed. The table doesn't repeat a rejected one until a new line comes.
 - A sign-off books nothing, and lasts until a new line comes. It's for a refund, or for a payment that
-  is decided, isn't in the log or has a refund that may have been paid. Any other payment has to be
-  confirmed or reversed.
+  is decided or isn't in the log. Any other payment has to be confirmed or reversed, unless the log
+  has a line for one of its refunds that didn't fail, or a file has settled some of one. A sign-off
+  that an older build approved on other grounds still stands.
+- People pay back a second charge outside the service. Its customer leaves the waiting list once a
+  decision or a sign-off is approved.
 - A refund that turns up after a reversal is never booked. Unless it failed and moved no money, it
   blocks its cycle until it's signed off.
 - A refund is booked with no approval, as far as both files have settled it, up to its amount in the
