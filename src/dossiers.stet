@@ -64,12 +64,15 @@ pub fn Item.is_complete(self, incomplete: Set<Int>) -> Bool {
   @records.cycles.all(cycle => not incomplete.has(cycle))
 }
 
-// Whether all of a refund's batches are in, and no line says or suspects that it moved money.
-spec fn Item.surely_moved_nothing(self, incomplete: Set<Int>) -> Bool {
-  (every cycle in @records.cycles { not incomplete.has(cycle) })
-    and (every logged in @records.log { logged.status is :failed })
+// Whether no line of a refund says or suspects that it moved money.
+spec fn Item.shows_nothing_moved(self) -> Bool {
+  (every logged in @records.log { logged.status is :failed })
     and (every line in @records.network { line.status is :declined })
     and (every line in @records.bank { line.status is :declined })
+}
+
+spec fn Item.surely_moved_nothing(self, incomplete: Set<Int>) -> Bool {
+  @shows_nothing_moved() and every cycle in @records.cycles { not incomplete.has(cycle) }
 }
 
 // Why an item is unresolved.
@@ -219,16 +222,22 @@ pub fn Dossier.book_matches(edit self, incomplete: Set<Int>) {
   }
 }
 
-// Whether one of its refunds may have reached the customer, booked or not.
-fn Dossier.may_be_refunded(self, incomplete: Set<Int>) -> Bool {
-  claim result == not @has_no_paid_refund(incomplete)
+// Whether a line says or suspects that one of its refunds moved money.
+fn Dossier.shows_a_refund(self) -> Bool {
+  claim result == any _, item in @refunds { not item.shows_nothing_moved() }
 
   @refunds.any((_, item) => {
     item.records.log.any(line => line.status is not :failed)
       or item.records.network.any(line => line.status is :settled)
       or item.records.bank.any(line => line.status is :settled)
-      or not item.is_complete(incomplete)
   })
+}
+
+// Whether one of its refunds may have reached the customer, booked or not.
+fn Dossier.may_be_refunded(self, incomplete: Set<Int>) -> Bool {
+  claim result == not @has_no_paid_refund(incomplete)
+
+  @shows_a_refund() or @refunds.any((_, item) => not item.is_complete(incomplete))
 }
 
 spec fn Dossier.has_no_paid_refund(self, incomplete: Set<Int>) -> Bool {
@@ -348,8 +357,9 @@ fn Dossier.refusal(self, refund: Reference?, action: Action, incomplete: Set<Int
 
   is_undecided = refund is none and @ledger is some(books) and books.outcome is :undecided
   match action {
-    // A sign-off mustn't leave a customer without an answer, unless a refund rules one answer out.
-    :sign_off => if is_undecided and not @may_be_refunded(incomplete) { return :needs_decision }
+    // A sign-off mustn't leave a customer without an answer, unless a refund rules one out for
+    // good.
+    :sign_off => if is_undecided and not @shows_a_refund() { return :needs_decision }
     :confirm | :reverse => if not is_undecided { return :only_sign_off }
   }
 
@@ -442,9 +452,11 @@ pub fn Dossier.approve(edit self, adjustment: Adjustment, approver: Int, incompl
   // Nobody is paid back twice.
   claim if succeeds and adjustment.action is :reverse { (old self).has_no_paid_refund(incomplete) }
 
-  // Nobody is left without an answer on account of a refund that moved no money.
+  // Nobody is left without an answer on account of a refund that may turn out to have failed.
   claim if succeeds and adjustment.action is :sign_off and adjustment.refund is none {
-    @ledger is none or @outcome() is not :undecided or not (old self).has_no_paid_refund(incomplete)
+    @ledger is none
+      or @outcome() is not :undecided
+      or any _, item in old @refunds { not item.shows_nothing_moved() }
   }
 
   item = @item(adjustment.refund) else fail Refusal.not_proposed

@@ -211,11 +211,14 @@ fn Model.payment_issue(self, subject: Subject) -> Text? {
 
 // ## Refunds
 
+fn Model.has_live_refund(self, payment: Text) -> Bool {
+  @refunds_of(payment)
+    .flat_map(refund => @lines_of(refund))
+    .any(line => line.status is "succeeded" | "timed_out" | "settled")
+}
+
 fn Model.may_be_refunded(self, payment: Text) -> Bool {
-  @refunds_of(payment).any(refund => {
-    not @is_complete(refund)
-      or @lines_of(refund).any(line => line.status is "succeeded" | "timed_out" | "settled")
-  })
+  @has_live_refund(payment) or @refunds_of(payment).any(refund => not @is_complete(refund))
 }
 
 fn Model.has_two_versions(self, refund: Subject) -> Bool {
@@ -333,11 +336,10 @@ fn Model.allows(self, subject: Subject, action: Text) -> Bool {
   payment = subject.payment
   is_open_question =
     subject.refund is none and @amount(payment) is not none and @outcome(payment) == "undecided"
-  has_refund = @may_be_refunded(payment)
   @issue(subject) is not none and match action {
     "confirm" => is_open_question and (@is_complete(subject) or @is_settled(payment))
-    "reverse" => is_open_question and @is_complete(subject) and not has_refund
-    else => @is_complete(subject) and (has_refund or not is_open_question)
+    "reverse" => is_open_question and @is_complete(subject) and not @may_be_refunded(payment)
+    else => @is_complete(subject) and (@has_live_refund(payment) or not is_open_question)
   }
 }
 

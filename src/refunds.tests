@@ -121,20 +121,32 @@ test "a refund that failed doesn't prevent a reversal, until a file settles some
   })
 }
 
-test "a refund that failed prevents a reversal, and allows a sign-off, only while a batch is due" {
+test "a refund that failed prevents a reversal only while a batch is due, and allows no sign-off" {
   with_office(team => {
     team.load_cycle([logged("p1", "timed_out")], [], [])
     _ = team.plan(2)
     _ = team.load("log", [refund_logged("r1", 400, "failed")], cycle: 2)
     expect team.state_of("p1") == "undecided refund_prevents_reversal"
     expect team.propose("p1", "reverse").text_at("code") == "has_refund"
-    expect team.propose("p1", "sign_off").status() == 201
+    expect team.propose("p1", "sign_off").text_at("code") == "needs_decision"
 
     _ = (team.load("network", [filed("p1", "declined", 400, "r1")], 2), team.load("bank", [], 2))
-    expect team.adjustments_of("p1") == "reverse withdrawn, sign_off withdrawn, reverse proposed"
+    expect team.adjustments_of("p1") == "reverse withdrawn, reverse proposed"
     expect team.propose("p1", "sign_off").text_at("code") == "needs_decision"
     expect team.approve(team.proposal_for("p1")).status() == 200
     expect team.state_of("p1") == "reversed" and team.close(1).status() == 200
+  })
+}
+
+test "an undecided payment can be signed off once any source shows that a refund moved money" {
+  source = each("log", "network", "bank")
+  with_office(team => {
+    team.load_cycle([logged("p1", "timed_out")], [], [])
+    _ = team.plan(2)
+    line = if source == "log" { refund_logged("r1", 400, "timed_out") } else { piece("r1", 1) }
+    _ = team.load(source, [line], cycle: 2)
+    team.resolve("p1", "sign_off")
+    expect team.state_of("p1") == "undecided"
   })
 }
 
