@@ -102,6 +102,15 @@ test "a plan isn't approved behind one that replaces it" {
   })
 }
 
+test "a window isn't shortened behind a close" {
+  with_office(team => {
+    team.load_cycle([], [], [], window: 1)
+    _ = team.plan(1)
+    expect queued(() => team.close(1), () => team.approve_plan(1)) == (200, 409)
+    expect team.approver.get("/cycles/1").int_at("window") == 1
+  })
+}
+
 test "a reversal isn't approved behind a plan that adds a batch" {
   with_office(team => {
     team.load_cycle([logged("p1", "timed_out")], [], [])

@@ -26,8 +26,8 @@ pub fn add_routes(edit router: http.Router<Text>) {
   router.change("POST /cycles/:number/close", close_cycle)
 }
 
-// Opens a cycle, or corrects its plan. The counts that it lowers wait for an approver, since a
-// batch that's dropped makes its missing lines count as evidence.
+// Opens a cycle, or corrects its plan. What it lowers waits for an approver, since dropping a batch
+// or shortening the window makes missing lines count as evidence.
 fn plan_cycle(engineer: Engineer, edit tx: Tx, number: CycleNumber, asked: Plan) -> http.Response {
   access.take_turn(edit tx)
   var plan = asked
@@ -48,7 +48,7 @@ fn plan_cycle(engineer: Engineer, edit tx: Tx, number: CycleNumber, asked: Plan)
   http.empty(if plan == asked { 204 } else { 202 })
 }
 
-// The approver sends the counts, so that a request that has replaced the one they saw isn't
+// The approver sends the plan, so that a request that has replaced the one they saw isn't
 // applied.
 fn approve_plan(approver: Approver, edit tx: Tx, number: CycleNumber, plan: Plan) {
   access.take_turn(edit tx)
@@ -82,8 +82,9 @@ fn save_plan(edit tx: Tx, saved: PlanRow) {
   _ = tx.insert_all(cycle_rows(), [saved], """
     (number) do update set
       log_batches = excluded.log_batches, network_batches = excluded.network_batches,
-      bank_batches = excluded.bank_batches, proposed_plan = excluded.proposed_plan,
-      planned_by = excluded.planned_by, approved_by = excluded.approved_by
+      bank_batches = excluded.bank_batches, window_size = excluded.window_size,
+      proposed_plan = excluded.proposed_plan, planned_by = excluded.planned_by,
+      approved_by = excluded.approved_by
     """)
   if plans.incomplete(edit tx).has(saved.number) != was_incomplete {
     storage.reconcile_cycle(edit tx, saved.number, saved.planned_by)
@@ -100,6 +101,7 @@ data CycleView is Json {
   log: SourceView,
   network: SourceView,
   bank: SourceView,
+  window: Int,
   proposed_plan: Plan?,
   blockers: List<IssueCount>,
 }
@@ -113,6 +115,7 @@ fn cycle_view(edit tx: Tx, cycle: Cycle) -> CycleView {
     log: source_view(edit tx, cycle, :log),
     network: source_view(edit tx, cycle, :network),
     bank: source_view(edit tx, cycle, :bank),
+    window: cycle.plan.window,
     proposed_plan: cycle.proposed_plan?.value,
     blockers: counts,
   }
@@ -215,7 +218,7 @@ fn close_cycle(engineer: Engineer, edit tx: Tx, number: CycleNumber) -> CycleVie
 
 fn mark_closed(edit tx: Tx, number: Int, engineer: Engineer) {
   tx.execute("""
-    update {cycle_rows()} set closed_at = now(), closed_by = {engineer.id}
+    update {cycle_rows()} set closed_at = now(), closed_by = {engineer.id}, proposed_plan = null
     where number = {number} and closed_at is null
     """)
 }

@@ -250,6 +250,19 @@ pub Migrations is db.Schema {
         """,
     ),
     db.step("add_charged", "alter table payment add column charged bigint not null default 0"),
+
+    // An older build would reverse payments whose window is open, so it mustn't start.
+    db.step("add_window", "alter table cycle add column window_size int not null default 0")
+      .block_rollback(),
+    db_rules.on_update(
+      "shortening_is_approved",
+      "cycle",
+      """
+        new.window_size >= old.window_size
+        or (new.approved_by <> old.planned_by
+          and new.window_size = (old.proposed_plan ->> 'window')::int)
+        """,
+    ),
   ]
 
   plain = tables.plain(["write_turn", "log_line", "file_line", "open_item", "to_reconcile"])

@@ -85,6 +85,19 @@ test "the database lets a count fall only to what a second person approves" {
   })
 }
 
+test "the database lets a window fall only to what a second person approves" {
+  with_office(team => {
+    _ = team.plan(1, window: 3)
+    expect is_refused("update cycle set window_size = 2, approved_by = 3")
+
+    _ = team.plan(1, window: 2)
+    expect is_refused("update cycle set window_size = 2")
+    expect is_refused("update cycle set window_size = 2, approved_by = planned_by")
+    expect is_refused("update cycle set window_size = 1, approved_by = 3")
+    expect not is_refused("update cycle set window_size = 2, approved_by = 3")
+  })
+}
+
 test "an engineer who is made an approver by hand still can't approve their own proposal" {
   with_office(team => {
     team.load_cycle([logged("p1", "timed_out")], [], [])

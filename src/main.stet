@@ -82,7 +82,7 @@ spec fn is_current(incomplete: Set<Int>) -> Bool {
   last plans.incomplete returned found and identical(found, incomplete)
 }
 
-// A count falls only to what was asked for, and only if someone else has approved that.
+// A count or a window falls only to what was asked for, and only if someone else has approved that.
 claim before cycles.save_plan(_, saved) inside db.change {
   last plans.look_up(_, number) returned found
     and number == saved.number

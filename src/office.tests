@@ -47,16 +47,21 @@ pub const reports: List<Text> = [
   "/adjustments", "/customers/waiting", "/decision-table",
 ]
 
-pub fn plan_body(log: Int = 1, network: Int = 1, bank: Int = 1) -> Text {
-  json.object()
-    .int("log_batches", log)
-    .int("network_batches", network)
-    .int("bank_batches", bank)
-    .finish()
+pub fn plan_body(log: Int = 1, network: Int = 1, bank: Int = 1, window: Int? = none) -> Text {
+  counts =
+    json.object().int("log_batches", log).int("network_batches", network).int("bank_batches", bank)
+  if window is some(size) { counts.int("window", size).finish() } else { counts.finish() }
 }
 
-pub fn Office.plan(self, cycle: Int, log: Int = 1, network: Int = 1, bank: Int = 1) -> Reply {
-  @engineer.put("/cycles/{cycle}", plan_body(log, network, bank))
+pub fn Office.plan(
+  self,
+  cycle: Int,
+  log: Int = 1,
+  network: Int = 1,
+  bank: Int = 1,
+  window: Int? = none,
+) -> Reply {
+  @engineer.put("/cycles/{cycle}", plan_body(log, network, bank, window))
 }
 
 pub fn Office.approve_plan(
@@ -65,8 +70,9 @@ pub fn Office.approve_plan(
   log: Int = 1,
   network: Int = 1,
   bank: Int = 1,
+  window: Int? = none,
 ) -> Reply {
-  @approver.post("/cycles/{cycle}/plan/approve", plan_body(log, network, bank))
+  @approver.post("/cycles/{cycle}/plan/approve", plan_body(log, network, bank, window))
 }
 
 // ## Lines, as JSON
@@ -108,8 +114,15 @@ pub fn Office.load(self, source: Str, lines: [Text], cycle: Int = 1, number: Int
 }
 
 // Loads a cycle that has one batch from each source.
-pub fn Office.load_cycle(self, log: [Text], network: [Text], bank: [Text], cycle: Int = 1) {
-  expect @plan(cycle).status() == 204
+pub fn Office.load_cycle(
+  self,
+  log: [Text],
+  network: [Text],
+  bank: [Text],
+  cycle: Int = 1,
+  window: Int? = none,
+) {
+  expect @plan(cycle, window: window).status() == 204
   expect @load("log", log, cycle).status() == 201
   expect @load("network", network, cycle).status() == 201
   expect @load("bank", bank, cycle).status() == 201

@@ -11,12 +11,20 @@ pub type CycleNumber = Int where 1 <= it <= 999_999_999_999_999
 // A source that has nothing to report sends one empty batch, so that silence is never an answer.
 pub type BatchNumber = Int where 1 <= it <= 1000
 
+pub const max_window = 10
+
+// How many more cycles the files have in which to settle what a cycle's log has.
+pub type Window = Int where 0 <= it <= max_window
+
 // How many batches each source has in a cycle. They are numbered from 1.
-pub data Plan is Json, Row {
+pub data Plan is Json {
   log_batches: BatchNumber,
   network_batches: BatchNumber,
   bank_batches: BatchNumber,
+  window: Window = 0,
 }
+
+pub Plan is Row { window as "window_size" }  // SQL reserves the word "window".
 
 pub fn Plan.batches_from(self, source: Source) -> BatchNumber {
   match source {
@@ -26,12 +34,13 @@ pub fn Plan.batches_from(self, source: Source) -> BatchNumber {
   }
 }
 
-// Takes the higher of each pair of counts.
+// Takes the higher of each pair of counts, and the longer window.
 pub fn Plan.raised_to(self, other: Plan) -> Plan {
   Plan {
     log_batches: max(@log_batches, other.log_batches),
     network_batches: max(@network_batches, other.network_batches),
     bank_batches: max(@bank_batches, other.bank_batches),
+    window: max(@window, other.window),
   }
 }
 
@@ -39,6 +48,7 @@ pub spec fn Plan.lowers(self, earlier: Plan) -> Bool {
   @log_batches < earlier.log_batches
     or @network_batches < earlier.network_batches
     or @bank_batches < earlier.bank_batches
+    or @window < earlier.window
 }
 
 pub data Cycle is Row {

@@ -26,7 +26,7 @@ test "a batch that's dropped from a plan is still due until a second person agre
     expect lowered.status() == 202
 
     shown = team.approver.get("/cycles/1")
-    expect shown.json_at("proposed_plan") == plan_body()
+    expect shown.json_at("proposed_plan") == plan_body(window: 0)
     expect shown.json_at("network.missing_batches") == "[2]"
     expect shown.json_at("bank.missing_batches") == "[2]"
 
@@ -66,5 +66,38 @@ test "a later plan replaces or ends a request, unless it's refused" {
     expect team.approve_plan(1, bank: 2).status() == 204
     expect team.approver.get("/adjustments").int_at("items.0.proposed_by") == 4
     expect team.approve_plan(2).text_at("code") == "unknown_cycle"
+  })
+}
+
+// A cycle's window, and any that's proposed.
+fn windows_of(team: Office, cycle: Int) -> (Int, Int?) {
+  shown = json.parse(team.approver.get("/cycles/{cycle}").body)
+  (shown.at("window").int(), shown.at("proposed_plan").at("window").opt_int())
+}
+
+test "a window is raised at once, and shortened only by a second person" {
+  with_office(team => {
+    expect team.plan(1).status() == 204 and windows_of(team, 1) == (0, none)
+    for window in [-1, 11] { expect team.plan(1, window: window).status() == 400 }
+    expect team.plan(1, window: 10).status() == 204 and windows_of(team, 1) == (10, none)
+
+    expect team.plan(1, bank: 2, window: 3).status() == 202
+    expect windows_of(team, 1) == (10, 3) and plan_of(team, 1) == "1/1/2, proposed 1/1/2"
+    expect team.approve_plan(1, bank: 2).status() == 409
+    expect team.approve_plan(1, bank: 2, window: 3).status() == 204
+    expect windows_of(team, 1) == (3, none)
+
+    expect team.plan(1, window: 4).status() == 202
+    expect windows_of(team, 1) == (4, 4) and plan_of(team, 1) == "1/1/2, proposed 1/1/1"
+  })
+}
+
+test "closing a cycle fixes its window, and ends a request to shorten it" {
+  with_office(team => {
+    team.load_cycle([], [], [], window: 2)
+    expect team.plan(1, window: 1).status() == 202 and team.close(1).status() == 200
+    expect team.approve_plan(1, window: 1).text_at("code") == "not_proposed"
+    expect team.plan(1, window: 3).text_at("code") == "cycle_closed"
+    expect windows_of(team, 1) == (2, none)
   })
 }
