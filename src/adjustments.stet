@@ -61,8 +61,8 @@ fn propose(engineer: Engineer, edit tx: Tx, new: NewAdjustment) -> Created<Adjus
   access.take_turn(edit tx)
   loaded = storage.load(edit tx, Group.of_one(new.payment))
   dossier = error.found(loaded.dossiers.get(new.payment))
-  incomplete = plans.incomplete(edit tx)
-  lines_seen = dossier.check_proposal(new.refund, new.action, incomplete) catch refusal {
+  calendar = plans.calendar(edit tx, loaded.first_cycles())
+  lines_seen = dossier.check_proposal(new.refund, new.action, calendar) catch refusal {
     fail refused(refusal)
   }
 
@@ -90,8 +90,8 @@ fn approve(approver: Approver, edit tx: Tx, id: Int) -> AdjustmentView {
   access.take_turn(edit tx)
   proposal = find_proposal(edit tx, id)
   var loaded = storage.load(edit tx, Group.of_one(proposal.payment))
-  incomplete = plans.incomplete(edit tx)
-  loaded.approve(proposal.payment, proposal.adjustment, approver.id, incomplete) catch refusal {
+  calendar = plans.calendar(edit tx, loaded.first_cycles())
+  loaded.approve(proposal.payment, proposal.adjustment, approver.id, calendar) catch refusal {
     fail refused(refusal)
   }
 

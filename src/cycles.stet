@@ -78,7 +78,7 @@ data PlanRow is Row {
 }
 
 fn save_plan(edit tx: Tx, saved: PlanRow) {
-  was_incomplete = plans.incomplete(edit tx).has(saved.number)
+  earlier = plans.calendar(edit tx, [saved.number])
   _ = tx.insert_all(cycle_rows(), [saved], """
     (number) do update set
       log_batches = excluded.log_batches, network_batches = excluded.network_batches,
@@ -86,7 +86,8 @@ fn save_plan(edit tx: Tx, saved: PlanRow) {
       proposed_plan = excluded.proposed_plan, planned_by = excluded.planned_by,
       approved_by = excluded.approved_by
     """)
-  if plans.incomplete(edit tx).has(saved.number) != was_incomplete {
+  now = plans.calendar(edit tx, [saved.number])
+  if now.incomplete != earlier.incomplete or now.windows != earlier.windows {
     storage.reconcile_cycle(edit tx, saved.number, saved.planned_by)
   }
 }
@@ -160,6 +161,7 @@ data Blocker is Row {
   payment: Text,
   refund: Text?,
   issue: Issue,
+  due_cycle: Int?,
   customer: Text?,
   amount: Int?,
   proposal: Int?,  // The adjustment that's waiting for an answer.

@@ -28,8 +28,8 @@ test "a cycle shows what keeps it open, until nothing does" {
       == `{"new_lines":2,"repeated_lines":1,"paid":1005,"refunded":0}`
     expect complete.json_at("can_close") == "false"
     expect team.approver.get("/cycles/1/blockers").json_at("items")
-      == `[{"payment":"p2","issue":"awaiting_approval","customer":"cy","amount":1000,"proposal":1},`
-        + `{"payment":"stray","issue":"not_in_log"}]`
+      == `[{"payment":"p2","issue":"awaiting_approval","due_cycle":1,"customer":"cy","amount":1000,`
+        + `"proposal":1},{"payment":"stray","issue":"not_in_log"}]`
     expect team.approver.get("/cycles/1/blockers?issue=not_in_log").int_at("items.size") == 1
 
     _ = team.approve(1)

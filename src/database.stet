@@ -263,6 +263,18 @@ pub Migrations is db.Schema {
           and new.window_size = (old.proposed_plan ->> 'window')::int)
         """,
     ),
+    db.step(
+      "add_due_cycle",
+      """
+        alter table open_item add column due_cycle bigint;
+        update open_item set due_cycle = logged.cycle
+        from (
+          select distinct on (payment, refund) payment, refund, cycle from log_line
+          where payment in (select payment from open_item)
+          order by payment, refund, arrival) as logged
+        where logged.payment = open_item.payment and coalesce(logged.refund, '') = open_item.item
+        """,
+    ),
   ]
 
   plain = tables.plain(["write_turn", "log_line", "file_line", "open_item", "to_reconcile"])

@@ -1,8 +1,10 @@
 // The database keeps the main rules by itself, so a bug or another program can't break them.
+import json
 import keys { KeyChecks }
 import server/db { Db, Pool }
 import server/scenarios
 import server/test_db
+import ./main
 import ./office { filed, logged, piece, refund_logged, with_office }
 
 with scenarios
@@ -133,5 +135,35 @@ test "a proposal that was stored with no amount is for the log's, and can't pay 
     team.resolve("p1", "reverse")
     expect team.approver.get("/adjustments").int_at("items.1.amount") == 1000
     expect team.approver.get("/payments/p1").int_at("amount") == 100
+  })
+}
+
+const before_windows = 30  // How many migrations there were then.
+
+const rows_before_windows: Sql = """
+  insert into cycle (number, log_batches, network_batches, bank_batches, planned_by, proposed_plan)
+  values
+    (1, 1, 1, 1, 1, null),
+    (2, 1, 1, 2, 1, '\{"log_batches": 1, "network_batches": 1, "bank_batches": 1}');
+  insert into log_line (cycle, batch, payment, refund, customer, amount, status, at) values
+    (2, 1, 'p1', null, 'cy', 9, 'succeeded', now()),
+    (1, 1, 'p1', null, 'cy', 9, 'succeeded', now()),
+    (1, 1, 'p1', 'r1', 'cy', 5, 'succeeded', now());
+  insert into open_item (payment, refund, issue, cycles) values
+    ('p1', null, 'awaiting_batches', array[1, 2]),
+    ('p1', 'r1', 'awaiting_batches', array[1]),
+    ('stray', null, 'awaiting_batches', array[1])
+  """
+
+test "cycles and requests from before windows have one of 0, and blockers get their due cycles" {
+  old_steps = Migrations.steps[..before_windows]
+  test_db.run(main.main, old_steps, inserts: [rows_before_windows], () => {
+    approver = office.add_account("bo", "approver")
+    listed = json.parse(approver.get("/cycles/1/blockers").body).at("items").items().list()
+    expect listed.map(item => item.at("due_cycle").opt_int()) == [2, 1, none]
+
+    shown = approver.get("/cycles/2")
+    expect shown.int_at("window") == 0 and shown.int_at("proposed_plan.window") == 0
+    expect approver.post("/cycles/2/plan/approve", office.plan_body()).status() == 204
   })
 }

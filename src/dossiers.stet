@@ -1,8 +1,8 @@
 // A dossier is all that's known about one payment and its refunds. Nothing here reads or saves.
-// A parameter named `incomplete` has the numbers of the cycles that still lack a batch. One
-// named `refund` picks an item: that refund, or the payment itself if it's none.
+// A parameter named `refund` picks an item: that refund, or the payment itself if it's none.
 import json { Json }
 import sql { Row }
+import ./calendars { Calendar }
 import ./charges
 import ./decisions { Verdict }
 import ./ledger { Ledger, Outcome }
@@ -58,10 +58,15 @@ fn Item.remember(edit self, adjustment: Adjustment, state: State) {
   }
 }
 
-pub fn Item.is_complete(self, incomplete: Set<Int>) -> Bool {
-  claim result == every cycle in @records.cycles { not incomplete.has(cycle) }
+pub fn Item.is_complete(self, calendar: Calendar) -> Bool {
+  claim result == every cycle in @records.cycles { not calendar.incomplete.has(cycle) }
 
-  @records.cycles.all(cycle => not incomplete.has(cycle))
+  @records.cycles.all(cycle => not calendar.incomplete.has(cycle))
+}
+
+// An item that the log doesn't have has none.
+pub fn Item.due_cycle(self, calendar: Calendar) -> Int? {
+  calendar.due_cycle(try @records.first_cycle)
 }
 
 // Whether no line of a refund says or suspects that it moved money.
@@ -71,8 +76,8 @@ spec fn Item.shows_nothing_moved(self) -> Bool {
     and (every line in @records.bank { line.status is :declined })
 }
 
-spec fn Item.surely_moved_nothing(self, incomplete: Set<Int>) -> Bool {
-  @shows_nothing_moved() and every cycle in @records.cycles { not incomplete.has(cycle) }
+spec fn Item.surely_moved_nothing(self, calendar: Calendar) -> Bool {
+  @shows_nothing_moved() and every cycle in @records.cycles { not calendar.incomplete.has(cycle) }
 }
 
 // Why an item is unresolved.
@@ -155,27 +160,32 @@ pub fn Dossier.item(self, refund: Reference?) -> read Item? {
   if refund is some(name) { @refunds.get(name) } else { @payment }
 }
 
+// The cycles whose windows its items go by.
+pub fn Dossier.first_cycles(self) -> List<Int> {
+  Set.of(@item_names().filter_map(refund => @item(refund)?.records.first_cycle)).keys()
+}
+
 pub fn Dossier.remember(edit self, adjustment: Adjustment, state: State) {
   name = adjustment.refund else return @payment.remember(adjustment, state)
   edit item = @refunds.get(name) else panic("a refund has lines before it has adjustments")
   item.remember(adjustment, state)
 }
 
-pub fn Dossier.verdict(self, incomplete: Set<Int>) -> Verdict {
+pub fn Dossier.verdict(self, calendar: Calendar) -> Verdict {
   // Unless it waits, it's what the table makes of the payment's own lines.
   claim result is :wait_for_batches or result == decisions.verdict(@payment.records, true)
-  claim if any cycle in @payment.records.cycles { incomplete.has(cycle) } {
+  claim if any cycle in @payment.records.cycles { calendar.incomplete.has(cycle) } {
     result is :matched | :confirm | :wait_for_batches
   }
 
-  decisions.verdict(@payment.records, @payment.is_complete(incomplete))
+  decisions.verdict(@payment.records, @payment.is_complete(calendar))
 }
 
 // Books what all three records agree on. Refunds take the room that's left in the log's order.
-pub fn Dossier.book_matches(edit self, incomplete: Set<Int>) {
+pub fn Dossier.book_matches(edit self, calendar: Calendar) {
   // Without an approval, all that can happen to a payment is that a match confirms it.
   claim @outcome()
-    == if (old self).outcome() is :undecided and @verdict(incomplete) is :matched {
+    == if (old self).outcome() is :undecided and @verdict(calendar) is :matched {
       :confirmed
     } else {
       (old self).outcome()
@@ -203,7 +213,7 @@ pub fn Dossier.book_matches(edit self, incomplete: Set<Int>) {
     @ledger = Ledger.new(logged.amount)
   }
 
-  matched_amount = if @verdict(incomplete) is :matched { @amount() } else { none }
+  matched_amount = if @verdict(calendar) is :matched { @amount() } else { none }
   edit books = @ledger else return
   if matched_amount is some(amount) {
     books.decide(:confirmed, amount, charges.charge(@payment.records))
@@ -234,22 +244,22 @@ fn Dossier.shows_a_refund(self) -> Bool {
 }
 
 // Whether one of its refunds may have reached the customer, booked or not.
-fn Dossier.may_be_refunded(self, incomplete: Set<Int>) -> Bool {
-  claim result == not @has_no_paid_refund(incomplete)
+fn Dossier.may_be_refunded(self, calendar: Calendar) -> Bool {
+  claim result == not @has_no_paid_refund(calendar)
 
-  @shows_a_refund() or @refunds.any((_, item) => not item.is_complete(incomplete))
+  @shows_a_refund() or @refunds.any((_, item) => not item.is_complete(calendar))
 }
 
-spec fn Dossier.has_no_paid_refund(self, incomplete: Set<Int>) -> Bool {
-  every _, item in @refunds { item.surely_moved_nothing(incomplete) }
+spec fn Dossier.has_no_paid_refund(self, calendar: Calendar) -> Bool {
+  every _, item in @refunds { item.surely_moved_nothing(calendar) }
 }
 
-fn Dossier.payment_issue(self, incomplete: Set<Int>) -> Issue? {
+fn Dossier.payment_issue(self, calendar: Calendar) -> Issue? {
   if @payment.records.size() == 0 { return none }
-  match try issue_for(@outcome(), @verdict(incomplete)) {
+  match try issue_for(@outcome(), @verdict(calendar)) {
     :records_disagree if @ledger is none => :not_in_log
     :awaiting_approval if @payment.is_covered_by(@payment.rejected) => :proposal_rejected
-    :awaiting_approval if @verdict(incomplete) is :reverse and @may_be_refunded(incomplete) =>
+    :awaiting_approval if @verdict(calendar) is :reverse and @may_be_refunded(calendar) =>
       :refund_prevents_reversal
     found => found
   }
@@ -266,11 +276,11 @@ table issue_for(outcome: Outcome, verdict: Verdict) -> Issue? {
   :undecided              | :review                    => :records_disagree
 }
 
-fn Dossier.refund_issue(self, refund: Reference, item: Item, incomplete: Set<Int>) -> Issue? {
+fn Dossier.refund_issue(self, refund: Reference, item: Item, calendar: Calendar) -> Issue? {
   expected = pieces.expected_amount(item.records)
   is_disputed = pieces.is_disputed(item.records)
   if not is_disputed and expected > 0 and @ledger?.booked_for(refund) == expected { return none }
-  if not item.is_complete(incomplete) { return :awaiting_batches }
+  if not item.is_complete(calendar) { return :awaiting_batches }
   if is_disputed {
     return if item.records.log.is_empty() { :not_in_log } else { :records_disagree }
   }
@@ -282,7 +292,7 @@ fn Dossier.refund_issue(self, refund: Reference, item: Item, incomplete: Set<Int
   if expected > books.room_for(refund) { :exceeds_payment } else { :awaiting_settlement }
 }
 
-pub fn Dossier.issue(self, refund: Reference?, incomplete: Set<Int>) -> Issue? {
+pub fn Dossier.issue(self, refund: Reference?, calendar: Calendar) -> Issue? {
   // A payment that timed out stays on the list until it's decided, or two people sign it off.
   claim if refund is none
       and result is none
@@ -307,9 +317,9 @@ pub fn Dossier.issue(self, refund: Reference?, incomplete: Set<Int>) -> Issue? {
       and @payment.records.size() > 0
       and not @payment.is_answered() {
     match @outcome() {
-      :undecided => @verdict(incomplete) is :matched | :nothing_moved
-      :confirmed => @verdict(incomplete) is :matched | :confirm
-      :reversed => @verdict(incomplete) is :reverse | :nothing_moved
+      :undecided => @verdict(calendar) is :matched | :nothing_moved
+      :confirmed => @verdict(calendar) is :matched | :confirm
+      :reversed => @verdict(calendar) is :reverse | :nothing_moved
     }
   }
 
@@ -318,22 +328,18 @@ pub fn Dossier.issue(self, refund: Reference?, incomplete: Set<Int>) -> Issue? {
       and result is none
       and @refunds.get(name) is some(item)
       and not item.is_answered()
-      and not item.is_complete(incomplete) {
+      and not item.is_complete(calendar) {
     any logged in item.records.log { @ledger?.booked_for(name) == Int(logged.amount) }
   }
 
   // While a batch is missing, nothing is said to be unlogged, unsettled or in dispute.
-  claim if @item(refund) is some(item) and not item.is_complete(incomplete) {
+  claim if @item(refund) is some(item) and not item.is_complete(calendar) {
     result is not some(:not_in_log | :awaiting_settlement | :records_disagree)
   }
 
   item = try @item(refund)
   if item.is_covered_by(item.approved) { return none }
-  if refund is some(name) {
-    @refund_issue(name, item, incomplete)
-  } else {
-    @payment_issue(incomplete)
-  }
+  if refund is some(name) { @refund_issue(name, item, calendar) } else { @payment_issue(calendar) }
 }
 
 // ## Adjustments
@@ -351,9 +357,9 @@ pub type Refusal =
   | amount_differs
 
 // Why this action can't be taken now, whoever proposes it.
-fn Dossier.refusal(self, refund: Reference?, action: Action, incomplete: Set<Int>) -> Refusal? {
+fn Dossier.refusal(self, refund: Reference?, action: Action, calendar: Calendar) -> Refusal? {
   item = @item(refund) else return :nothing_to_resolve
-  if @issue(refund, incomplete) is none { return :nothing_to_resolve }
+  if @issue(refund, calendar) is none { return :nothing_to_resolve }
 
   is_undecided = refund is none and @ledger is some(books) and books.outcome is :undecided
   match action {
@@ -363,42 +369,37 @@ fn Dossier.refusal(self, refund: Reference?, action: Action, incomplete: Set<Int
     :confirm | :reverse => if not is_undecided { return :only_sign_off }
   }
 
-  if action is :reverse and @may_be_refunded(incomplete) { return :has_refund }
-  if action is :confirm and @verdict(incomplete) is :confirm { return none }
-  if item.is_complete(incomplete) { none } else { :awaiting_batches }
+  if action is :reverse and @may_be_refunded(calendar) { return :has_refund }
+  if action is :confirm and @verdict(calendar) is :confirm { return none }
+  if item.is_complete(calendar) { none } else { :awaiting_batches }
 }
 
 // Fails with a Refusal unless a person may propose this. Returns how many lines it rests on.
-pub fn Dossier.check_proposal(
-  self,
-  refund: Reference?,
-  action: Action,
-  incomplete: Set<Int>,
-) -> Int {
+pub fn Dossier.check_proposal(self, refund: Reference?, action: Action, calendar: Calendar) -> Int {
   claim if succeeds {
     @item(refund) is some(item) and result == item.records.size()
   }
 
-  if @refusal(refund, action, incomplete) is some(refusal) { fail refusal }
+  if @refusal(refund, action, calendar) is some(refusal) { fail refusal }
   item = @item(refund) else panic("an item that doesn't exist is refused")
   if item.proposed is not none { fail Refusal.already_proposed }
   item.records.size()
 }
 
 // Why an adjustment that was proposed earlier no longer stands.
-fn Dossier.lapse(self, item: Item, adjustment: Adjustment, incomplete: Set<Int>) -> Refusal? {
+fn Dossier.lapse(self, item: Item, adjustment: Adjustment, calendar: Calendar) -> Refusal? {
   if not item.is_covered_by(adjustment) { return :lines_changed }
   if adjustment.amount != @amount_for(adjustment.action) { return :amount_differs }
-  @refusal(adjustment.refund, adjustment.action, incomplete)
+  @refusal(adjustment.refund, adjustment.action, calendar)
 }
 
 // Withdraws the proposals that no longer stand, and returns their ids.
-pub fn Dossier.withdraw_lapsed(edit self, incomplete: Set<Int>) -> List<Int> {
+pub fn Dossier.withdraw_lapsed(edit self, calendar: Calendar) -> List<Int> {
   var lapsed = List<Adjustment>()
   for refund in @item_names() {
     item = @item(refund) else panic("each name has an item")
     adjustment = item.proposed else continue
-    if @lapse(item, adjustment, incomplete) is not none { lapsed.push(adjustment) }
+    if @lapse(item, adjustment, calendar) is not none { lapsed.push(adjustment) }
   }
 
   for adjustment in lapsed { @remember(adjustment, :withdrawn) }
@@ -406,17 +407,17 @@ pub fn Dossier.withdraw_lapsed(edit self, incomplete: Set<Int>) -> List<Int> {
 }
 
 // What the decision table calls for, unless that has been proposed or rejected already.
-pub fn Dossier.new_proposal(self, incomplete: Set<Int>) -> Action? {
-  claim if result is :confirm { @verdict(incomplete) is :confirm }
+pub fn Dossier.new_proposal(self, calendar: Calendar) -> Action? {
+  claim if result is :confirm { @verdict(calendar) is :confirm }
   claim if result is :reverse {
-    @verdict(incomplete) is :reverse and @has_no_paid_refund(incomplete)
+    @verdict(calendar) is :reverse and @has_no_paid_refund(calendar)
   }
 
-  if @payment.proposed is not none or @issue(none, incomplete) != :awaiting_approval { return none }
-  if @verdict(incomplete) is :confirm { :confirm } else { :reverse }
+  if @payment.proposed is not none or @issue(none, calendar) != :awaiting_approval { return none }
+  if @verdict(calendar) is :confirm { :confirm } else { :reverse }
 }
 
-pub fn Dossier.approve(edit self, adjustment: Adjustment, approver: Int, incomplete: Set<Int>) {
+pub fn Dossier.approve(edit self, adjustment: Adjustment, approver: Int, calendar: Calendar) {
   claim if fails { identical(self, old self) }
 
   // It takes a second person, who approves what was proposed on the lines as they are now.
@@ -445,12 +446,12 @@ pub fn Dossier.approve(edit self, adjustment: Adjustment, approver: Int, incompl
 
   // While a batch is missing, all that can be approved is to confirm what both files have settled.
   claim if succeeds and (old self).item(adjustment.refund) is some(item) {
-    item.is_complete(incomplete)
-      or (adjustment.action is :confirm and (old self).verdict(incomplete) is :confirm)
+    item.is_complete(calendar)
+      or (adjustment.action is :confirm and (old self).verdict(calendar) is :confirm)
   }
 
   // Nobody is paid back twice.
-  claim if succeeds and adjustment.action is :reverse { (old self).has_no_paid_refund(incomplete) }
+  claim if succeeds and adjustment.action is :reverse { (old self).has_no_paid_refund(calendar) }
 
   // Nobody is left without an answer on account of a refund that may turn out to have failed.
   claim if succeeds and adjustment.action is :sign_off and adjustment.refund is none {
@@ -462,7 +463,7 @@ pub fn Dossier.approve(edit self, adjustment: Adjustment, approver: Int, incompl
   item = @item(adjustment.refund) else fail Refusal.not_proposed
   if item.proposed != adjustment { fail Refusal.not_proposed }
   if adjustment.proposed_by == approver { fail Refusal.own_proposal }
-  if @lapse(item, adjustment, incomplete) is some(refusal) { fail refusal }
+  if @lapse(item, adjustment, calendar) is some(refusal) { fail refusal }
 
   if adjustment.action is not :sign_off {
     amount = adjustment.amount else panic("a payment that's in the log has an amount")

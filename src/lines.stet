@@ -70,7 +70,11 @@ pub type Records {
 
   // Every cycle that has had one of these lines, even as a repeat.
   pub readonly cycles: Set<Int> = Set(),
+
+  // The one that loaded the first log line.
+  pub readonly first_cycle: Int? = none,
 }
+  claim (@first_cycle is none) == @log.is_empty()
 
 pub type Novelty = new | repeat_in_new_cycle | repeat
 
@@ -92,6 +96,11 @@ pub fn Records.add(edit self, cycle: Int, line: Line) -> Novelty {
 
   claim every earlier in old @cycles { @cycles.has(earlier) }
 
+  // No later line or repeat moves the item to another cycle's window.
+  claim @first_cycle
+    == if line is :log(_) and (old @log).is_empty() { some(cycle) } else { old @first_cycle }
+
+  if line is :log(_) and @log.is_empty() { @first_cycle = cycle }
   is_new = match line {
     :log(logged) => @log.add(logged)
     :network(filed) => @network.add(filed)

@@ -1,6 +1,7 @@
 // The dossiers that one change has loaded, and the rows that it has to save for them. Nothing here
 // reads or saves. It's a module of its own so that a route can't swap a dossier for another.
 import sql { Row }
+import ./calendars { Calendar }
 import ./decisions
 import ./dossiers { Adjustment, Dossier, State }
 import ./ledger { Ledger, Outcome }
@@ -56,6 +57,12 @@ pub fn Loaded.add(edit self, cycle: Int, line: Line) -> Novelty {
   @dossiers.get_or_insert(line.payment(), Dossier.new()).add(cycle, line)
 }
 
+pub fn Loaded.first_cycles(self) -> List<Int> {
+  var found = Set<Int>()
+  for _, dossier in @dossiers { found.extend(dossier.first_cycles()) }
+  found.keys()
+}
+
 pub fn Loaded.remember(edit self, payment: Reference, adjustment: Adjustment, state: State) {
   edit dossier = @dossiers.get(payment) else panic("a payment has lines before it has adjustments")
   dossier.remember(adjustment, state)
@@ -66,11 +73,11 @@ pub fn Loaded.approve(
   payment: Reference,
   adjustment: Adjustment,
   approver: Int,
-  incomplete: Set<Int>,
+  calendar: Calendar,
 ) {
   // It goes through the dossier's own checks, and decides no other payment.
   claim if succeeds {
-    Dossier.approve(_, adjustment, approver, incomplete) returned _
+    Dossier.approve(_, adjustment, approver, calendar) returned _
   }
 
   claim every other: Reference {
@@ -78,15 +85,15 @@ pub fn Loaded.approve(
   }
 
   edit dossier = @dossiers.get(payment) else panic("a payment has lines before it has adjustments")
-  dossier.approve(adjustment, approver, incomplete)
+  dossier.approve(adjustment, approver, calendar)
 }
 
 // Brings each dossier up to date with its lines. Returns the ids of the proposals that it withdrew.
-pub fn Loaded.catch_up(edit self, incomplete: Set<Int>) -> List<Int> {
+pub fn Loaded.catch_up(edit self, calendar: Calendar) -> List<Int> {
   var withdrawn = List<Int>()
   for _, edit dossier in @dossiers {
-    dossier.book_matches(incomplete)
-    withdrawn += dossier.withdraw_lapsed(incomplete)
+    dossier.book_matches(calendar)
+    withdrawn += dossier.withdraw_lapsed(calendar)
   }
 
   withdrawn

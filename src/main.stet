@@ -13,6 +13,7 @@ import ./access { Role }
 import ./accounts
 import ./adjustments
 import ./batches
+import ./calendars { Calendar }
 import ./cycles
 import ./database
 import ./dossiers { Dossier }
@@ -73,13 +74,13 @@ claim before adjustments.save_answer(_, id, state, approver) inside db.change {
 // Only that route approves anything, and it has a claim of its own.
 claim never uses Loaded.approve except [adjustments.approve]
 
-// Approvals and the table's proposals go by the batches that this change last found missing.
-claim before Loaded.approve(_, _, _, _, incomplete) inside db.change { is_current(incomplete) }
-claim before Dossier.new_proposal(_, incomplete) inside db.change { is_current(incomplete) }
-claim before open_items.replace_for(_, _, incomplete) inside db.change { is_current(incomplete) }
+// Approvals and the table's proposals go by the missing batches and windows that were last read.
+claim before Loaded.approve(_, _, _, _, calendar) inside db.change { is_current(calendar) }
+claim before Dossier.new_proposal(_, calendar) inside db.change { is_current(calendar) }
+claim before open_items.replace_for(_, _, calendar) inside db.change { is_current(calendar) }
 
-spec fn is_current(incomplete: Set<Int>) -> Bool {
-  last plans.incomplete returned found and identical(found, incomplete)
+spec fn is_current(calendar: Calendar) -> Bool {
+  last plans.calendar returned found and identical(found, calendar)
 }
 
 // A count or a window falls only to what was asked for, and only if someone else has approved that.

@@ -2,6 +2,7 @@
 // the dossiers whenever one changes, so that reports needn't read any lines.
 import sql { Row }
 import server/db { Tx }
+import ./calendars { Calendar }
 import ./dossiers { Dossier, Issue, Item }
 import ./lines { Reference }
 import ./waiting
@@ -11,33 +12,34 @@ data OpenItem is Row {
   refund: Reference?,
   issue: Issue,
   cycles: List<Int>,  // It keeps each of these from closing.
+  due_cycle: Int?,
   customer: Reference?,
   amount: Int?,
   logged_at: Moment?,
   awaited: Int,
 }
 
-fn open_items(payment: Reference, dossier: Dossier, incomplete: Set<Int>) -> List<OpenItem> {
+fn open_items(payment: Reference, dossier: Dossier, calendar: Calendar) -> List<OpenItem> {
   // Whatever is unresolved gets a row, which blocks every cycle that mentions it, and says who is
   // waiting for how much.
-  claim if dossier.issue(none, incomplete) is not none {
+  claim if dossier.issue(none, calendar) is not none {
     lists(result, payment, dossier, none, dossier.payment)
   }
 
   claim every name, item in dossier.refunds {
-    if dossier.issue(name, incomplete) is not none { lists(result, payment, dossier, name, item) }
+    if dossier.issue(name, calendar) is not none { lists(result, payment, dossier, name, item) }
   }
 
   var found = List<OpenItem>()
   names = dossier.item_names()
   for at, refund in names {
     invariant every name in names[..at] {
-      if dossier.issue(name, incomplete) is not none and dossier.item(name) is some(done) {
+      if dossier.issue(name, calendar) is not none and dossier.item(name) is some(done) {
         lists(found, payment, dossier, name, done)
       }
     }
 
-    issue = dossier.issue(refund, incomplete) else continue
+    issue = dossier.issue(refund, calendar) else continue
     item = dossier.item(refund) else panic("each name has an item")
     logged = item.records.first_logged()
     found.push(OpenItem {
@@ -45,6 +47,7 @@ fn open_items(payment: Reference, dossier: Dossier, incomplete: Set<Int>) -> Lis
       refund,
       issue,
       cycles: item.records.cycles.keys(),
+      due_cycle: item.due_cycle(calendar),
       customer: logged?.customer,
       amount: if refund is none { dossier.amount() } else { logged?.amount },
       logged_at: logged?.at,
@@ -72,9 +75,9 @@ spec fn lists(
   }
 }
 
-pub fn replace_for(edit tx: Tx, changed: Map<Reference, Dossier>, incomplete: Set<Int>) {
+pub fn replace_for(edit tx: Tx, changed: Map<Reference, Dossier>, calendar: Calendar) {
   var rows = List<OpenItem>()
-  for payment, dossier in changed { rows += open_items(payment, dossier, incomplete) }
+  for payment, dossier in changed { rows += open_items(payment, dossier, calendar) }
   tx.execute("delete from open_item where payment = any({changed.keys()})")
   _ = tx.insert_all_into("open_item", rows)
 }

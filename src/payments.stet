@@ -4,6 +4,7 @@ import json { Json }
 import server/db { Tx }
 import server/http { SignedIn }
 import server/verbs { Verbs }
+import ./calendars { Calendar }
 import ./decisions { Evidence, Verdict }
 import ./dossiers { Dossier, Issue }
 import ./ledger { Outcome }
@@ -43,17 +44,19 @@ data RefundView {
   bank_settled: Int,
   booked: Int,
   issue: Issue?,
+  due_cycle: Int?,
   records: RecordsView,
 }
 
-fn refund_views(dossier: Dossier, incomplete: Set<Int>) -> List<RefundView> {
+fn refund_views(dossier: Dossier, calendar: Calendar) -> List<RefundView> {
   dossier.refunds.map((refund, item) => RefundView {
     refund,
     expected: refunds.expected_amount(item.records),
     network_settled: refunds.settled_total(item.records.network),
     bank_settled: refunds.settled_total(item.records.bank),
     booked: dossier.ledger?.booked_for(refund) else 0,
-    issue: dossier.issue(refund, incomplete),
+    issue: dossier.issue(refund, calendar),
+    due_cycle: item.due_cycle(calendar),
     records: records_view(item.records),
   })
 }
@@ -64,6 +67,7 @@ data PaymentView is Json {
   outcome: Outcome,
   refunded: Int,
   issue: Issue?,
+  due_cycle: Int?,
   evidence: Evidence,
   verdict: Verdict,
   records: RecordsView,
@@ -82,17 +86,18 @@ fn show_by_query(_: SignedIn<Text>, edit tx: Tx, sought: Sought) -> PaymentView 
 
 fn payment_view(edit tx: Tx, payment: Reference) -> PaymentView {
   dossier = error.found(storage.look_up(edit tx, payment))
-  incomplete = plans.incomplete(edit tx)
-  evidence = decisions.evidence(dossier.payment.records, dossier.payment.is_complete(incomplete))
+  calendar = plans.calendar(edit tx, dossier.first_cycles())
+  evidence = decisions.evidence(dossier.payment.records, dossier.payment.is_complete(calendar))
   PaymentView {
     payment,
     amount: dossier.amount(),
     outcome: dossier.outcome(),
     refunded: dossier.ledger?.refunded else 0,
-    issue: dossier.issue(none, incomplete),
+    issue: dossier.issue(none, calendar),
+    due_cycle: dossier.payment.due_cycle(calendar),
     evidence,
     verdict: evidence.verdict(),
     records: records_view(dossier.payment.records),
-    refunds: refund_views(dossier, incomplete),
+    refunds: refund_views(dossier, calendar),
   }
 }

@@ -3,6 +3,7 @@ import error
 import json { Json }
 import sql { Row }
 import server/db { Tx }
+import ./calendars { Calendar, Window, max_window }
 import ./database { batch_rows, cycle_rows }
 import ./lines { Source }
 
@@ -10,11 +11,6 @@ pub type CycleNumber = Int where 1 <= it <= 999_999_999_999_999
 
 // A source that has nothing to report sends one empty batch, so that silence is never an answer.
 pub type BatchNumber = Int where 1 <= it <= 1000
-
-pub const max_window = 10
-
-// How many more cycles the files have in which to settle what a cycle's log has.
-pub type Window = Int where 0 <= it <= max_window
 
 // How many batches each source has in a cycle. They are numbered from 1.
 pub data Plan is Json {
@@ -131,4 +127,23 @@ pub fn incomplete(edit tx: Tx) -> Set<Int> {
 
   found = tx.all<Cycle>("select * from {cycles()} as found where closed_at is null")
   Set.of(found.filter(cycle => not cycle.is_complete()).map(cycle => cycle.number))
+}
+
+data WindowRow is Row { number: Int, window_size: Window }
+
+// For items whose first log lines were loaded by the cycles in `firsts`. It reads just the windows
+// that those need, since cycles are kept for ever.
+pub fn calendar(edit tx: Tx, firsts: [Int]) -> Calendar {
+  claim if succeeds {
+    last incomplete returned found and identical(result.incomplete, found)
+  }
+
+  within_reach = firsts.flat_map(first => List.filled_by(max_window + 1, ahead => first + ahead))
+  planned = tx.all<WindowRow>(
+    "select number, window_size from {cycle_rows()} where number = any({within_reach})"
+  )
+  Calendar {
+    incomplete: incomplete(edit tx),
+    windows: Map.of(planned, row => (row.number, row.window_size)),
+  }
 }

@@ -66,7 +66,8 @@ data FiledIn is Row { cycles: List<Int>, source: Source, line: FileLine }
 fn read_dossiers(edit tx: Tx, payments: [Reference]) -> Loaded {
   var loaded = Loaded.new(load_ledgers(edit tx, payments))
   logged = tx.all<LoggedIn>("""
-    select payment, refund, customer, amount, status, at, array_agg(cycle) as cycles
+    select payment, refund, customer, amount, status, at,
+      array_agg(cycle order by arrival) as cycles
     from log_line where payment = any({payments})
     group by payment, refund, customer, amount, status, at order by min(arrival)
     """)
@@ -112,11 +113,11 @@ data ProposalRow is Row {
 // Brings each dossier up to date with its lines, and saves the result. What the decision table
 // proposes goes under the name of `account`, whose request led to it.
 pub fn reconcile(edit tx: Tx, take loaded: Loaded, account: Int) {
-  incomplete = plans.incomplete(edit tx)
-  withdrawn = loaded.catch_up(incomplete)
+  calendar = plans.calendar(edit tx, loaded.first_cycles())
+  withdrawn = loaded.catch_up(calendar)
   var proposals = List<ProposalRow>()
   for payment, dossier in loaded.dossiers {
-    if dossier.new_proposal(incomplete) is some(action) {
+    if dossier.new_proposal(calendar) is some(action) {
       proposals.push(ProposalRow {
         payment,
         action,
@@ -130,7 +131,7 @@ pub fn reconcile(edit tx: Tx, take loaded: Loaded, account: Int) {
   save_ledgers(edit tx, loaded.changed_payments(), loaded.changed_refunds())
   tx.execute("update {adjustment_rows()} set state = 'withdrawn' where id = any({withdrawn})")
   _ = tx.insert_all(adjustment_rows(), proposals)
-  open_items.replace_for(edit tx, loaded.dossiers, incomplete)
+  open_items.replace_for(edit tx, loaded.dossiers, calendar)
 }
 
 const payments_at_once = 5000
