@@ -120,6 +120,15 @@ test "a reversal isn't approved behind a plan that adds a batch" {
   })
 }
 
+test "a reversal isn't approved behind a plan that opens its window" {
+  with_office(team => {
+    team.load_cycle([logged("p1", "timed_out")], [], [])
+    id = team.proposal_for("p1")
+    expect queued(() => team.plan(1, window: 1), () => team.approve(id)) == (204, 409)
+    expect team.state_of("p1") == "undecided in_transit"
+  })
+}
+
 test "a reversal isn't proposed behind a plan that adds a batch" {
   with_office(team => {
     team.load_cycle([logged("p1", "succeeded")], [], [])

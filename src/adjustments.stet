@@ -130,6 +130,7 @@ fn refused(refusal: Refusal) -> error.Error { error.conflict(explain(refusal), c
 table explain(refusal: Refusal) -> error.Sentence {
   :nothing_to_resolve => "Nothing about that is unresolved."
   :awaiting_batches   => "A batch that could change this hasn't arrived."
+  :in_transit         => "It may still be settled within its window."
   :only_sign_off      => "Only an undecided payment that's in the log can be confirmed or reversed."
   :needs_decision     => "The payment has to be confirmed or reversed."
   :has_refund         => "A payment can't be reversed while a refund of it may have been paid."

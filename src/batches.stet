@@ -111,6 +111,8 @@ fn load_batch(engineer: Engineer, edit tx: Tx, batch: Batch) -> http.Response {
     plans.end_request(edit tx, label.cycle)
   }
 
+  calendar_before = plans.calendar_around(edit tx, label.cycle)
+
   // Its row comes first, so that the batch isn't missing when its own payments are reconciled.
   var totals = Totals {}
   _ = tx.insert_all(batch_rows(), [BatchRow { label, digest, totals, loaded_by: engineer.id }])
@@ -124,10 +126,7 @@ fn load_batch(engineer: Engineer, edit tx: Tx, batch: Batch) -> http.Response {
   }
 
   save_totals(edit tx, label, totals)
-  if plans.find(edit tx, label.cycle).is_complete() {
-    storage.reconcile_cycle(edit tx, label.cycle, engineer.id)
-  }
-
+  storage.reconcile_around(edit tx, label.cycle, calendar_before, engineer.id)
   http.json(201, json.encode(totals))
 }
 

@@ -14,3 +14,30 @@ pub data Calendar {
 }
 
 pub fn Calendar.due_cycle(self, first: Int) -> Int { first + (@windows.get(first) else 0) }
+
+pub fn Calendar.is_window_open(self, first: Int) -> Bool {
+  claim result == not @is_all_in(first, @due_cycle(first))
+
+  for cycle in first..@due_cycle(first) + 1 {
+    if not @windows.has(cycle) or @incomplete.has(cycle) { return true }
+  }
+
+  false
+}
+
+// Whether each of these cycles has been planned, and has all of its batches.
+pub spec fn Calendar.is_all_in(self, first: Int, last: Int) -> Bool {
+  every cycle in first..=last { @windows.has(cycle) and not @incomplete.has(cycle) }
+}
+
+// The cycles whose items can be affected by a change to this one.
+pub fn cycles_reaching(cycle: Int) -> List<Int> {
+  List.filled_by(max_window + 1, back => cycle - back)
+}
+
+// Whether the items of this cycle go by anything that has changed since `earlier`.
+pub fn Calendar.differs_for(self, cycle: Int, earlier: Calendar) -> Bool {
+  @incomplete.has(cycle) != earlier.incomplete.has(cycle)
+    or @due_cycle(cycle) != earlier.due_cycle(cycle)
+    or @is_window_open(cycle) != earlier.is_window_open(cycle)
+}

@@ -31,3 +31,83 @@ test "each item goes by the cycle that loaded its first log line" {
     expect team.approver.get("/cycles/1/blockers").int_at("items.0.due_cycle") == 8
   })
 }
+
+fn verdict_of(team: Office, payment: Str) -> Text {
+  team.approver.get("/payments/{payment}").text_at("verdict")
+}
+
+test "raising a window withdraws a reversal, until a second person shortens it again" {
+  with_office(team => {
+    team.load_cycle([logged("p8", "timed_out")], [], [])
+    expect team.plan(1, window: 11).status() == 400
+    expect team.adjustments_of("p8") == "reverse proposed"
+
+    expect team.plan(1, window: 1).status() == 204
+    expect team.adjustments_of("p8") == "reverse withdrawn"
+    expect team.state_of("p8") == "undecided in_transit"
+
+    expect team.plan(1).status() == 202
+    expect team.approver.get("/cycles/1").int_at("proposed_plan.window") == 0
+    expect team.state_of("p8") == "undecided in_transit"
+
+    expect team.approve_plan(1, window: 1).status() == 409
+    expect team.approve_plan(1, window: 0).status() == 204
+    expect team.adjustments_of("p8") == "reverse withdrawn, reverse proposed"
+  })
+}
+
+test "the longest window ends with its last batch, whichever cycle that's in" {
+  last = each(2, 6, 11)
+  with_office(team => {
+    team.load_cycle([logged("p1", "timed_out")], [], [], window: 10)
+    for cycle in 2..=12 {
+      if cycle != last { team.load_cycle([], [], [], cycle) }
+    }
+
+    _ = (team.plan(last), team.load("log", [], last), team.load("bank", [], last))
+    expect team.state_of("p1") == "undecided in_transit" and team.adjustments_of("p1") == ""
+    _ = team.load("network", [], last)
+    expect team.adjustments_of("p1") == "reverse proposed"
+  })
+}
+
+test "nothing can be proposed for a payment or a refund in transit" {
+  with_office(team => {
+    log = [logged("p1", "failed"), refund_logged("r1", 5)]
+    team.load_cycle(log, [filed("p1", "settled")], [])
+    _ = (team.propose("p1", "confirm"), team.propose("p1", "sign_off", "r1"))
+    _ = team.plan(1, window: 1)
+    expect team.adjustments_of("p1") == "confirm withdrawn, sign_off withdrawn"
+    for action in ["confirm", "reverse", "sign_off"] {
+      expect team.propose("p1", action).text_at("code") == "in_transit"
+      expect team.propose("p1", action, "r1").text_at("code") == "in_transit"
+    }
+  })
+}
+
+test "a window doesn't reopen what's decided or signed off" {
+  with_office(team => {
+    log = [logged("p1", "succeeded"), refund_logged("r1", 5), refund_logged("r2", 5)]
+    team.load_cycle(log + [logged("p2", "timed_out")], [], [])
+    team.resolve("p1", "sign_off")
+    team.resolve("p1", "sign_off", "r1")
+    _ = team.approve(team.proposal_for("p2"))
+
+    _ = team.plan(1, window: 1)
+    expect team.blockers_of(1) == "p1 r2 payment_not_confirmed"
+    expect team.state_of("p2") == "reversed" and verdict_of(team, "p2") == "reverse"
+  })
+}
+
+test "a refund follows its payment into transit only while its own window is open" {
+  with_office(team => {
+    team.load_cycle([logged("p1", "succeeded")], [], [], window: 3)
+    team.load_cycle([refund_logged("r1", 5)], [], [], cycle: 2)
+    team.load_cycle([refund_logged("r2", 5)], [], [], cycle: 3, window: 2)
+    expect team.refunds_of("p1") == "r1 0 payment_not_confirmed, r2 0 in_transit"
+
+    _ = (team.plan(4), team.load("bank", [filed("p1", "settled")], cycle: 4))
+    expect team.state_of("p1") == "undecided awaiting_batches"
+    expect team.refunds_of("p1") == "r1 0 payment_not_confirmed, r2 0 payment_not_confirmed"
+  })
+}

@@ -78,7 +78,7 @@ data PlanRow is Row {
 }
 
 fn save_plan(edit tx: Tx, saved: PlanRow) {
-  earlier = plans.calendar(edit tx, [saved.number])
+  earlier = plans.calendar_around(edit tx, saved.number)
   _ = tx.insert_all(cycle_rows(), [saved], """
     (number) do update set
       log_batches = excluded.log_batches, network_batches = excluded.network_batches,
@@ -86,10 +86,7 @@ fn save_plan(edit tx: Tx, saved: PlanRow) {
       proposed_plan = excluded.proposed_plan, planned_by = excluded.planned_by,
       approved_by = excluded.approved_by
     """)
-  now = plans.calendar(edit tx, [saved.number])
-  if now.incomplete != earlier.incomplete or now.windows != earlier.windows {
-    storage.reconcile_cycle(edit tx, saved.number, saved.planned_by)
-  }
+  storage.reconcile_around(edit tx, saved.number, earlier, saved.planned_by)
 }
 
 data SourceView { batches: Int, missing_batches: List<Int>, totals: Totals }

@@ -8,7 +8,14 @@ pub type LogStory = succeeded | failed | timed_out | missing | conflicting
 pub type FileStory = settled | declined | missing | conflicting | other_amount
 
 // `is_complete` says that every batch has arrived, in each cycle that mentions the payment.
-pub data Evidence is Json { log: LogStory, network: FileStory, bank: FileStory, is_complete: Bool }
+// `may_wait` says that it's undecided, and that its window is open.
+pub data Evidence is Json {
+  log: LogStory,
+  network: FileStory,
+  bank: FileStory,
+  is_complete: Bool,
+  may_wait: Bool,
+}
 
 // `matched` confirms a payment with no adjustment, while `confirm` and `reverse` propose one.
 pub type Verdict =
@@ -21,36 +28,46 @@ pub type Verdict =
   | review
 
 // The first row that fits wins.
-table decide(log: LogStory, network: FileStory, bank: FileStory, is_complete: Bool) -> Verdict {
-  :succeeded                          | :settled              | :settled              | _     => :matched
-  :timed_out                          | :settled              | :settled              | _     => :confirm
+table decide(
+  log: LogStory,
+  network: FileStory,
+  bank: FileStory,
+  is_complete: Bool,
+  may_wait: Bool,
+) -> Verdict {
+  :succeeded                          | :settled              | :settled              | _     | _    => :matched
+  :timed_out                          | :settled              | :settled              | _     | _    => :confirm
 
   // Anything else could be changed by a line that's still on its way.
-  _                                   | _                     | _                     | false => :wait_for_batches
+  _                                   | _                     | _                     | false | _    => :wait_for_batches
+
+  // It may just have missed both files' cut-off.
+  :succeeded or :timed_out            | :missing              | :missing              | _     | true => :wait_for_settlement
 
   // The customer was told that it failed, but was charged.
-  :failed                             | :settled              | :settled              | _     => :reverse
+  :failed                             | :settled              | :settled              | _     | _    => :reverse
 
   // Neither file moved any money.
-  :timed_out                          | :declined or :missing | :declined or :missing | _     => :reverse
-  :failed or :missing                 | :declined or :missing | :declined or :missing | _     => :nothing_moved
+  :timed_out                          | :declined or :missing | :declined or :missing | _     | _    => :reverse
+  :failed or :missing                 | :declined or :missing | :declined or :missing | _     | _    => :nothing_moved
 
   // One side has settled, and the other may yet do so in a later cycle.
-  :succeeded or :failed or :timed_out | :settled              | :missing              | _     => :wait_for_settlement
-  :succeeded or :failed or :timed_out | :missing              | :settled              | _     => :wait_for_settlement
+  :succeeded or :failed or :timed_out | :settled              | :missing              | _     | _    => :wait_for_settlement
+  :succeeded or :failed or :timed_out | :missing              | :settled              | _     | _    => :wait_for_settlement
 
-  _                                   | _                     | _                     | _     => :review
+  _                                   | _                     | _                     | _     | _    => :review
 }
 
-pub fn Evidence.verdict(self) -> Verdict { decide(@log, @network, @bank, @is_complete) }
+pub fn Evidence.verdict(self) -> Verdict { decide(@log, @network, @bank, @is_complete, @may_wait) }
 
-pub fn evidence(records: Records, is_complete: Bool) -> Evidence {
+pub fn evidence(records: Records, is_complete: Bool, may_wait: Bool) -> Evidence {
   logged = records.first_logged()
   Evidence {
     log: if records.log.size > 1 { :conflicting } else { log_story(logged) },
     network: file_story(records.network, logged),
     bank: file_story(records.bank, logged),
     is_complete,
+    may_wait,
   }
 }
 
@@ -71,7 +88,7 @@ fn file_story(filed: Set<FileLine>, logged: LogLine?) -> FileStory {
   :settled
 }
 
-pub fn verdict(records: Records, is_complete: Bool) -> Verdict {
+pub fn verdict(records: Records, is_complete: Bool, may_wait: Bool) -> Verdict {
   // Until every batch has arrived, only three lines that are there can decide anything.
   claim if not is_complete { result is :matched | :confirm | :wait_for_batches }
   claim if is_complete { result is not :wait_for_batches }
@@ -114,7 +131,12 @@ pub fn verdict(records: Records, is_complete: Bool) -> Verdict {
       and (every logged in records.log { logged.status is :failed })
   }
 
-  evidence(records, is_complete).verdict()
+  // While it may wait, the silence of both files is no reason to reverse it.
+  claim if result is :reverse and may_wait {
+    not (records.network.is_empty() and records.bank.is_empty())
+  }
+
+  evidence(records, is_complete, may_wait).verdict()
 }
 
 spec fn settles(line: FileLine, logged: LogLine) -> Bool {
@@ -130,11 +152,11 @@ pub data TableRow is Json { evidence: Evidence, verdict: Verdict }
 // The table with every case spelled out, for people to check.
 pub fn whole_table() -> List<TableRow> {
   var rows = List<TableRow>()
-  for is_complete in [true, false] {
+  for (is_complete, may_wait) in [(true, false), (false, false), (true, true), (false, true)] {
     for log in LogStory.all {
       for network in FileStory.all {
         for bank in FileStory.all {
-          case = Evidence { log, network, bank, is_complete }
+          case = Evidence { log, network, bank, is_complete, may_wait }
           rows.push(TableRow { evidence: case, verdict: case.verdict() })
         }
       }

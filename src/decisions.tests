@@ -1,20 +1,23 @@
 import ./lines { Line }
 import ./samples { bank, log, network }
 
-fn verdict_on(arrived: [Line], is_complete: Bool = true) -> Verdict {
+fn verdict_on(arrived: [Line], is_complete: Bool = true, may_wait: Bool = false) -> Verdict {
   var records = Records.new()
   for line in arrived { _ = records.add(1, line) }
-  verdict(records, is_complete)
+  verdict(records, is_complete, may_wait)
 }
 
 test "each row of the table, for a complete cycle" {
   // The columns are the network's line and then the bank's: settled, declined or none.
-  //                           ss sd s- ds dd d- -s -d --
-  (status, row) = each(
-    (some(lines.LogStatus.succeeded), "ok ?? .. ?? ?? ?? .. ?? ??"),
-    (some(:timed_out), "CO ?? .. ?? RE RE .. RE RE"),
-    (some(:failed), "RE ?? .. ?? no no .. no no"),
-    (none, "?? ?? ?? ?? no no ?? no no"),
+  //                     ss sd s- ds dd d- -s -d --
+  (status, may_wait, row) = each<(lines.LogStatus?, Bool, Str)>(
+    (:succeeded, false, "ok ?? .. ?? ?? ?? .. ?? ??"),
+    (:timed_out, false, "CO ?? .. ?? RE RE .. RE RE"),
+    (:failed, false, "RE ?? .. ?? no no .. no no"),
+    (none, false, "?? ?? ?? ?? no no ?? no no"),
+    (:succeeded, true, "ok ?? .. ?? ?? ?? .. ?? .."),
+    (:timed_out, true, "CO ?? .. ?? RE RE .. RE .."),
+    (:failed, true, "RE ?? .. ?? no no .. no no"),
   )
   filed: List<lines.FileStatus?> = [:settled, :declined, none]
   for column, expected in row.words().list() {
@@ -23,7 +26,7 @@ test "each row of the table, for a complete cycle" {
       filed[column / 3].map(each_status => network(each_status)),
       filed[column % 3].map(each_status => bank(each_status)),
     ].filter_map(line => line)
-    expect expected == match verdict_on(arrived) {
+    expect expected == match verdict_on(arrived, may_wait: may_wait) {
       :matched => "ok"
       :nothing_moved => "no"
       :confirm => "CO"

@@ -69,6 +69,10 @@ pub fn Item.due_cycle(self, calendar: Calendar) -> Int? {
   calendar.due_cycle(try @records.first_cycle)
 }
 
+fn Item.is_window_open(self, calendar: Calendar) -> Bool {
+  @records.first_cycle is some(first) and calendar.is_window_open(first)
+}
+
 // Whether no line of a refund says or suspects that it moved money.
 spec fn Item.shows_nothing_moved(self) -> Bool {
   (every logged in @records.log { logged.status is :failed })
@@ -83,6 +87,7 @@ spec fn Item.surely_moved_nothing(self, calendar: Calendar) -> Bool {
 // Why an item is unresolved.
 pub type Issue =
   | awaiting_batches
+  | in_transit
   | awaiting_settlement
   | awaiting_approval
   | proposal_rejected
@@ -171,14 +176,19 @@ pub fn Dossier.remember(edit self, adjustment: Adjustment, state: State) {
   item.remember(adjustment, state)
 }
 
+pub fn Dossier.may_wait(self, calendar: Calendar) -> Bool {
+  @outcome() is :undecided and @payment.is_window_open(calendar)
+}
+
 pub fn Dossier.verdict(self, calendar: Calendar) -> Verdict {
   // Unless it waits, it's what the table makes of the payment's own lines.
-  claim result is :wait_for_batches or result == decisions.verdict(@payment.records, true)
+  claim result is :wait_for_batches
+    or result == decisions.verdict(@payment.records, true, @may_wait(calendar))
   claim if any cycle in @payment.records.cycles { calendar.incomplete.has(cycle) } {
     result is :matched | :confirm | :wait_for_batches
   }
 
-  decisions.verdict(@payment.records, @payment.is_complete(calendar))
+  decisions.verdict(@payment.records, @payment.is_complete(calendar), @may_wait(calendar))
 }
 
 // Books what all three records agree on. Refunds take the room that's left in the log's order.
@@ -254,9 +264,23 @@ spec fn Dossier.has_no_paid_refund(self, calendar: Calendar) -> Bool {
   every _, item in @refunds { item.surely_moved_nothing(calendar) }
 }
 
+// The issue of an item that lacks nothing but a file's line.
+fn Item.unsettled_issue(self, calendar: Calendar) -> Issue {
+  if @is_window_open(calendar) { :in_transit } else { :awaiting_settlement }
+}
+
+// Each refund asks this, so it doesn't go through a crowded payment's lines or its refunds.
+fn Dossier.is_payment_in_transit(self, calendar: Calendar) -> Bool {
+  @payment.records.size() <= 2
+    and not @payment.is_covered_by(@payment.approved)
+    and @may_wait(calendar)
+    and @verdict(calendar) is :wait_for_settlement
+}
+
 fn Dossier.payment_issue(self, calendar: Calendar) -> Issue? {
   if @payment.records.size() == 0 { return none }
   match try issue_for(@outcome(), @verdict(calendar)) {
+    :awaiting_settlement => @payment.unsettled_issue(calendar)
     :records_disagree if @ledger is none => :not_in_log
     :awaiting_approval if @payment.is_covered_by(@payment.rejected) => :proposal_rejected
     :awaiting_approval if @verdict(calendar) is :reverse and @may_be_refunded(calendar) =>
@@ -286,10 +310,11 @@ fn Dossier.refund_issue(self, refund: Reference, item: Item, calendar: Calendar)
   }
 
   if expected == 0 { return none }
+  if item.is_window_open(calendar) and @is_payment_in_transit(calendar) { return :in_transit }
 
   books = @ledger else return :payment_not_confirmed
   if books.outcome is not :confirmed { return :payment_not_confirmed }
-  if expected > books.room_for(refund) { :exceeds_payment } else { :awaiting_settlement }
+  if expected > books.room_for(refund) { :exceeds_payment } else { item.unsettled_issue(calendar) }
 }
 
 pub fn Dossier.issue(self, refund: Reference?, calendar: Calendar) -> Issue? {
@@ -334,7 +359,7 @@ pub fn Dossier.issue(self, refund: Reference?, calendar: Calendar) -> Issue? {
 
   // While a batch is missing, nothing is said to be unlogged, unsettled or in dispute.
   claim if @item(refund) is some(item) and not item.is_complete(calendar) {
-    result is not some(:not_in_log | :awaiting_settlement | :records_disagree)
+    result is not some(:not_in_log | :in_transit | :awaiting_settlement | :records_disagree)
   }
 
   item = try @item(refund)
@@ -347,6 +372,7 @@ pub fn Dossier.issue(self, refund: Reference?, calendar: Calendar) -> Issue? {
 pub type Refusal =
   | nothing_to_resolve
   | awaiting_batches
+  | in_transit
   | only_sign_off
   | needs_decision
   | has_refund
@@ -359,7 +385,8 @@ pub type Refusal =
 // Why this action can't be taken now, whoever proposes it.
 fn Dossier.refusal(self, refund: Reference?, action: Action, calendar: Calendar) -> Refusal? {
   item = @item(refund) else return :nothing_to_resolve
-  if @issue(refund, calendar) is none { return :nothing_to_resolve }
+  issue = @issue(refund, calendar) else return :nothing_to_resolve
+  if issue is :in_transit { return :in_transit }
 
   is_undecided = refund is none and @ledger is some(books) and books.outcome is :undecided
   match action {

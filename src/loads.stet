@@ -34,7 +34,7 @@ pub unique type Loaded {
     every payment, dossier in @dossiers {
       dossier.outcome() == (old self).outcome_of(payment)
         or (dossier.outcome() is :confirmed
-          and decisions.verdict(dossier.payment.records, false) is :matched)
+          and decisions.verdict(dossier.payment.records, false, false) is :matched)
     }
   }
 

@@ -87,7 +87,11 @@ fn show_by_query(_: SignedIn<Text>, edit tx: Tx, sought: Sought) -> PaymentView 
 fn payment_view(edit tx: Tx, payment: Reference) -> PaymentView {
   dossier = error.found(storage.look_up(edit tx, payment))
   calendar = plans.calendar(edit tx, dossier.first_cycles())
-  evidence = decisions.evidence(dossier.payment.records, dossier.payment.is_complete(calendar))
+  evidence = decisions.evidence(
+    dossier.payment.records,
+    dossier.payment.is_complete(calendar),
+    dossier.may_wait(calendar),
+  )
   PaymentView {
     payment,
     amount: dossier.amount(),

@@ -9,8 +9,11 @@ with Keys, KeyChecks = office.test_keys()
 test "the decision table can be read" {
   with_office(team => {
     rows = team.approver.get("/decision-table")
-    expect rows.int_at("size") == 250
+    expect rows.int_at("size") == 500
     expect rows.text_at("0.evidence.log") == "succeeded" and rows.text_at("0.verdict") == "matched"
+    unsettled = `"log":"timed_out","network":"missing","bank":"missing","is_complete":true`
+    expect rows.body.contains(unsettled + `,"may_wait":false},"verdict":"reverse"`)
+    expect rows.body.contains(unsettled + `,"may_wait":true},"verdict":"wait_for_settlement"`)
   })
 }
 

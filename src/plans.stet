@@ -116,7 +116,7 @@ pub fn end_request(edit tx: Tx, number: Int) {
 }
 
 // The numbers of the cycles that still lack a batch.
-pub fn incomplete(edit tx: Tx) -> Set<Int> {
+fn incomplete(edit tx: Tx) -> Set<Int> {
   claim if succeeds {
     last Tx.all<Cycle> returned found
       and (every cycle in found { cycle.is_complete() or result.has(cycle.number) })
@@ -146,4 +146,8 @@ pub fn calendar(edit tx: Tx, firsts: [Int]) -> Calendar {
     incomplete: incomplete(edit tx),
     windows: Map.of(planned, row => (row.number, row.window_size)),
   }
+}
+
+pub fn calendar_around(edit tx: Tx, cycle: Int) -> Calendar {
+  calendar(edit tx, calendars.cycles_reaching(cycle))
 }

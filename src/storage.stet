@@ -1,6 +1,7 @@
 // Reads dossiers from the database, and saves what has changed in them.
 import sql { Row }
 import server/db { Tx }
+import ./calendars { Calendar }
 import ./database { adjustment_rows, payment_rows, refund_rows }
 import ./dossiers { Action, Adjustment, Dossier, State }
 import ./groups { Group }
@@ -136,14 +137,22 @@ pub fn reconcile(edit tx: Tx, take loaded: Loaded, account: Int) {
 
 const payments_at_once = 5000
 
-// How long a request that calls `reconcile_cycle` may take. It does about a million payments a
+// How long a request that calls `reconcile_around` may take. It does about a million payments a
 // minute.
 pub const cycle_time_limit = 30m
 
-// For when a cycle has become complete, or has stopped being so. It skips a payment that's
-// confirmed and resolved, unless the cycle has a refund of it, since no missing line can change
-// that.
-pub fn reconcile_cycle(edit tx: Tx, cycle: Int, account: Int) {
+// For after a change to a cycle's plan or batches, where `earlier` is what `plans.calendar_around`
+// gave before it. Goes over that cycle and those whose windows reach it, if they were affected.
+pub fn reconcile_around(edit tx: Tx, cycle: Int, earlier: Calendar, account: Int) {
+  now = plans.calendar_around(edit tx, cycle)
+  for number in calendars.cycles_reaching(cycle) {
+    if now.differs_for(number, earlier) { reconcile_cycle(edit tx, number, account) }
+  }
+}
+
+// It skips a payment that's confirmed and resolved, unless the cycle has a refund of it, since no
+// missing line can change that.
+fn reconcile_cycle(edit tx: Tx, cycle: Int, account: Int) {
   // Even the references of a cycle's payments may not fit in memory, so they wait in a table.
   count = tx.execute_and_count("""
     insert into to_reconcile (position, payment)
