@@ -111,3 +111,27 @@ test "a refund follows its payment into transit only while its own window is ope
     expect team.refunds_of("p1") == "r1 0 payment_not_confirmed, r2 0 payment_not_confirmed"
   })
 }
+
+test "what a window of 1 or more leaves unsettled is overdue, and people resolve it" {
+  with_office(team => {
+    log = ["p1", "p2", "p3"].map(payment => logged(payment, "succeeded"))
+    network = [filed("p1", "settled"), filed("p3", "declined")]
+    team.load_cycle(log + [refund_logged("r1", 5)], network, [], window: 1)
+    team.load_cycle(
+      [logged("p4", "succeeded"), logged("p5", "failed")],
+      [filed("p5", "settled")],
+      [],
+      cycle: 2,
+    )
+    expect team.blockers_of(1)
+      == "p1 overdue, p1 r1 payment_not_confirmed, p2 overdue, p3 records_disagree"
+    expect team.blockers_of(2) == "p4 records_disagree, p5 awaiting_settlement"
+    expect verdict_of(team, "p1") == "wait_for_settlement" and verdict_of(team, "p2") == "review"
+
+    team.resolve("p1", "confirm")
+    team.resolve("p2", "reverse")
+    expect team.refunds_of("p1") == "r1 0 overdue"
+    team.resolve("p1", "sign_off", "r1")
+    expect team.blockers_of(1) == "p3 records_disagree"
+  })
+}

@@ -69,6 +69,11 @@ pub fn Item.due_cycle(self, calendar: Calendar) -> Int? {
   calendar.due_cycle(try @records.first_cycle)
 }
 
+// Whether its window is 1 or more, be it open or over.
+fn Item.has_window(self, calendar: Calendar) -> Bool {
+  @due_cycle(calendar) != @records.first_cycle
+}
+
 fn Item.is_window_open(self, calendar: Calendar) -> Bool {
   @records.first_cycle is some(first) and calendar.is_window_open(first)
 }
@@ -88,6 +93,7 @@ spec fn Item.surely_moved_nothing(self, calendar: Calendar) -> Bool {
 pub type Issue =
   | awaiting_batches
   | in_transit
+  | overdue
   | awaiting_settlement
   | awaiting_approval
   | proposal_rejected
@@ -266,7 +272,8 @@ spec fn Dossier.has_no_paid_refund(self, calendar: Calendar) -> Bool {
 
 // The issue of an item that lacks nothing but a file's line.
 fn Item.unsettled_issue(self, calendar: Calendar) -> Issue {
-  if @is_window_open(calendar) { :in_transit } else { :awaiting_settlement }
+  if @is_window_open(calendar) { return :in_transit }
+  if @has_window(calendar) { :overdue } else { :awaiting_settlement }
 }
 
 // Each refund asks this, so it doesn't go through a crowded payment's lines or its refunds.
@@ -282,6 +289,9 @@ fn Dossier.payment_issue(self, calendar: Calendar) -> Issue? {
   match try issue_for(@outcome(), @verdict(calendar)) {
     :awaiting_settlement => @payment.unsettled_issue(calendar)
     :records_disagree if @ledger is none => :not_in_log
+
+    // A log line by itself needs a review only if it says succeeded.
+    :records_disagree if @payment.records.size() == 1 and @payment.has_window(calendar) => :overdue
     :awaiting_approval if @payment.is_covered_by(@payment.rejected) => :proposal_rejected
     :awaiting_approval if @verdict(calendar) is :reverse and @may_be_refunded(calendar) =>
       :refund_prevents_reversal
@@ -359,7 +369,8 @@ pub fn Dossier.issue(self, refund: Reference?, calendar: Calendar) -> Issue? {
 
   // While a batch is missing, nothing is said to be unlogged, unsettled or in dispute.
   claim if @item(refund) is some(item) and not item.is_complete(calendar) {
-    result is not some(:not_in_log | :in_transit | :awaiting_settlement | :records_disagree)
+    result
+      is not some(:not_in_log | :in_transit | :overdue | :awaiting_settlement | :records_disagree)
   }
 
   item = try @item(refund)
