@@ -16,7 +16,7 @@ pub data Calendar {
 pub fn Calendar.due_cycle(self, first: Int) -> Int { first + (@windows.get(first) else 0) }
 
 pub fn Calendar.is_window_open(self, first: Int) -> Bool {
-  claim result == not @is_all_in(first, @due_cycle(first))
+  claim result == not @has_window_ended(first)
 
   for cycle in first..@due_cycle(first) + 1 {
     if not @windows.has(cycle) or @incomplete.has(cycle) { return true }
@@ -25,9 +25,10 @@ pub fn Calendar.is_window_open(self, first: Int) -> Bool {
   false
 }
 
-// Whether each of these cycles has been planned, and has all of its batches.
-pub spec fn Calendar.is_all_in(self, first: Int, last: Int) -> Bool {
-  every cycle in first..=last { @windows.has(cycle) and not @incomplete.has(cycle) }
+// Whether each cycle of the window has been planned, and has all of its batches.
+pub spec fn Calendar.has_window_ended(self, first: Int) -> Bool {
+  @windows.get(first) is some(window)
+    and every cycle in first..=first + window { @windows.has(cycle) and not @incomplete.has(cycle) }
 }
 
 // The cycles whose items can be affected by a change to this one.

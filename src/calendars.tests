@@ -135,3 +135,26 @@ test "what a window of 1 or more leaves unsettled is overdue, and people resolve
     expect team.blockers_of(1) == "p3 records_disagree"
   })
 }
+
+test "a failed refund prevents a reversal while its window is open, and allows no sign-off" {
+  with_office(team => {
+    team.load_cycle([logged("p12", "timed_out")], [], [])
+    expect team.adjustments_of("p12") == "reverse proposed"
+
+    _ = team.plan(2, window: 1)
+    for source in ["log", "network", "bank"] {
+      _ = team.load(
+        source,
+        if source == "log" { [logged("p12", "failed", refund: "r1")] } else { [] },
+        2,
+      )
+      expect team.adjustments_of("p12") == "reverse withdrawn"
+      expect team.state_of("p12") == "undecided refund_prevents_reversal"
+      expect team.propose("p12", "sign_off").text_at("code") == "needs_decision"
+      expect team.propose("p12", "reverse").text_at("code") == "has_refund"
+    }
+
+    team.load_cycle([], [], [], cycle: 3)
+    expect team.adjustments_of("p12") == "reverse withdrawn, reverse proposed"
+  })
+}

@@ -86,7 +86,9 @@ spec fn Item.shows_nothing_moved(self) -> Bool {
 }
 
 spec fn Item.surely_moved_nothing(self, calendar: Calendar) -> Bool {
-  @shows_nothing_moved() and every cycle in @records.cycles { not calendar.incomplete.has(cycle) }
+  @shows_nothing_moved()
+    and (every cycle in @records.cycles { not calendar.incomplete.has(cycle) })
+    and if @records.first_cycle is some(first) { calendar.has_window_ended(first) }
 }
 
 // Why an item is unresolved.
@@ -263,7 +265,8 @@ fn Dossier.shows_a_refund(self) -> Bool {
 fn Dossier.may_be_refunded(self, calendar: Calendar) -> Bool {
   claim result == not @has_no_paid_refund(calendar)
 
-  @shows_a_refund() or @refunds.any((_, item) => not item.is_complete(calendar))
+  @shows_a_refund()
+    or @refunds.any((_, item) => not item.is_complete(calendar) or item.is_window_open(calendar))
 }
 
 spec fn Dossier.has_no_paid_refund(self, calendar: Calendar) -> Bool {
