@@ -48,6 +48,16 @@ test "a cycle doesn't close behind a late line that reopens one of its payments"
   })
 }
 
+test "of a cycle and the one that its payment is due in, only the first to close does" {
+  (first, second) = each((1, 3), (3, 1))
+  with_office(team => {
+    team.load_cycle([logged("p1", "succeeded")], [], [], window: 2)
+    team.load_cycle([], [], [], cycle: 3)
+    expect queued(() => team.close(first), () => team.close(second)) == (200, 409)
+    expect team.blockers_of(second) == "p1 in_transit"
+  })
+}
+
 test "a cycle closes behind its last batch" {
   with_office(team => {
     _ = (team.plan(1), team.load("log", []), team.load("network", []))

@@ -158,3 +158,153 @@ test "a failed refund prevents a reversal while its window is open, and allows n
     expect team.adjustments_of("p12") == "reverse withdrawn, reverse proposed"
   })
 }
+
+// ## Carrying forward
+
+test "a cycle closes over what's in transit, and keeps the totals that it carried" {
+  with_office(team => {
+    log = [
+      logged("p1", "succeeded", customer: "c1"),
+      logged("p2", "timed_out", 700, customer: "c2"),
+      logged("p3", "timed_out", customer: "c3"),
+    ]
+    team.load_cycle(log, [filed("p3", "declined")], [], window: 1)
+    for payment in ["p1", "p2"] {
+      expect team.state_of(payment) == "undecided in_transit"
+        and due_cycles_of(team, payment) == "2"
+      expect verdict_of(team, payment) == "wait_for_settlement"
+    }
+
+    refusal = team.propose("p2", "reverse")
+    expect refusal.status() == 409 and refusal.text_at("code") == "in_transit"
+    expect team.waiting() == ["c2 p2 700", "c3 p3 1000"]
+    expect team.adjustments_of("p3") == "reverse proposed"
+    expect team.blockers_of(1) == "p3 awaiting_approval" and team.carried_by(1) == "2/1700/0"
+
+    _ = team.approve(team.proposal_for("p3"))
+    closed = team.close(1)
+    expect closed.json_at("carried") == `{"items":2,"paid":1700,"refunded":0}`
+
+    settled = [filed("p1", "settled"), filed("p2", "settled", 700)]
+    team.load_cycle([], settled, settled, cycle: 2)
+    expect team.state_of("p1") == "confirmed" and team.adjustments_of("p2") == "confirm proposed"
+    expect team.carried_by(1) == "2/1700/0" and team.close(1).body == closed.body
+  })
+}
+
+test "what's carried blocks its due cycle until it's resolved, whatever its issue" {
+  with_office(team => {
+    log = [logged("p4", "timed_out"), logged("p5", "succeeded"), logged("p6", "succeeded")]
+    team.load_cycle(log, [filed("p6", "settled")], [], window: 2)
+    expect team.plan(1, window: 1).status() == 202 and team.close(1).status() == 200
+    expect team.approve_plan(1, window: 1).status() == 409
+
+    team.load_cycle([], [], [], cycle: 3)
+    expect team.blockers_of(3) == "p4 in_transit, p5 in_transit, p6 in_transit"
+    expect team.close(3).status() == 409
+
+    team.load_cycle([], [], [], cycle: 2)
+    expect team.adjustments_of("p4") == "reverse proposed"
+    expect team.blockers_of(3) == "p4 awaiting_approval, p5 overdue, p6 overdue"
+    expect team.close(2).status() == 200
+
+    _ = team.approve(team.proposal_for("p4"))
+    for payment in ["p5", "p6"] {
+      expect team.close(3).status() == 409
+      team.resolve(payment, "confirm")
+    }
+
+    expect team.close(3).status() == 200
+  })
+}
+
+test "nothing is carried to a cycle that has closed" {
+  with_office(team => {
+    team.load_cycle([logged("p7", "succeeded")], [], [], window: 2)
+    team.load_cycle([], [], [], cycle: 3)
+    expect team.close(3).status() == 200
+    expect team.blockers_of(1) == "p7 in_transit" and team.carried_by(1) == "0/0/0"
+    expect team.close(1).status() == 409
+
+    team.load_cycle([], [filed("p7", "settled")], [filed("p7", "settled")], cycle: 2)
+    expect team.close(1).status() == 200 and team.close(2).status() == 200
+  })
+}
+
+test "a refund is carried for what isn't booked of it" {
+  with_office(team => {
+    log = [
+      logged("p9", "succeeded", customer: "c9"),
+      logged("p9", "succeeded", 600, "r1", "c9"),
+      logged("p10", "succeeded", 500, customer: "c10"),
+      logged("p10", "succeeded", 100, "r1", "c10"),
+    ]
+    network = [filed("p9", "settled"), filed("p9", "settled", 600, "r1")]
+    bank = [filed("p9", "settled"), filed("p9", "settled", 200, "r1")]
+    team.load_cycle(log, network, bank, window: 1)
+    expect team.state_of("p10") == "undecided in_transit"
+    expect team.refunds_of("p9") == "r1 200 in_transit"
+      and team.refunds_of("p10") == "r1 0 in_transit"
+    expect team.close(1).status() == 200 and team.carried_by(1) == "3/500/500"
+
+    settled = [filed("p10", "settled", 500), filed("p10", "settled", 100, "r1")]
+    team.load_cycle([], settled, settled, cycle: 2)
+    expect team.refunds_of("p10") == "r1 100" and team.blockers_of(2) == "p9 r1 overdue"
+    expect team.waiting() == ["c9 p9 400"]
+  })
+}
+
+test "a window opens again when its due cycle expects another batch" {
+  with_office(team => {
+    team.load_cycle([logged("p11", "timed_out")], [], [], window: 1)
+    expect team.close(1).status() == 200
+    team.load_cycle([], [], [], cycle: 2)
+    expect team.adjustments_of("p11") == "reverse proposed"
+
+    _ = team.plan(2, bank: 2)
+    expect team.adjustments_of("p11") == "reverse withdrawn"
+    expect team.blockers_of(2) == "p11 in_transit"
+
+    _ = team.load("bank", [], cycle: 2, number: 2)
+    expect team.adjustments_of("p11") == "reverse withdrawn, reverse proposed"
+  })
+}
+
+test "a carried item follows its due cycle, if its own cycle's window then changes" {
+  with_office(team => {
+    team.load_cycle([logged("p1", "succeeded")], [], [], window: 3)
+    team.load_cycle([], [filed("p1", "settled")], [], cycle: 2)
+    expect team.close(2).int_at("carried.items") == 1 and team.carried_by(1) == "1/1000/0"
+    _ = (team.plan(3), team.plan(4), team.plan(5))
+    expect [3, 4, 5].filter(cycle => team.blockers_of(cycle) != "") == [4]
+
+    _ = team.plan(1, window: 4)
+    expect [3, 4, 5].filter(cycle => team.blockers_of(cycle) != "") == [5]
+    _ = (team.plan(1, window: 2), team.approve_plan(1, window: 2))
+    expect [3, 4, 5].filter(cycle => team.blockers_of(cycle) != "") == [3]
+  })
+}
+
+test "a late line that reopens a payment blocks its due cycle only if it was carried there" {
+  with_office(team => {
+    both = [filed("p1", "settled"), filed("p2", "settled")]
+    team.load_cycle(
+      [logged("p1", "succeeded"), logged("p2", "succeeded")],
+      both,
+      both[..1],
+      window: 2,
+    )
+    expect team.close(1).int_at("carried.items") == 1
+    team.load_cycle([], [], both[1..], cycle: 2)
+    team.load_cycle([], [], [], cycle: 3)
+    expect team.blockers_of(3) == ""
+
+    team.load_cycle(
+      [],
+      [],
+      ["p1", "p2"].map(payment => filed(payment, "settled", id: "2")),
+      cycle: 4,
+    )
+    expect team.blockers_of(3) == "p2 contradicts_outcome"
+  })
+}

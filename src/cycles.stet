@@ -8,22 +8,22 @@ import server/owned
 import server/row
 import server/verbs { Verbs }
 import ./access { Approver, Engineer }
-import ./database { adjustment_rows, batch_rows, cycle_rows }
+import ./database { adjustment_rows, batch_rows, cycle_rows, refund_rows }
 import ./dossiers { Issue }
 import ./lines { Source, Totals }
-import ./plans { Cycle, CycleNumber, Plan }
+import ./plans { Carried, Cycle, CycleNumber, Plan }
 import ./storage
 
 pub fn add_routes(edit router: http.Router<Text>) {
   router.with(http.Options { time_limit: storage.cycle_time_limit }, group => {
     group.change("PUT /cycles/:number", plan_cycle)
     group.change("POST /cycles/:number/plan/approve", approve_plan)
+    group.change("POST /cycles/:number/close", close_cycle)
   })
 
   router.query("GET /cycles", list_cycles)
   router.query("GET /cycles/:number", show_cycle)
   router.query("GET /cycles/:number/blockers", list_blockers)
-  router.change("POST /cycles/:number/close", close_cycle)
 }
 
 // Opens a cycle, or corrects its plan. What it lowers waits for an approver, since dropping a batch
@@ -102,6 +102,7 @@ data CycleView is Json {
   window: Int,
   proposed_plan: Plan?,
   blockers: List<IssueCount>,
+  carried: Carried,
 }
 
 fn cycle_view(edit tx: Tx, cycle: Cycle) -> CycleView {
@@ -116,6 +117,7 @@ fn cycle_view(edit tx: Tx, cycle: Cycle) -> CycleView {
     window: cycle.plan.window,
     proposed_plan: cycle.proposed_plan?.value,
     blockers: counts,
+    carried: if cycle.closed_at is none { count_to_carry(edit tx, cycle) } else { cycle.carried },
   }
 }
 
@@ -167,16 +169,49 @@ data Blocker is Row {
 
 Blocker is Json { skip item }
 
+data Unresolved is Row { row: Blocker, cycles: List<Int>, was_carried: Bool, can_be_carried: Bool }
+
+fn unresolved() -> sql.Rows<Unresolved> {
+  """
+    select open_item.*,
+      (select id from {adjustment_rows()}
+        where state = 'proposed' and adjustment.payment = open_item.payment
+          and coalesce(adjustment.refund, '') = open_item.item) as proposal,
+      exists (select 1 from carried_item
+        where carried_item.payment = open_item.payment and carried_item.item = open_item.item)
+        as was_carried,
+      issue = 'in_transit' and not exists (select 1 from {cycle_rows()}
+        where number = open_item.due_cycle and closed_at is not null) as can_be_carried
+    from open_item
+    """
+}
+
 // A closed cycle has none. If a late line reopens one of its payments, that blocks the line's
 // cycle.
 fn blockers(cycle: Cycle) -> sql.Rows<Blocker> {
   """
-    select open_item.*, (
-      select id from {adjustment_rows()}
-      where state = 'proposed' and adjustment.payment = open_item.payment
-        and coalesce(adjustment.refund, '') = open_item.item) as proposal
-    from open_item where {cycle.closed_at is none} and {cycle.number} = any(cycles)
+    select * from {unresolved()} as found where {cycle.closed_at is none} and (
+      ({cycle.number} = any(cycles) and not (can_be_carried and due_cycle <> {cycle.number}))
+      or (due_cycle = {cycle.number} and was_carried))
     """
+}
+
+// What a cycle mentions that's unresolved, but doesn't block it.
+fn to_carry(cycle: Cycle) -> sql.Rows<Unresolved> {
+  unresolved()
+    .where("{cycle.number} = any(cycles) and can_be_carried and due_cycle <> {cycle.number}")
+}
+
+fn count_to_carry(edit tx: Tx, cycle: Cycle) -> Carried {
+  row.required(tx.one<Carried>("""
+    select
+      count(*) as carried_items,
+      coalesce(sum(amount) filter (where found.refund is null), 0)::bigint as carried_paid,
+      coalesce(sum(amount - coalesce(booked, 0)) filter (where found.refund is not null), 0)::bigint
+        as carried_refunded
+    from {to_carry(cycle)} as found
+    left join {refund_rows()} on refund.payment = found.payment and refund.reference = found.refund
+    """))
 }
 
 fn count_blockers(edit tx: Tx, cycle: Cycle) -> List<IssueCount> {
@@ -210,14 +245,30 @@ fn close_cycle(engineer: Engineer, edit tx: Tx, number: CycleNumber) -> CycleVie
     fail error.conflict("Some payments or refunds are unresolved.", code: "blocked")
   }
 
-  mark_closed(edit tx, number, engineer)
+  if cycle.closed_at is none {
+    carried = carry_forward(edit tx, cycle)
+    mark_closed(edit tx, number, carried, engineer)
+  }
+
   closed = plans.find(edit tx, number)
   cycle_view(edit tx, closed)
 }
 
-fn mark_closed(edit tx: Tx, number: Int, engineer: Engineer) {
+// From now on each of those items blocks its due cycle, whenever it's unresolved.
+fn carry_forward(edit tx: Tx, cycle: Cycle) -> Carried {
   tx.execute("""
-    update {cycle_rows()} set closed_at = now(), closed_by = {engineer.id}, proposed_plan = null
-    where number = {number} and closed_at is null
+    insert into carried_item (payment, item) select payment, item from {to_carry(cycle)} as found
+    on conflict do nothing
+    """)
+  count_to_carry(edit tx, cycle)
+}
+
+fn mark_closed(edit tx: Tx, number: Int, carried: Carried, engineer: Engineer) {
+  tx.execute("""
+    update {cycle_rows()} set
+      closed_at = now(), closed_by = {engineer.id}, proposed_plan = null,
+      carried_items = {carried.items}, carried_paid = {carried.paid},
+      carried_refunded = {carried.refunded}
+    where number = {number}
     """)
 }

@@ -275,9 +275,48 @@ pub Migrations is db.Schema {
         where logged.payment = open_item.payment and coalesce(logged.refund, '') = open_item.item
         """,
     ),
+    db.step(
+      "carry_forward",
+      """
+        create table carried_item (payment text, item text, primary key (payment, item));
+        alter table cycle
+          add column carried_items bigint not null default 0,
+          add column carried_paid bigint not null default 0,
+          add column carried_refunded bigint not null default 0
+        """,
+    ),
+    db.step(
+      "index_in_transit",
+      """
+        create index concurrently if not exists open_item_in_transit
+        on open_item (due_cycle, payment, item) where issue = 'in_transit'
+        """,
+    ),
+    db_rules.on_delete("carried_item_is_kept", "carried_item", "false"),
+    db_rules.on_update(
+      "closes_when_clear_or_carried",
+      "cycle",
+      """
+        new.closed_at is null or (
+          new.log_batches + new.network_batches + new.bank_batches
+            = (select count(*) from batch where batch.cycle = new.number)
+          and not exists (
+            select 1 from open_item left join carried_item
+              on carried_item.payment = open_item.payment and carried_item.item = open_item.item
+            where case
+              when carried_item.payment is null then new.number = any(open_item.cycles)
+              when open_item.due_cycle = new.number then true
+              else new.number = any(open_item.cycles) and (
+                open_item.issue <> 'in_transit' or open_item.due_cycle in (
+                  select number from cycle where closed_at is not null)) end))
+        """,
+    ),
+    db_rules.drop("closes_when_clear"),
   ]
 
-  plain = tables.plain(["write_turn", "log_line", "file_line", "open_item", "to_reconcile"])
+  plain = tables.plain([
+    "write_turn", "log_line", "file_line", "open_item", "carried_item", "to_reconcile",
+  ])
 }
 
 // These tables' rows belong to the whole company, even those that name who wrote them.

@@ -100,6 +100,28 @@ test "the database lets a window fall only to what a second person approves" {
   })
 }
 
+test "the database closes a cycle over an open item only if that's carried to an open cycle" {
+  with_office(team => {
+    team.load_cycle([logged("p1", "succeeded")], [], [], window: 2)
+    team.load_cycle([], [], [], cycle: 3)
+    expect is_refused("update cycle set closed_at = now() where number = 1")
+
+    expect not is_refused("insert into carried_item values ('p1', '')")
+    expect is_refused("delete from carried_item")
+    expect is_refused("update cycle set closed_at = now() where number = 3")
+
+    team.load_cycle([], [], [], cycle: 4)
+    expect team.close(4).status() == 200
+    for (issue, due) in [("overdue", 3), ("in_transit", 4)] {
+      expect not is_refused("update open_item set issue = {issue}, due_cycle = {due}")
+      expect is_refused("update cycle set closed_at = now() where number = 1")
+    }
+
+    expect not is_refused("update open_item set due_cycle = 3")
+    expect not is_refused("update cycle set closed_at = now() where number = 1")
+  })
+}
+
 test "an engineer who is made an approver by hand still can't approve their own proposal" {
   with_office(team => {
     team.load_cycle([logged("p1", "timed_out")], [], [])

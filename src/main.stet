@@ -94,13 +94,17 @@ claim before cycles.save_plan(_, saved) inside db.change {
     }
 }
 
-// A cycle is closed only after it was found to have all of its batches, and no blocker.
-claim before cycles.mark_closed(_, number, _) inside db.change {
+// A cycle is closed only after it was found to have all of its batches, and no blocker, and what
+// it has in transit has been carried forward.
+claim before cycles.mark_closed(_, number, carried, _) inside db.change {
   last plans.find(_, number) returned cycle
     and cycle.is_complete()
     and last cycles.count_blockers(_, counted) returned counts
     and counted.number == cycle.number
     and counts.is_empty()
+    and last cycles.carry_forward(_, emptied) returned totals
+    and emptied.number == cycle.number
+    and totals == carried
 }
 
 fn add_routes(edit router: http.Router<Text>) {

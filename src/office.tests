@@ -203,6 +203,12 @@ pub fn Office.blockers_of(self, cycle: Int) -> Text {
     .join(", ")
 }
 
+// A cycle's `carried`, as items/paid/refunded.
+pub fn Office.carried_by(self, cycle: Int) -> Text {
+  shown = @engineer.get("/cycles/{cycle}")
+  ["items", "paid", "refunded"].map(name => "{shown.int_at("carried.{name}")}").join("/")
+}
+
 // As in "cy p1 1000", with each customer's oldest payment and total. It reads them one to a page.
 pub fn Office.waiting(self) -> List<Text> {
   var found = List<Text>(), after = ""

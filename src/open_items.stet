@@ -11,7 +11,7 @@ data OpenItem is Row {
   payment: Reference,
   refund: Reference?,
   issue: Issue,
-  cycles: List<Int>,  // It keeps each of these from closing.
+  cycles: List<Int>,  // It keeps each of these from closing, unless it can be carried.
   due_cycle: Int?,
   customer: Reference?,
   amount: Int?,

@@ -47,12 +47,23 @@ pub spec fn Plan.lowers(self, earlier: Plan) -> Bool {
     or @window < earlier.window
 }
 
+// The items in transit that closing a cycle hands on. `refunded` is what isn't booked of the
+// refunds.
+pub data Carried is Json { items: Int, paid: Int, refunded: Int }
+
+pub Carried is Row {
+  items as "carried_items"
+  paid as "carried_paid"
+  refunded as "carried_refunded"
+}
+
 pub data Cycle is Row {
   number: Int,
   plan: Plan,
   proposed_plan: json.AsText<Plan>?,  // What `planned_by` asked for, if that waits for an approver.
   planned_by: Int,
   closed_at: Moment?,
+  carried: Carried,  // It's saved when the cycle closes.
   log_loaded: Set<Int>,
   network_loaded: Set<Int>,
   bank_loaded: Set<Int>,
