@@ -159,6 +159,26 @@ test "a failed refund prevents a reversal while its window is open, and allows n
   })
 }
 
+test "what's in transit is listed by due cycle, with a payment ahead of its refunds" {
+  with_office(team => {
+    expect team.in_transit().is_empty()
+    team.load_cycle([logged("p13", "succeeded")], [], [], window: 3)
+    log = [
+      logged("p15", "succeeded"),
+      logged("p14", "succeeded"),
+      logged("p14", "succeeded", 100, "r1"),
+    ]
+    team.load_cycle(log, [], [filed("stray", "settled")], cycle: 2, window: 1)
+    expect team.in_transit() == ["p14 3", "p14 r1 3", "p15 3", "p13 4"]
+    expect team.engineer.get("/in-transit").json_at("items.1")
+      == `{"payment":"p14","refund":"r1","issue":"in_transit","due_cycle":3,"customer":"cy","amount":100}`
+
+    expect team.close(1).status() == 200
+    team.load_cycle([], [], [], cycle: 3)
+    expect team.in_transit() == ["p13 4"]
+  })
+}
+
 // ## Carrying forward
 
 test "a cycle closes over what's in transit, and keeps the totals that it carried" {

@@ -1,4 +1,4 @@
-// The routes that plan a settlement cycle, show what keeps it open, and close it.
+// The routes that plan a settlement cycle, show what keeps it open or is in transit, and close it.
 import error
 import json { Json }
 import sql { Row }
@@ -24,6 +24,7 @@ pub fn add_routes(edit router: http.Router<Text>) {
   router.query("GET /cycles", list_cycles)
   router.query("GET /cycles/:number", show_cycle)
   router.query("GET /cycles/:number/blockers", list_blockers)
+  router.query("GET /in-transit", list_in_transit)
 }
 
 // Opens a cycle, or corrects its plan. What it lowers waits for an approver, since dropping a batch
@@ -232,6 +233,11 @@ fn list_blockers(
   var rows = blockers(plans.find(edit tx, number))
   if filter.issue is some(issue) { rows = rows.where("issue = {issue}") }
   tx.page<Blocker>(rows, "payment, item", paging.page())
+}
+
+fn list_in_transit(_: SignedIn<Text>, edit tx: Tx, paging: owned.Wanted<1000>) -> Page<Blocker> {
+  rows: sql.Rows<Blocker> = "select * from {unresolved()} as found where issue = 'in_transit'"
+  tx.page<Blocker>(rows, "due_cycle, payment, item", paging.page())
 }
 
 fn close_cycle(engineer: Engineer, edit tx: Tx, number: CycleNumber) -> CycleView {

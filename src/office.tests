@@ -44,7 +44,7 @@ pub fn with_office(scene: fn(Office)) {
 // A path for each route that only reads, given a cycle 1 and a payment "p1".
 pub const reports: List<Text> = [
   "/cycles", "/cycles/1", "/cycles/1/blockers", "/payments/p1", "/payments?reference=p1",
-  "/adjustments", "/customers/waiting", "/decision-table",
+  "/adjustments", "/customers/waiting", "/decision-table", "/in-transit",
 ]
 
 pub fn plan_body(log: Int = 1, network: Int = 1, bank: Int = 1, window: Int? = none) -> Text {
@@ -209,17 +209,26 @@ pub fn Office.carried_by(self, cycle: Int) -> Text {
   ["items", "paid", "refunded"].map(name => "{shown.int_at("carried.{name}")}").join("/")
 }
 
+// As in "p1 r1 3", with each item's due cycle. It reads them one to a page.
+pub fn Office.in_transit(self) -> List<Text> {
+  @one_by_one("/in-transit", item => {
+    names = ["payment", "refund"].filter_map(name => item.at(name).opt_text()).join(" ")
+    "{names} {item.at("due_cycle").int()}"
+  })
+}
+
 // As in "cy p1 1000", with each customer's oldest payment and total. It reads them one to a page.
 pub fn Office.waiting(self) -> List<Text> {
+  @one_by_one("/customers/waiting", item => {
+    "{item.at("customer").text()} {item.at("oldest_payment").text()} {item.at("amount").int()}"
+  })
+}
+
+fn Office.one_by_one(self, path: Str, describe: fn(json.Node) -> Text) -> List<Text> {
   var found = List<Text>(), after = ""
   loop {
-    page = json.parse(@approver.get("/customers/waiting?limit=1&after={after}").body)
-    for item in page.at("items").items() {
-      found.push(
-        "{item.at("customer").text()} {item.at("oldest_payment").text()} {item.at("amount").int()}"
-      )
-    }
-
+    page = json.parse(@approver.get("{path}?limit=1&after={after}").body)
+    for item in page.at("items").items() { found.push(describe(item)) }
     after = page.at("next").opt_text() else return found
   }
 }
