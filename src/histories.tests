@@ -12,7 +12,6 @@ with scenarios
 with Keys, KeyChecks = office.test_keys()
 
 const payments: List<Text> = ["p1", "p2", "p3"]
-const cycles: List<Int> = [1, 2, 3]
 
 fn pick<T: Copy>(edit rng: Rng, choices: [T]) -> T { choices[rng.below(choices.size)] }
 
@@ -70,6 +69,13 @@ fn check_books(team: Office, model: Model, payment: Text, earlier: Text, shown: 
   if outcome == "reversed" and earlier != "reversed" {
     for line in lines.filter(each_line => each_line.subject.refund is not none) {
       expect line.status is "failed" | "declined" and model.is_complete(line.subject)
+      expect not model.is_window_open(line.subject)
+    }
+
+    // Nothing that's missing from a file counted against it while there was time for that to come.
+    if model.is_window_open(Subject { payment }) {
+      own = lines.filter(line => line.subject.refund is none)
+      expect own.size > 1 or own[0].status == "failed"
     }
   }
 
@@ -84,6 +90,7 @@ fn check_refunds(model: Model, payment: Text, shown: json.Doc) {
     refund = Subject { payment, refund: item.at("refund").text() }
     expect item.at("booked").int() == model.booked_for(refund)
     expect item.at("issue").opt_text() == model.issue(refund)
+    expect item.at("due_cycle").opt_int() == model.due_cycle(refund)
   }
 
   refunds = model.refunds_of(payment)
@@ -99,6 +106,11 @@ fn check_payments(team: Office, model: Model, earlier: Model) {
     expect shown.at("outcome").text() == model.outcome(payment)
     expect shown.at("amount").opt_int() == model.amount(payment)
     expect shown.at("issue").opt_text() == model.issue(Subject { payment })
+    expect shown.at("due_cycle").opt_int() == model.due_cycle(Subject { payment })
+    if shown.at("issue").opt_text() == "in_transit" {
+      expect shown.at("verdict").text() == "wait_for_settlement"
+    }
+
     check_refunds(model, payment, shown)
   }
 }
@@ -124,26 +136,36 @@ fn check_proposals(team: Office, model: Model) {
 
 fn check_cycles(team: Office, model: Model) {
   for subject in model.unresolved() {
-    expect model.cycles_of(subject).any(cycle => not model.closed.has(cycle))
+    // Once every cycle that mentions it has closed, it still holds up its due cycle.
+    if model.cycles_of(subject).all(cycle => model.closed.has(cycle)) {
+      due = model.due_cycle(subject) else panic("only what's in the log is carried")
+      expect not model.closed.has(due) and model.blockers(due).has(subject)
+    }
   }
 
-  for cycle in cycles.filter(number => not model.closed.has(number)) {
+  for cycle in model.plans.keys().filter(number => not model.closed.has(number)) {
     listed = read_json(team, "/cycles/{cycle}/blockers")
       .at("items")
       .items()
-      .map(item => (subject_of(item), item.at("issue").opt_text()))
-    expect Set.of(listed)
-      == Set.of(model.blockers(cycle).map(subject => (subject, model.issue(subject))))
+      .map(item => (subject_of(item), item.at("issue").opt_text(), item.at("due_cycle").opt_int()))
+    expect Set.of(listed) == Set.of(
+      model.blockers(cycle)
+        .map(subject => (subject, model.issue(subject), model.due_cycle(subject)))
+    )
   }
 
   shown = read_json(team, "/cycles")
   for view in shown.at("items").items() {
     cycle = view.at("number").int()
     expect (view.at("closed_at").opt_text() is not none) == model.closed.has(cycle)
-    expect view.at("can_close").bool() == (is_clear(model, cycle) and not model.closed.has(cycle))
-    expect sources.map(source => view.at(source).at("batches").int()) == model.plans[cycle]
-    expect sources.filter_map(source => view.at("proposed_plan").at("{source}_batches").opt_int())
-      == (model.proposed_plans.get(cycle) else List<Int>())
+    expect view.at("can_close").bool() == (model.is_clear(cycle) and not model.closed.has(cycle))
+    expect sources.map(source => view.at(source).at("batches").int()) + [view.at("window").int()]
+      == model.plans[cycle]
+    expect ["log_batches", "network_batches", "bank_batches", "window"].filter_map(
+      name => view.at("proposed_plan").at(name).opt_int()
+    ) == (model.proposed_plans.get(cycle) else List<Int>())
+    carried = ["items", "paid", "refunded"].map(name => "{view.at("carried").at(name).int()}")
+    expect carried.join("/") == model.carried_by(cycle)
   }
 
   for source in sources {
@@ -153,8 +175,12 @@ fn check_cycles(team: Office, model: Model) {
   }
 }
 
-fn is_clear(model: Model, cycle: Int) -> Bool {
-  model.missing(cycle).is_empty() and model.blockers(cycle).is_empty()
+fn check_transit(team: Office, model: Model) {
+  expected = model.in_transit().sorted_by(
+    subject => (model.due_cycle(subject) else 0, copy subject.payment, subject.refund else "")
+  )
+  expect read_json(team, "/in-transit").at("items").items().map(item => subject_of(item))
+    == expected
 }
 
 // Takes a step in both the server and the model, and then checks them.
@@ -167,6 +193,7 @@ fn checked(team: Office, edit model: Model, step: fn(edit Model)) {
   model.review_proposals()
   check_proposals(team, model)
   check_cycles(team, model)
+  check_transit(team, model)
   expect read_json(team, "/customers/waiting").at("items").decode<List<Waiting>>()
     == model.waiting()
 }
@@ -181,9 +208,15 @@ type Theme =
   | plans  // Half of the steps change one.
   | failed_refunds  // Every payment timed out, and most of their refunds moved no money.
   | rival_refunds  // Each cycle's payment has three that don't all fit, in each source's own order.
+  | windows  // Cycles are planned late and loaded in any order, and the files often miss the log's.
+
+fn Theme.cycles(self) -> List<Int> {
+  if self is :windows { [1, 2, 3, 4] } else { [1, 2, 3] }
+}
 
 fn scripted_lines(theme: Theme, cycle: Int, source: Text, edit rng: Rng) -> List<Line> {
   (paid, unpaid) = if source == "log" { ("succeeded", "failed") } else { ("settled", "declined") }
+  if theme is :windows { return late_settlements(source, edit rng) }
   if theme is :charges { return odd_charges(cycle, source, edit rng) }
   if theme is :failed_refunds { return failed_refunds(cycle, source, edit rng) }
   if theme is :rival_refunds { return rival_refunds(payments[cycle - 1], source, edit rng) }
@@ -260,31 +293,74 @@ fn rival_refunds(payment: Text, source: Text, edit rng: Rng) -> List<Line> {
   lines
 }
 
+fn late_settlements(source: Text, edit rng: Rng) -> List<Line> {
+  var lines = List<Line>()
+  for payment in payments {
+    told: Text = if payment == "p2" { "timed_out" } else { "succeeded" }
+    if rng.below(if source == "log" { 2 } else { 5 }) == 0 {
+      status: Text = if source == "log" { told } else { "settled" }
+      lines.push(Line { source, subject: Subject { payment }, status, amount: 10 })
+    }
+
+    if rng.below(5) != 0 { continue }
+    subject = Subject { payment, refund: "r1" }
+    if source == "log" {
+      status: Text = if payment == "p2" { "failed" } else { told }
+      lines.push(Line { source, subject, status, amount: 6 })
+    } else if payment != "p2" {
+      lines.push(Line {
+        source,
+        subject,
+        status: "settled",
+        amount: 3,
+        id: pick<Text>(edit rng, ["a", "b"]),
+      })
+    }
+  }
+
+  lines
+}
+
 fn load_next(team: Office, edit model: Model, theme: Theme, edit rng: Rng) {
-  missing = cycles.flat_map(cycle => model.missing(cycle))
+  missing = model.plans.keys().flat_map(cycle => model.missing(cycle))
   if missing.is_empty() { return }
   var batch = pick(edit rng, missing.first_items(4))
   batch.lines = scripted_lines(theme, batch.cycle, batch.source, edit rng)
   among: List<Text> = if batch.cycle == 1 { ["p2", "p3"] } else { ["p1", "p1", "p1", "p2", "p3"] }
-  for _ in 0..rng.below(if theme is :anything | :plans { 5 } else { 2 }) {
-    batch.lines.push(random_line(edit rng, batch.source, among))
+  extra_lines = match theme {
+    :anything | :plans => rng.below(5)
+    :windows => rng.below(6) / 5
+    else => rng.below(2)
   }
+
+  for _ in 0..extra_lines { batch.lines.push(random_line(edit rng, batch.source, among)) }
 
   expect send(team, batch) == 201
   model.load(batch)
 }
 
 fn replan(team: Office, edit model: Model, cycle: Int, counts: List<Int>) {
-  expect team.plan(cycle, counts[0], counts[1], counts[2]).status() == model.plan(cycle, counts)
+  expect team.plan(cycle, counts[0], counts[1], counts[2], counts[3]).status()
+    == model.plan(cycle, counts)
 }
 
 fn approve_plan(team: Office, edit model: Model, cycle: Int, counts: List<Int>) {
-  expect team.approve_plan(cycle, counts[0], counts[1], counts[2]).status()
+  expect team.approve_plan(cycle, counts[0], counts[1], counts[2], counts[3]).status()
     == model.approve_plan(cycle, counts)
 }
 
-fn change_plan(team: Office, edit model: Model, cycle: Int, edit rng: Rng) {
-  counts = List.filled_by(3, _ => pick(edit rng, [1, 1, 1, 2]))
+// It ends by the theme's last cycle.
+fn random_window(theme: Theme, cycle: Int, edit rng: Rng) -> Int {
+  if theme is :windows {
+    min(pick(edit rng, [0, 1, 1, 2, 2, 3]), theme.cycles().size - cycle)
+  } else {
+    0
+  }
+}
+
+fn change_plan(team: Office, edit model: Model, theme: Theme, cycle: Int, edit rng: Rng) {
+  var counts = List.filled_by(3, _ => pick(edit rng, [1, 1, 1, 2]))
+  counts.push(random_window(theme, cycle, edit rng))
   match (rng.below(6), model.proposed_plans.get(cycle)) {
     (0, _) => approve_plan(team, edit model, cycle, counts)
     (1 | 2, some(waiting)) => approve_plan(team, edit model, cycle, waiting)
@@ -309,18 +385,41 @@ fn answer_oldest(team: Office, edit model: Model, is_approved: Bool) {
   model.answer(subject_of(oldest), is_approved)
 }
 
+fn plan_next(team: Office, edit model: Model, theme: Theme, edit rng: Rng) {
+  unplanned = theme.cycles().filter(cycle => not model.plans.has(cycle))
+  cycle = pick(edit rng, unplanned.first_items(2))
+  replan(team, edit model, cycle, [1, 1, 1, random_window(theme, cycle, edit rng)])
+}
+
+fn close(team: Office, edit model: Model, cycle: Int) {
+  expect team.close(cycle).status() == model.close(cycle)
+}
+
 fn take_step(team: Office, edit model: Model, theme: Theme, edit rng: Rng) {
-  cycle = pick(edit rng, cycles)
+  // Half of these steps move the cycles on, so that they close while windows are still open.
+  if theme is :windows and rng.below(2) == 0 {
+    open = model.plans.keys().filter(cycle => not model.closed.has(cycle))
+    if open.any(cycle => not model.missing(cycle).is_empty()) {
+      return load_next(team, edit model, theme, edit rng)
+    }
+
+    if open.last_where(cycle => model.is_clear(cycle)) is some(clear) and rng.below(3) != 0 {
+      return close(team, edit model, clear)
+    }
+
+    if model.plans.size < theme.cycles().size {
+      return plan_next(team, edit model, theme, edit rng)
+    }
+  }
+
+  cycle = pick(edit rng, theme.cycles())
   match if theme is :plans and rng.below(2) == 0 { 1 } else { rng.below(12) } {
     0 => if not model.batches.is_empty() {
       before = test_db.read_rows()
       expect send(team, pick(edit rng, model.batches)) == 200 and test_db.read_rows() == before
     }
-    1 => change_plan(team, edit model, cycle, edit rng)
-    2 => {
-      if is_clear(model, cycle) { model.closed.add(cycle) }
-      expect team.close(cycle).status() == if model.closed.has(cycle) { 200 } else { 409 }
-    }
+    1 => change_plan(team, edit model, theme, cycle, edit rng)
+    2 => close(team, edit model, cycle)
     3 | 4 => if not model.unresolved().is_empty() {
       subject = pick(edit rng, model.unresolved())
       _ = propose(team, edit model, subject, pick<Text>(edit rng, [
@@ -336,6 +435,11 @@ fn take_step(team: Office, edit model: Model, theme: Theme, edit rng: Rng) {
 
 // However tangled the history, two people can resolve all of it, and then nobody is waiting.
 fn finish(team: Office, edit model: Model, theme: Theme, edit rng: Rng) {
+  cycles = theme.cycles()
+  while model.plans.size < cycles.size {
+    checked(team, edit model, same => plan_next(team, edit same, theme, edit rng))
+  }
+
   while cycles.any(cycle => not model.missing(cycle).is_empty()) {
     checked(team, edit model, same => load_next(team, edit same, theme, edit rng))
   }
@@ -343,7 +447,7 @@ fn finish(team: Office, edit model: Model, theme: Theme, edit rng: Rng) {
   // With all of its batches in, a cycle's plan is raised and then put back.
   cycle_in_doubt = pick(edit rng, cycles[1..])
   counts = model.plans[cycle_in_doubt]
-  for planned in [counts.map(count => count + 1), counts] {
+  for planned in [counts[..3].map(count => count + 1) + [counts[3]], counts] {
     checked(team, edit model, same => replan(team, edit same, cycle_in_doubt, planned))
   }
 
@@ -365,9 +469,8 @@ fn play(theme: Theme, seed: Int) {
   var rng = random.new(u64(seed))
   with_office(team => {
     var model = Model {}
-    for cycle in cycles {
-      _ = team.plan(cycle)
-      model.plans[cycle] = [1, 1, 1]
+    if theme is not :windows {
+      for cycle in theme.cycles() { replan(team, edit model, cycle, [1, 1, 1, 0]) }
     }
 
     for _ in 0..30 {
@@ -406,4 +509,9 @@ test "the rules hold through a random history of failed refunds" {
 test "the rules hold through a random history of rival refunds" {
   set_time_limit(5m)
   play(:rival_refunds, each(0..10))
+}
+
+test "the rules hold through a random history of windows" {
+  set_time_limit(5m)
+  play(:windows, each(0..40))
 }

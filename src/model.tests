@@ -24,12 +24,14 @@ pub fn Line.time(self) -> Text {
 pub data Proposal { action: Text, lines_seen: Int }
 
 pub data Model {
-  // By cycle, with a count for each of `sources`.
+  // By cycle, with a count for each of `sources` and then the window.
   plans: Map<Int, List<Int>> = Map(),
   proposed_plans: Map<Int, List<Int>> = Map(),
 
   batches: List<Batch> = [],
   closed: Set<Int> = Set(),
+  carried: Set<Subject> = Set(),
+  carried_totals: Map<Int, Text> = Map(),
   outcomes: Map<Text, Text> = Map(),
   decided_for: Map<Text, Int> = Map(),
   charge_at_reversal: Map<Text, Int> = Map(),
@@ -53,6 +55,7 @@ fn place_of(source: Text) -> Int { sources.find(source) else panic("there are th
 // These two return the status of the reply.
 pub fn Model.plan(edit self, cycle: Int, counts: List<Int>) -> Int {
   if @closed.has(cycle) or @leaves_out_a_batch(cycle, counts) { return 409 }
+  if not @plans.has(cycle) { @plans[cycle] = counts }
   _ = @proposed_plans.swap_remove(cycle)
   for at, count in counts {
     if count > @plans[cycle][at] { @plans[cycle][at] = count }
@@ -63,6 +66,7 @@ pub fn Model.plan(edit self, cycle: Int, counts: List<Int>) -> Int {
 }
 
 pub fn Model.approve_plan(edit self, cycle: Int, counts: List<Int>) -> Int {
+  if not @plans.has(cycle) { return 404 }
   if @proposed_plans.get(cycle) != counts { return 409 }
   _ = @proposed_plans.swap_remove(cycle)
   @plans[cycle] = counts
@@ -122,6 +126,29 @@ pub fn moved(lines: [Line], source: Str) -> Int {
     .sum(line => line.amount)
 }
 
+// ## Windows
+
+// The cycles from the one that loaded the subject's first log line to its due cycle.
+fn Model.window_of(self, subject: Subject) -> List<Int> {
+  first = @batches.first_where(
+    batch => batch.source == "log" and batch.lines.any(line => line.subject == subject)
+  )?.cycle else return []
+  List.filled_by(@plans[first][3] + 1, ahead => first + ahead)
+}
+
+pub fn Model.due_cycle(self, subject: Subject) -> Int? { @window_of(subject).last() }
+
+pub fn Model.is_window_open(self, subject: Subject) -> Bool {
+  @window_of(subject).any(cycle => not @plans.has(cycle) or not @missing(cycle).is_empty())
+}
+
+// What the only line of an undecided payment says, if that's in the log.
+fn Model.lone_status(self, subject: Subject) -> Text? {
+  [line] = @lines_of(subject) else return none
+  if line.source != "log" or subject.refund is not none { return none }
+  if @outcome(subject.payment) == "undecided" { line.status } else { none }
+}
+
 // ## Payments
 
 pub fn Model.outcome(self, payment: Text) -> Text { @outcomes.get(payment) else "undecided" }
@@ -172,6 +199,9 @@ fn Model.verdict(self, payment: Text) -> Text {
 
   if not @is_complete(subject) { return "wait_for_batches" }
   if log.size > 1 { return "review" }
+  if @is_window_open(subject) and @lone_status(subject) is some("succeeded" | "timed_out") {
+    return "wait_for_settlement"
+  }
 
   filed = @lines_of(subject).filter(line => line.source != "log")
   if filed.all(line => line.status == "declined") {
@@ -218,7 +248,8 @@ fn Model.has_live_refund(self, payment: Text) -> Bool {
 }
 
 fn Model.may_be_refunded(self, payment: Text) -> Bool {
-  @has_live_refund(payment) or @refunds_of(payment).any(refund => not @is_complete(refund))
+  @has_live_refund(payment)
+    or @refunds_of(payment).any(refund => not @is_complete(refund) or @is_window_open(refund))
 }
 
 fn Model.has_two_versions(self, refund: Subject) -> Bool {
@@ -281,15 +312,69 @@ fn Model.refund_issue(self, refund: Subject) -> Text? {
 pub fn Model.issue(self, subject: Subject) -> Text? {
   size = @lines_of(subject).size
   if size == 0 or @approved_at.get(subject) == size { return none }
-  if subject.refund is none { @payment_issue(subject) } else { @refund_issue(subject) }
+  plain = try if subject.refund is none { @payment_issue(subject) } else { @refund_issue(subject) }
+  if plain == "awaiting_batches" { return plain }
+  if @is_window_open(subject) {
+    follows_payment = plain == "payment_not_confirmed"
+      and @issue(Subject { payment: subject.payment }) == "in_transit"
+    if plain == "awaiting_settlement" or follows_payment { return "in_transit" }
+  } else if @window_of(subject).size > 1 {
+    if plain == "awaiting_settlement" or @lone_status(subject) == "succeeded" { return "overdue" }
+  }
+
+  plain
 }
 
 pub fn Model.unresolved(self) -> List<Subject> {
   @subjects().filter(subject => @issue(subject) is not none)
 }
 
+pub fn Model.in_transit(self) -> List<Subject> {
+  @subjects().filter(subject => @issue(subject) == "in_transit")
+}
+
+fn Model.to_carry(self, cycle: Int) -> List<Subject> {
+  @in_transit().filter(subject => {
+    due = @due_cycle(subject) else panic("only what's in the log is in transit")
+    @cycles_of(subject).has(cycle) and due != cycle and not @closed.has(due)
+  })
+}
+
 pub fn Model.blockers(self, cycle: Int) -> List<Subject> {
-  @unresolved().filter(subject => @cycles_of(subject).has(cycle))
+  to_carry = @to_carry(cycle)
+  @unresolved().filter(subject => {
+    (@cycles_of(subject).has(cycle) and not to_carry.has(subject))
+      or (@due_cycle(subject) == cycle and @carried.has(subject))
+  })
+}
+
+// As items/paid/refunded.
+pub fn Model.carried_by(self, cycle: Int) -> Text {
+  if @carried_totals.get(cycle) is some(totals) { return totals }
+  subjects = @to_carry(cycle)
+  paid = subjects
+    .filter(subject => subject.refund is none)
+    .sum(subject => @amount(subject.payment) else 0)
+  refunded = subjects
+    .filter(subject => subject.refund is not none)
+    .sum(refund => @owed(refund) - @booked_for(refund))
+  "{subjects.size}/{paid}/{refunded}"
+}
+
+pub fn Model.is_clear(self, cycle: Int) -> Bool {
+  @missing(cycle).is_empty() and @blockers(cycle).is_empty()
+}
+
+// Returns the status of the reply.
+pub fn Model.close(edit self, cycle: Int) -> Int {
+  if not @plans.has(cycle) { return 404 }
+  if @closed.has(cycle) { return 200 }
+  if not @is_clear(cycle) { return 409 }
+  @carried_totals[cycle] = @carried_by(cycle)
+  @carried.extend(@to_carry(cycle))
+  _ = @proposed_plans.swap_remove(cycle)
+  @closed.add(cycle)
+  200
 }
 
 fn Model.paid(self, refund: Subject) -> Int {
@@ -336,7 +421,7 @@ fn Model.allows(self, subject: Subject, action: Text) -> Bool {
   payment = subject.payment
   is_open_question =
     subject.refund is none and @amount(payment) is not none and @outcome(payment) == "undecided"
-  @issue(subject) is not none and match action {
+  @issue(subject) is not none and @issue(subject) != "in_transit" and match action {
     "confirm" => is_open_question and (@is_complete(subject) or @is_settled(payment))
     "reverse" => is_open_question and @is_complete(subject) and not @may_be_refunded(payment)
     else => @is_complete(subject) and (@has_live_refund(payment) or not is_open_question)
