@@ -172,18 +172,18 @@ Blocker is Json { skip item }
 
 data Unresolved is Row { row: Blocker, cycles: List<Int>, was_carried: Bool, can_be_carried: Bool }
 
+// Reports filter every row on those two flags, so neither is a subquery that runs for each row.
 fn unresolved() -> sql.Rows<Unresolved> {
   """
     select open_item.*,
       (select id from {adjustment_rows()}
         where state = 'proposed' and adjustment.payment = open_item.payment
           and coalesce(adjustment.refund, '') = open_item.item) as proposal,
-      exists (select 1 from carried_item
-        where carried_item.payment = open_item.payment and carried_item.item = open_item.item)
-        as was_carried,
-      issue = 'in_transit' and not exists (select 1 from {cycle_rows()}
-        where number = open_item.due_cycle and closed_at is not null) as can_be_carried
-    from open_item
+      carried_item.payment is not null as was_carried,
+      issue = 'in_transit'
+        and due_cycle not in (select number from {cycle_rows()} where closed_at is not null)
+        as can_be_carried
+    from open_item left join carried_item using (payment, item)
     """
 }
 
