@@ -2,8 +2,8 @@
 """Loads a cycle of full batches into two copies of the built server that share a database.
 
 BATCHES sets how many batches each source has in the first cycle. Each of the log's has 10,000
-payments. With --crowded, it runs just the cases that are too slow for the gate, and with --limit
-just those about the limit on a payment's lines.
+payments. With --crowded, it runs just the cases that are too slow for the gate, with --limit just
+those about the limit on a payment's lines, and with --transit just those about windows.
 """
 import json
 import os
@@ -60,8 +60,8 @@ def add_account(role):
     return ok(ADMIN, "POST", f"/accounts/{account['id']}/token")["token"]
 
 
-def plan(engineer, cycle, log, network, bank, approver=None):
-    counts = {"log_batches": log, "network_batches": network, "bank_batches": bank}
+def plan(engineer, cycle, log, network, bank, approver=None, **more):
+    counts = {"log_batches": log, "network_batches": network, "bank_batches": bank, **more}
     ok(engineer, "PUT", f"/cycles/{cycle}", counts)
     if approver:
         ok(approver, "POST", f"/cycles/{cycle}/plan/approve", counts)
@@ -103,6 +103,41 @@ def many_payments(engineer, approver):
     assert ok(approver, "GET", "/adjustments?state=proposed")["items"] == []
     plan(engineer, 1, BATCHES, BATCHES, BATCHES, approver)
     assert blockers(approver, 1) == {"awaiting_approval": half - 1}
+
+
+def many_in_transit(engineer, approver):
+    """A whole cycle misses the cut-off. Half of it is settled in the next, and the rest never is."""
+    def load(cycle, source, number, lines):
+        ok(engineer, "POST", "/batches", dict(source=source, cycle=cycle, number=number, lines=lines))
+
+    def numbers(batch):
+        return range((batch - 1) * LINES, batch * LINES)
+
+    count = BATCHES * LINES
+    plan(engineer, 20, BATCHES, 1, 1, window=1)
+    for number in range(1, BATCHES + 1):
+        lines = [line("log", f"t{n}", f"c{n}", MOST, "timed_out" if n % 4 == 1 else "succeeded") for n in numbers(number)]
+        load(20, "log", number, lines)
+    for source in ["network", "bank"]:
+        load(20, source, 1, [])
+
+    first = ok(approver, "GET", "/in-transit")
+    second = ok(approver, "GET", f"/in-transit?after={first['next']}")
+    assert len({item["payment"] for item in first["items"] + second["items"]}) == 2000
+    carried = dict(items=count, paid=count * MOST, refunded=0)
+    assert ok(approver, "GET", "/cycles/20")["carried"] == carried
+    assert ok(engineer, "POST", "/cycles/20/close")["carried"] == carried
+
+    plan(engineer, 21, 1, BATCHES, BATCHES)
+    assert blockers(approver, 21) == {"in_transit": count}
+    assert len(ok(approver, "GET", "/cycles/21/blockers")["items"]) == 1000
+    load(21, "log", 1, [])
+    for number in range(1, BATCHES + 1):
+        for source in ["network", "bank"]:
+            load(21, source, number, [line(source, f"t{n}", "1", MOST) for n in numbers(number)[::2]])
+
+    assert blockers(approver, 21) == {"awaiting_approval": count // 4, "overdue": count // 4}
+    assert ok(approver, "GET", "/in-transit")["items"] == []
 
 
 def many_refunds(engineer, approver):
@@ -203,6 +238,24 @@ def fullest_payment(engineer, approver, repeats=1):
     assert shown["refunds"][-1]["records"]["cycles"] == [8, *range(100, 100 + repeats)]
 
 
+def fullest_in_transit(engineer, approver):
+    """A payment at the limit is carried with all of its refunds."""
+    payment = longest("late")
+    lines = [line("log", payment, longest("c"), MOST)]
+    lines += [line("log", payment, longest("c"), MOST, refund=longest(f"r{n}")) for n in range(1, LIMIT)]
+    plan(engineer, 30, LIMIT // LINES, 1, 1, window=10)
+    for number, at in enumerate(range(0, LIMIT, LINES), 1):
+        ok(engineer, "POST", "/batches", dict(source="log", cycle=30, number=number, lines=lines[at:at + LINES]))
+    for source in ["network", "bank"]:
+        ok(engineer, "POST", "/batches", dict(source=source, cycle=30, number=1, lines=[]))
+
+    assert ok(engineer, "POST", "/cycles/30/close")["carried"] == dict(items=LIMIT, paid=MOST, refunded=(LIMIT - 1) * MOST)
+    first = ok(approver, "GET", "/in-transit")
+    assert len(ok(approver, "GET", f"/in-transit?after={first['next']}")["items"]) == 1000
+    shown = ok(approver, "GET", "/payments?reference=" + urllib.parse.quote(payment))
+    assert {(refund["issue"], refund["due_cycle"]) for refund in shown["refunds"]} == {("in_transit", 40)}
+
+
 def repeated_in_many_cycles(engineer, approver):
     fullest_payment(engineer, approver, repeats=10)
 
@@ -260,6 +313,7 @@ def main():
         usual = [many_payments, many_refunds, longest_names, refunded_again_and_again]
         others = {
             "--limit": [crowded_reference, fullest_payment],
+            "--transit": [many_in_transit, fullest_in_transit],
             "--crowded": [too_many_lines_to_hold, repeated_in_many_cycles],
         }
         for case in others[sys.argv[1]] if sys.argv[1:] else usual:
