@@ -131,12 +131,24 @@ pub fn verdict(records: Records, is_complete: Bool, may_wait: Bool) -> Verdict {
       and (every logged in records.log { logged.status is :failed })
   }
 
-  // While it may wait, the silence of both files is no reason to reverse it.
-  claim if result is :reverse and may_wait {
-    not (records.network.is_empty() and records.bank.is_empty())
+  // While it may wait, a file's silence is no reason to do anything else.
+  claim if is_complete and may_wait {
+    (result is :wait_for_settlement) == lacks_only_settlement(records)
   }
 
   evidence(records, is_complete, may_wait).verdict()
+}
+
+// The log has one line. Either one file has settled it and the other is silent, or both are silent
+// and the log doesn't say that it failed.
+pub spec fn lacks_only_settlement(records: Records) -> Bool {
+  records.log.size == 1
+    and records.network.size + records.bank.size <= 1
+    and every logged in records.log {
+      (every line in records.network { settles(line, logged) })
+        and (every line in records.bank { settles(line, logged) })
+        and (records.network.size + records.bank.size == 1 or logged.status is not :failed)
+    }
 }
 
 spec fn settles(line: FileLine, logged: LogLine) -> Bool {

@@ -279,8 +279,21 @@ fn Item.unsettled_issue(self, calendar: Calendar) -> Issue {
   if @has_window(calendar) { :overdue } else { :awaiting_settlement }
 }
 
+// Whether it's undecided, and all that it lacks may still come within its window.
+spec fn Dossier.may_yet_be_settled(self, calendar: Calendar) -> Bool {
+  @outcome() is :undecided
+    and decisions.lacks_only_settlement(@payment.records)
+    and @payment.records.first_cycle is some(first)
+    and not calendar.has_window_ended(first)
+}
+
 // Each refund asks this, so it doesn't go through a crowded payment's lines or its refunds.
 fn Dossier.is_payment_in_transit(self, calendar: Calendar) -> Bool {
+  claim result
+    == (@may_yet_be_settled(calendar)
+      and @payment.is_complete(calendar)
+      and not @payment.is_answered())
+
   @payment.records.size() <= 2
     and not @payment.is_covered_by(@payment.approved)
     and @may_wait(calendar)
@@ -374,6 +387,23 @@ pub fn Dossier.issue(self, refund: Reference?, calendar: Calendar) -> Issue? {
   claim if @item(refund) is some(item) and not item.is_complete(calendar) {
     result
       is not some(:not_in_log | :in_transit | :overdue | :awaiting_settlement | :records_disagree)
+  }
+
+  // A payment is in transit just when it may yet be settled, unless it awaits a batch or is signed
+  // off.
+  claim if refund is none {
+    (result is some(:in_transit))
+      == (@may_yet_be_settled(calendar)
+        and @payment.is_complete(calendar)
+        and not @payment.is_answered())
+  }
+
+  // Nothing is in transit once its window has ended, or overdue until one of 1 or more has.
+  claim if result is some(:in_transit | :overdue) {
+    @item(refund) is some(item)
+      and item.records.first_cycle is some(first)
+      and (result is some(:overdue)) == calendar.has_window_ended(first)
+      and (result is some(:in_transit) or calendar.windows.get(first) != 0)
   }
 
   item = try @item(refund)
@@ -489,6 +519,15 @@ pub fn Dossier.approve(edit self, adjustment: Adjustment, approver: Int, calenda
   claim if succeeds and (old self).item(adjustment.refund) is some(item) {
     item.is_complete(calendar)
       or (adjustment.action is :confirm and (old self).verdict(calendar) is :confirm)
+  }
+
+  // Nothing is approved for an item in transit.
+  claim if succeeds {
+    (old self).issue(adjustment.refund, calendar) is not some(:in_transit)
+  }
+
+  claim if succeeds and adjustment.action is :reverse {
+    not (old self).may_yet_be_settled(calendar)
   }
 
   // Nobody is paid back twice.

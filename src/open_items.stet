@@ -20,14 +20,16 @@ data OpenItem is Row {
 }
 
 fn open_items(payment: Reference, dossier: Dossier, calendar: Calendar) -> List<OpenItem> {
-  // Whatever is unresolved gets a row, which blocks every cycle that mentions it, and says who is
-  // waiting for how much.
+  // Whatever is unresolved gets a row, which has its due cycle and every cycle that mentions it,
+  // and says who is waiting for how much.
   claim if dossier.issue(none, calendar) is not none {
-    lists(result, payment, dossier, none, dossier.payment)
+    lists(result, payment, dossier, none, dossier.payment, calendar)
   }
 
   claim every name, item in dossier.refunds {
-    if dossier.issue(name, calendar) is not none { lists(result, payment, dossier, name, item) }
+    if dossier.issue(name, calendar) is not none {
+      lists(result, payment, dossier, name, item, calendar)
+    }
   }
 
   var found = List<OpenItem>()
@@ -35,7 +37,7 @@ fn open_items(payment: Reference, dossier: Dossier, calendar: Calendar) -> List<
   for at, refund in names {
     invariant every name in names[..at] {
       if dossier.issue(name, calendar) is not none and dossier.item(name) is some(done) {
-        lists(found, payment, dossier, name, done)
+        lists(found, payment, dossier, name, done, calendar)
       }
     }
 
@@ -64,11 +66,13 @@ spec fn lists(
   dossier: Dossier,
   refund: Reference?,
   item: Item,
+  calendar: Calendar,
 ) -> Bool {
   any row in rows {
     row.payment == payment
       and row.refund == refund
       and row.cycles == item.records.cycles.keys()
+      and row.due_cycle == item.due_cycle(calendar)
       and row.customer == item.records.first_logged()?.customer
       and row.logged_at == item.records.first_logged()?.at
       and row.awaited == waiting.amount_awaited(dossier, refund, item)
