@@ -55,7 +55,7 @@
 - A sign-off books nothing, and lasts until a new line comes. It's for a refund, or for a payment that
   is decided or isn't in the log. Any other payment has to be confirmed or reversed, unless the log
   has a line for one of its refunds that didn't fail, or a file has settled some of one. A sign-off
-  that an older build approved on other grounds still stands.
+  that an older build approved on other grounds still stands, but one that's waiting can't be approved.
 - People pay back a second charge outside the service. Its customer leaves the waiting list once a
   decision or a sign-off is approved.
 - A refund that turns up after a reversal is never booked. Unless it failed and moved no money, it
