@@ -1,11 +1,10 @@
 # Notes
 
 ## Open questions
-- **Where does a carried item go if its due cycle then changes?** A cycle that has only a file's line
-  or a repeat can carry it while the cycle that sets its window is still open. If that window is then
-  changed, here the item blocks its new due cycle, and no longer the old one.
-- **Does a carried item block its due cycle again if it's resolved and then reopened?** Here it does,
-  as long as that cycle is open, just as it would if the cycle mentioned it.
+- **Should a refund that's already signed off be open to a confirmation?** Here it isn't, since it's
+  resolved. So its payment's `refunded` stays too low, unless a new line reopens the refund.
+- **What if the customer was paid a refund that its payment has no room for, or whose payment isn't
+  confirmed?** Here it can't be confirmed, since booking it would break rule 2. It can be signed off.
 
 ## Rules that must always hold
 1. A payment is never both confirmed and reversed. Once it's one of those, it stays so.
@@ -21,6 +20,8 @@
    failed refund whose window is open.
 9. No payment is reversed while it's in transit.
 10. Nothing that's carried is lost: its due cycle can't close until it's resolved.
+11. Nothing is booked by hand until a second person approves it.
+12. No piece of a refund is booked twice.
 
 ## Other rules
 - Batches are JSON, in one currency. Engineers state the batch counts, and are trusted to load the true
@@ -41,6 +42,8 @@
   payment's issue is `in_transit`. So it isn't while that payment awaits a batch, or is signed off.
 - A window that opens again changes nothing for a payment that's decided, not even its verdict.
 - Each cycle that mentions an item in transit counts it in `carried`, even if another has carried it.
+- A carried item follows its due cycle if that changes. If it's resolved and then reopened, it blocks
+  that cycle again, as long as the cycle is open.
 - A payment that the log says succeeded, and that both files settled, is confirmed with no adjustment.
   One that failed and moved no money stays `undecided`, and blocks nothing.
 - If the log has two different lines for a payment, the first to be loaded gives the log's amount and
@@ -62,7 +65,13 @@
   blocks its cycle until it's signed off.
 - A refund is booked with no approval, as far as both files have settled it, up to its amount in the
   log. If that would take the payment's refunds past its amount, no more of that refund is booked.
-  Nor is any more booked once a source has two versions of one of its lines.
+  Nor is any more booked that way once a source has two versions of one of its lines.
+- People can confirm an unresolved refund that has one line in the log, of any status, and isn't fully
+  booked. That books it up to the log's amount, and no later line books more. It has to have all of its
+  batches, not be in transit, and fit a confirmed payment. Two versions of a file's line don't stop it.
+- A confirmation that's waiting keeps no room for its refund. It's withdrawn if another takes that.
+- A confirmed refund whose lines disagree is `records_disagree` again after any new line. That
+  includes one that the log says failed, even if both files have then settled it exactly.
 - Refunds that can be booked at once are taken in the order in which their first log lines were loaded.
 - A customer waits only on what's unresolved, and from the time in its first log line:
   - for an undecided payment's amount, if it timed out, or failed but was charged
@@ -71,6 +80,7 @@
     was stored without its charge counts as made when nothing had been charged.
   - For a refund, they wait for the amount of its first log line that didn't fail, less what both files
     have settled. If a source has two versions of one of its lines, it's less what's booked.
+  - They never wait again for a refund that people have confirmed, whatever lines or sign-offs follow.
 - A blocker's row and its wait are worked out when a change touches its payment. One that an older
   build stored keeps that build's answer until then.
 - An account has one role for good. An admin can't load or approve, but can issue anyone's token, so
