@@ -312,6 +312,17 @@ pub Migrations is db.Schema {
         """,
     ),
     db_rules.drop("closes_when_clear"),
+
+    // A refund can be confirmed too, so a payment and each of its refunds get one decision apiece.
+    db.step(
+      "index_item_decided_once",
+      """
+        create unique index concurrently if not exists item_decided_once
+        on adjustment (payment, coalesce(refund, ''))
+        where state = 'approved' and action in ('confirm', 'reverse')
+        """,
+    ),
+    db.step("drop_decided_once", "drop index concurrently if exists decided_once"),
   ]
 
   plain = tables.plain([

@@ -71,6 +71,21 @@ test "the database refuses writes that would break a rule" {
   })
 }
 
+test "the database lets a payment and each of its refunds be confirmed once" {
+  with_office(_ => {
+    items: List<Text?> = [none, "r1", "r2"]
+    for is_repeat in [false, true] {
+      for refund in items {
+        expect is_repeat == is_refused("""
+          insert into adjustment
+            (payment, refund, action, lines_seen, state, proposed_by, answered_by)
+          values ('p1', {refund}, 'confirm', 1, 'approved', 2, 3)
+          """)
+      }
+    }
+  })
+}
+
 test "the database lets a count fall only to what a second person approves" {
   with_office(team => {
     _ = team.plan(1, 3, 3, 3)
