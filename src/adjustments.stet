@@ -66,12 +66,13 @@ fn propose(engineer: Engineer, edit tx: Tx, new: NewAdjustment) -> Created<Adjus
     fail refused(refusal)
   }
 
+  amount = dossier.amount_for(new.refund, new.action)
   id = row.required(tx.execute_one<Int>("""
     insert into {adjustment_rows()}
       (payment, refund, action, proposed_amount, note, lines_seen, proposed_by)
     values (
-      {new.payment}, {new.refund}, {new.action}, {dossier.amount_for(new.action)}, {new.note},
-      {lines_seen}, {engineer.id})
+      {new.payment}, {new.refund}, {new.action}, {amount}, {new.note}, {lines_seen},
+      {engineer.id})
     returning id
     """))
   Created(row.required(tx.find<AdjustmentView>(views(), id)))
@@ -128,15 +129,17 @@ fn save_answer(edit tx: Tx, id: Int, state: State, approver: Approver) {
 fn refused(refusal: Refusal) -> error.Error { error.conflict(explain(refusal), code: "{refusal}") }
 
 table explain(refusal: Refusal) -> error.Sentence {
-  :nothing_to_resolve => "Nothing about that is unresolved."
-  :awaiting_batches   => "A batch that could change this hasn't arrived."
-  :in_transit         => "It may still be settled within its window."
-  :only_sign_off      => "Only an undecided payment that's in the log can be confirmed or reversed."
-  :needs_decision     => "The payment has to be confirmed or reversed."
-  :has_refund         => "A payment can't be reversed while a refund of it may have been paid."
-  :already_proposed   => "Another proposal for that is waiting for an answer."
-  :not_proposed       => "That isn't what is proposed."
-  :own_proposal       => "A second person has to approve it."
-  :lines_changed      => "More lines have arrived since it was proposed."
-  :amount_differs     => "It was proposed for more than was charged."
+  :nothing_to_resolve    => "Nothing about that is unresolved."
+  :awaiting_batches      => "A batch that could change this hasn't arrived."
+  :in_transit            => "It may still be settled within its window."
+  :only_sign_off         => "Only an undecided payment that's in the log can be confirmed or reversed. A refund can only be confirmed, if it has one line in the log and isn't fully booked."
+  :needs_decision        => "The payment has to be confirmed or reversed."
+  :has_refund            => "A payment can't be reversed while a refund of it may have been paid."
+  :payment_not_confirmed => "A refund can't be booked unless its payment is confirmed."
+  :exceeds_payment       => "The payment's refunds would come to more than its amount."
+  :already_proposed      => "Another proposal for that is waiting for an answer."
+  :not_proposed          => "That isn't what is proposed."
+  :own_proposal          => "A second person has to approve it."
+  :lines_changed         => "More lines have arrived since it was proposed."
+  :amount_differs        => "It was proposed for more than was charged."
 }

@@ -148,7 +148,7 @@ test "signing off a refund books no more of it, and leaves the other refunds ope
       settled,
       cycle: 2,
     )
-    expect team.propose("p1", "confirm", "r2").text_at("code") == "only_sign_off"
+    expect team.propose("p1", "confirm", "r2").text_at("code") == "exceeds_payment"
     expect team.propose("p1", "sign_off", "r4").text_at("code") == "nothing_to_resolve"
     team.resolve("p1", "sign_off", "r2")
     expect team.refunds_of("p1") == "r1 700, r2 0, r3 0 exceeds_payment"

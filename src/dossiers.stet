@@ -9,8 +9,8 @@ import ./ledger { Ledger, Outcome }
 import ./lines { Amount, Line, Novelty, Records, Reference }
 import ./refunds as pieces
 
-// A sign-off books nothing. It says that people have dealt with an item's lines, as its note
-// explains.
+// Confirming a refund books all of it. A sign-off books nothing, and only says that people have
+// dealt with an item's lines, as its note explains.
 pub type Action = confirm | reverse | sign_off
 pub Action is Json
 pub Action is Row
@@ -138,8 +138,9 @@ pub fn Dossier.amount(self) -> Amount? {
 }
 
 // A sign-off has none, since it moves no money.
-pub fn Dossier.amount_for(self, action: Action) -> Amount? {
-  if action is :sign_off { none } else { @amount() }
+pub fn Dossier.amount_for(self, refund: Reference?, action: Action) -> Amount? {
+  if action is :sign_off { return none }
+  if refund is none { @amount() } else { @item(refund)?.records.first_logged()?.amount }
 }
 
 pub fn Dossier.add(edit self, cycle: Int, line: Line) -> Novelty {
@@ -420,6 +421,8 @@ pub type Refusal =
   | only_sign_off
   | needs_decision
   | has_refund
+  | payment_not_confirmed
+  | exceeds_payment
   | already_proposed
   | not_proposed
   | own_proposal
@@ -431,6 +434,7 @@ fn Dossier.refusal(self, refund: Reference?, action: Action, calendar: Calendar)
   item = @item(refund) else return :nothing_to_resolve
   issue = @issue(refund, calendar) else return :nothing_to_resolve
   if issue is :in_transit { return :in_transit }
+  if action is :confirm and refund is some(name) { return @refusal_to_book(name, item, calendar) }
 
   is_undecided = refund is none and @ledger is some(books) and books.outcome is :undecided
   match action {
@@ -443,6 +447,19 @@ fn Dossier.refusal(self, refund: Reference?, action: Action, calendar: Calendar)
   if action is :reverse and @may_be_refunded(calendar) { return :has_refund }
   if action is :confirm and @verdict(calendar) is :confirm { return none }
   if item.is_complete(calendar) { none } else { :awaiting_batches }
+}
+
+// Why the rest of an unresolved refund can't be booked by hand.
+fn Dossier.refusal_to_book(self, refund: Reference, item: Item, calendar: Calendar) -> Refusal? {
+  logged = item.records.first_logged() else return :only_sign_off
+  if item.records.log.size > 1 or @ledger?.booked_for(refund) == Int(logged.amount) {
+    return :only_sign_off
+  }
+
+  if not item.is_complete(calendar) { return :awaiting_batches }
+  books = @ledger else return :payment_not_confirmed
+  if books.outcome is not :confirmed { return :payment_not_confirmed }
+  if logged.amount > books.room_for(refund) { :exceeds_payment } else { none }
 }
 
 // Fails with a Refusal unless a person may propose this. Returns how many lines it rests on.
@@ -460,7 +477,10 @@ pub fn Dossier.check_proposal(self, refund: Reference?, action: Action, calendar
 // Why an adjustment that was proposed earlier no longer stands.
 fn Dossier.lapse(self, item: Item, adjustment: Adjustment, calendar: Calendar) -> Refusal? {
   if not item.is_covered_by(adjustment) { return :lines_changed }
-  if adjustment.amount != @amount_for(adjustment.action) { return :amount_differs }
+  if adjustment.amount != @amount_for(adjustment.refund, adjustment.action) {
+    return :amount_differs
+  }
+
   @refusal(adjustment.refund, adjustment.action, calendar)
 }
 
@@ -546,10 +566,14 @@ pub fn Dossier.approve(edit self, adjustment: Adjustment, approver: Int, calenda
   if @lapse(item, adjustment, calendar) is some(refusal) { fail refusal }
 
   if adjustment.action is not :sign_off {
-    amount = adjustment.amount else panic("a payment that's in the log has an amount")
+    amount = adjustment.amount else panic("an item that's in the log has an amount")
     edit books = @ledger else panic("a payment that isn't in the log can only be signed off")
-    outcome: Outcome = if adjustment.action is :confirm { :confirmed } else { :reversed }
-    books.decide(outcome, amount, charges.charge(@payment.records))
+    if adjustment.refund is some(refund) {
+      books.book_refund(refund, amount)
+    } else {
+      outcome: Outcome = if adjustment.action is :confirm { :confirmed } else { :reversed }
+      books.decide(outcome, amount, charges.charge(@payment.records))
+    }
   }
 
   @remember(adjustment, :approved)

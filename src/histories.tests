@@ -80,9 +80,24 @@ fn check_books(team: Office, model: Model, payment: Text, earlier: Text, shown: 
   }
 
   refunded = shown.at("refunded").int()
-  pieces = lines.filter(line => line.subject.refund is not none)
   expect refunded <= if outcome == "confirmed" { shown.at("amount").int() } else { 0 }
-  expect refunded <= min(moved(pieces, "network"), moved(pieces, "bank"))
+  if refunded == 0 { return }
+
+  // More is booked than both files settled only if that was approved, and then it's booked once.
+  confirmed = read_json(team, "/adjustments?state=approved&payment={payment}")
+    .at("items")
+    .items()
+    .filter(item => item.at("action").text() == "confirm")
+    .map(item => subject_of(item))
+  for item in shown.at("refunds").items() {
+    refund = Subject { payment, refund: item.at("refund").text() }
+    (booked, own) = (item.at("booked").int(), lines.filter(line => line.subject == refund))
+    if confirmed.has(refund) {
+      expect booked == own.first_where(line => line.source == "log")?.amount
+    } else {
+      expect booked <= min(moved(own, "network"), moved(own, "bank"))
+    }
+  }
 }
 
 fn check_refunds(model: Model, payment: Text, shown: json.Doc) {
@@ -121,7 +136,8 @@ fn check_proposals(team: Office, model: Model) {
     .items()
     .map(item => (subject_of(item), item.at("action").text()))
   for (subject, action) in listed {
-    expect model.is_complete(subject) or (action == "confirm" and model.is_settled(subject.payment))
+    expect model.is_complete(subject)
+      or (action == "confirm" and subject.refund is none and model.is_settled(subject.payment))
   }
 
   expect Set.of(listed)

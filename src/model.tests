@@ -417,11 +417,24 @@ pub fn Model.waiting(self) -> List<Waiting> {
 
 // ## Adjustments
 
+fn Model.can_be_booked_by_hand(self, refund: Subject) -> Bool {
+  [logged] = @sent_by("log", refund) else return false
+  @is_complete(refund)
+    and @outcome(refund.payment) == "confirmed"
+    and @booked_for(refund) < logged.amount <= @room_for(refund)
+}
+
+fn Model.amount_to_decide(self, subject: Subject) -> Int {
+  if subject.refund is not none { return @sent_by("log", subject)[0].amount }
+  @amount(subject.payment) else panic("only a logged payment is decided")
+}
+
 fn Model.allows(self, subject: Subject, action: Text) -> Bool {
   payment = subject.payment
   is_open_question =
     subject.refund is none and @amount(payment) is not none and @outcome(payment) == "undecided"
   @issue(subject) is not none and @issue(subject) != "in_transit" and match action {
+    "confirm" if subject.refund is not none => @can_be_booked_by_hand(subject)
     "confirm" => is_open_question and (@is_complete(subject) or @is_settled(payment))
     "reverse" => is_open_question and @is_complete(subject) and not @may_be_refunded(payment)
     else => @is_complete(subject) and (@has_live_refund(payment) or not is_open_question)
@@ -432,7 +445,9 @@ fn Model.allows(self, subject: Subject, action: Text) -> Bool {
 pub fn Model.propose(edit self, subject: Subject, action: Text) -> Bool {
   if @proposals.has(subject) or not @allows(subject, action) { return false }
   @proposals[subject] = Proposal { action, lines_seen: @lines_of(subject).size }
-  @ever_proposed.push((subject, if action == "sign_off" { none } else { @amount(subject.payment) }))
+  @ever_proposed.push(
+    (subject, if action == "sign_off" { none } else { @amount_to_decide(subject) })
+  )
   true
 }
 
@@ -444,8 +459,12 @@ pub fn Model.answer(edit self, subject: Subject, is_approved: Bool) {
   }
 
   @approved_at[subject] = proposal.lines_seen
-  if proposal.action == "confirm" { @decide(subject.payment, "confirmed") }
-  if proposal.action == "reverse" { @decide(subject.payment, "reversed") }
+  match proposal.action {
+    "confirm" if subject.refund is not none => @booked[subject] = @amount_to_decide(subject)
+    "confirm" => @decide(subject.payment, "confirmed")
+    "reverse" => @decide(subject.payment, "reversed")
+    else => {}
+  }
 }
 
 pub fn Model.confirm_matches(edit self) {

@@ -1,6 +1,6 @@
 import keys { KeyChecks }
 import server/scenarios
-import ./office { filed, logged, piece, refund_logged, with_office }
+import ./office { Office, filed, logged, piece, refund_logged, with_office }
 
 with scenarios
 with Keys, KeyChecks = office.test_keys()
@@ -161,5 +161,169 @@ test "refunds that don't all fit are booked in the log's order, whichever source
     }
 
     expect team.refunds_of("p1") == "r1 600, r2 0 exceeds_payment" and team.waiting().is_empty()
+  })
+}
+
+// ## Confirming a refund by hand
+
+// Loads cycle 1 with these lines, and with a payment "p1" of 1000 that all three sources agree on.
+fn load_refunds(team: Office, log: [Text], network: [Text], bank: [Text], window: Int? = none) {
+  settled = filed("p1", "settled")
+  team.load_cycle(
+    [logged("p1", "succeeded")] + log,
+    [settled] + network,
+    [settled] + bank,
+    window: window,
+  )
+}
+
+fn load_refund_short_of_400(team: Office) {
+  load_refunds(team, [refund_logged("r1", 600)], [piece("r1", 600)], [piece("r1", 200)])
+}
+
+fn refunded(team: Office) -> Int { team.approver.get("/payments/p1").int_at("refunded") }
+
+fn refusal_to_confirm(team: Office, refund: Str) -> Text {
+  reply = team.propose("p1", "confirm", refund)
+  expect reply.status() == 409
+  reply.text_at("code")
+}
+
+test "a refund is booked in full once its confirmation is approved, and no later line books more" {
+  with_office(team => {
+    load_refund_short_of_400(team)
+    expect team.adjustments_of("p1") == ""
+    proposed = team.propose("p1", "confirm", "r1")
+    expect proposed.status() == 201 and proposed.int_at("amount") == 600
+    expect team.refunds_of("p1") == "r1 200 awaiting_settlement" and refunded(team) == 200
+    expect team.waiting() == ["cy p1 400"]
+    expect refusal_to_confirm(team, "r1") == "already_proposed"
+
+    expect team.approve(proposed.int_at("id")).int_at("amount") == 600
+    expect team.refunds_of("p1") == "r1 600" and refunded(team) == 600 and team.waiting().is_empty()
+    expect team.close(1).int_at("bank.totals.refunded") == 200
+
+    team.load_cycle([], [], [piece("r1", 400, "2")], cycle: 2)
+    expect team.refunds_of("p1") == "r1 600" and team.close(2).status() == 200
+
+    team.load_cycle([], [], [piece("r1", 100, "3")], cycle: 3)
+    expect team.refunds_of("p1") == "r1 600 records_disagree" and refunded(team) == 600
+    expect refusal_to_confirm(team, "r1") == "only_sign_off"
+    expect team.propose("p1", "sign_off", "r1").status() == 201
+  })
+}
+
+test "a refund can't be confirmed in transit, but can once it's overdue" {
+  with_office(team => {
+    load_refunds(team, [refund_logged("r1", 300, "timed_out")], [], [], window: 1)
+    expect refusal_to_confirm(team, "r1") == "in_transit"
+    expect team.close(1).status() == 200 and team.carried_by(1) == "1/0/300"
+
+    team.load_cycle([], [], [], cycle: 2)
+    expect team.refunds_of("p1") == "r1 0 overdue"
+    team.resolve("p1", "confirm", "r1")
+    expect team.refunds_of("p1") == "r1 300" and team.close(2).status() == 200
+    expect team.carried_by(1) == "1/0/300"
+  })
+}
+
+test "a confirmation that's rejected, or withdrawn by a new piece, books nothing" {
+  with_office(team => {
+    load_refund_short_of_400(team)
+    expect team.reject(team.propose("p1", "confirm", "r1").int_at("id")).status() == 200
+    expect team.refunds_of("p1") == "r1 200 awaiting_settlement"
+
+    again = team.propose("p1", "confirm", "r1")
+    expect again.status() == 201
+    team.load_cycle([], [], [piece("r1", 100, "2")], cycle: 2)
+    expect team.adjustments_of("p1") == "confirm rejected, confirm withdrawn"
+    expect team.approve(again.int_at("id")).status() == 409
+    expect team.refunds_of("p1") == "r1 300 awaiting_settlement"
+  })
+}
+
+test "a refund that the log says failed can be confirmed, if a file settled it" {
+  with_office(team => {
+    load_refunds(team, [refund_logged("r1", 400, "failed")], [piece("r1", 400)], [])
+    expect team.refunds_of("p1") == "r1 0 records_disagree"
+    team.resolve("p1", "confirm", "r1")
+    expect team.refunds_of("p1") == "r1 400" and team.close(1).status() == 200
+
+    // The log still disagrees with the files.
+    team.load_cycle([], [], [piece("r1", 400)], cycle: 2)
+    expect team.refunds_of("p1") == "r1 400 records_disagree"
+  })
+}
+
+test "only an unresolved refund with one line in the log can be confirmed, and none reversed" {
+  with_office(team => {
+    log = [
+      refund_logged("r2", 100),
+      refund_logged("r2", 150),
+      refund_logged("r3", 100, "failed"),
+      refund_logged("r4", 100),
+    ]
+    load_refunds(team, log, [piece("r1", 100)], [piece("r1", 100)])
+    expect ["r1", "r2", "r3"].map(refund => refusal_to_confirm(team, refund))
+      == ["only_sign_off", "only_sign_off", "nothing_to_resolve"]
+    reversal = team.propose("p1", "reverse", "r4")
+    expect reversal.status() == 409 and reversal.text_at("code") == "only_sign_off"
+    expect team.propose("p1", "confirm", "r4").status() == 201
+
+    _ = team.reject(team.proposal_for("p1"))
+    team.resolve("p1", "sign_off", "r4")
+    expect refusal_to_confirm(team, "r4") == "nothing_to_resolve"
+  })
+}
+
+test "a refund can be confirmed only once its payment is" {
+  action = each("confirm", "reverse")
+  with_office(team => {
+    team.load_cycle([logged("p1", "succeeded")], [], [])
+    if action == "reverse" { team.resolve("p1", action) }
+    team.load_cycle([refund_logged("r1", 300), logged("p2", "succeeded", 300, "r1")], [], [], 2)
+    expect refusal_to_confirm(team, "r1") == "payment_not_confirmed"
+    expect team.propose("p2", "confirm", "r1").text_at("code") == "payment_not_confirmed"
+
+    if action == "confirm" {
+      team.resolve("p1", action)
+      team.resolve("p1", action, "r1")
+      expect team.state_of("p1") == "confirmed" and team.refunds_of("p1") == "r1 300"
+    }
+  })
+}
+
+test "a confirmation is withdrawn when another refund takes its room, by hand or by the files" {
+  is_by_hand = each(true, false)
+  with_office(team => {
+    log = [refund_logged("r1", 600), refund_logged("r2", 401), refund_logged("r3", 599)]
+    load_refunds(team, log, [], [])
+    _ = (team.propose("p1", "confirm", "r1"), team.propose("p1", "confirm", "r3"))
+    if is_by_hand {
+      team.resolve("p1", "confirm", "r2")
+    } else {
+      team.load_cycle([], [piece("r2", 401)], [piece("r2", 401)], cycle: 2)
+    }
+
+    expect team.adjustments_of("p1").starts_with("confirm withdrawn, confirm proposed")
+    expect refusal_to_confirm(team, "r1") == "exceeds_payment"
+    expect team.approve(team.proposal_for("p1")).status() == 200
+    expect team.refunds_of("p1") == "r1 0 exceeds_payment, r2 401, r3 599"
+      and refunded(team) == 1000
+  })
+}
+
+test "a confirmation is withdrawn if a plan adds a batch or opens its window" {
+  (bank, window, code) = each((2, 0, "awaiting_batches"), (1, 1, "in_transit"))
+  with_office(team => {
+    // The table would confirm this payment without the last batch, but that says nothing of r1.
+    settled = [filed("p1", "settled")]
+    team.load_cycle([logged("p1", "timed_out"), refund_logged("r1", 300)], settled, settled)
+    _ = team.approve(team.proposal_for("p1"))
+    _ = team.propose("p1", "confirm", "r1")
+
+    _ = team.plan(1, bank: bank, window: window)
+    expect team.adjustments_of("p1") == "confirm approved, confirm withdrawn"
+    expect refusal_to_confirm(team, "r1") == code
   })
 }

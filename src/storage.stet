@@ -122,7 +122,7 @@ pub fn reconcile(edit tx: Tx, take loaded: Loaded, account: Int) {
       proposals.push(ProposalRow {
         payment,
         action,
-        proposed_amount: dossier.amount_for(action),
+        proposed_amount: dossier.amount_for(none, action),
         lines_seen: dossier.payment.records.size(),
         proposed_by: account,
       })
