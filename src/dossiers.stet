@@ -36,6 +36,9 @@ pub data Item {
   proposed: Adjustment? = none,
   approved: Adjustment? = none,
   rejected: Adjustment? = none,
+
+  // Whether two people have ever confirmed it. No new line or later sign-off undoes that.
+  was_confirmed: Bool = false,
 }
 
 // An adjustment speaks only for the lines that it saw.
@@ -50,6 +53,7 @@ spec fn Item.is_answered(self) -> Bool {
 
 fn Item.remember(edit self, adjustment: Adjustment, state: State) {
   if @proposed?.id == adjustment.id { @proposed = none }
+  if state is :approved and adjustment.action is :confirm { @was_confirmed = true }
   match state {
     :proposed => @proposed = adjustment
     :approved => @approved = adjustment

@@ -36,6 +36,7 @@ pub data Model {
   decided_for: Map<Text, Int> = Map(),
   charge_at_reversal: Map<Text, Int> = Map(),
   booked: Map<Subject, Int> = Map(),
+  confirmed_refunds: Set<Subject> = Set(),
   proposals: Map<Subject, Proposal> = Map(),
   ever_proposed: List<(Subject, Int?)> = [],  // Each with the amount that it was for.
 
@@ -383,6 +384,7 @@ fn Model.paid(self, refund: Subject) -> Int {
 }
 
 fn Model.awaited(self, subject: Subject) -> Int {
+  if @confirmed_refunds.has(subject) { return 0 }
   if subject.refund is not none { return @owed(subject) - @paid(subject) }
   payment = subject.payment
   if @charge_at_reversal.get(payment) is some(then) { return @charge(payment) - then }
@@ -460,7 +462,10 @@ pub fn Model.answer(edit self, subject: Subject, is_approved: Bool) {
 
   @approved_at[subject] = proposal.lines_seen
   match proposal.action {
-    "confirm" if subject.refund is not none => @booked[subject] = @amount_to_decide(subject)
+    "confirm" if subject.refund is not none => {
+      @booked[subject] = @amount_to_decide(subject)
+      @confirmed_refunds.add(subject)
+    }
     "confirm" => @decide(subject.payment, "confirmed")
     "reverse" => @decide(subject.payment, "reversed")
     else => {}

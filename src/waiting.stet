@@ -39,10 +39,11 @@ pub fn amount_awaited(dossier: Dossier, refund: Reference?, item: Item) -> Int {
     result == charge - books.charged
   }
 
-  // One who is owed a refund waits for the unpaid part, even if another line says it failed.
+  // One who is owed a refund waits for the unpaid part, even if another line says it failed, until
+  // people confirm that it was paid.
   claim if refund is some(name) {
     paid = money_paid(item.records, dossier.ledger?.booked_for(name) else 0)
-    if any logged in item.records.log { logged.status is not :failed } {
+    if not item.was_confirmed and any logged in item.records.log { logged.status is not :failed } {
       any logged in item.records.log {
         logged.status is not :failed and result == max(logged.amount - paid, 0)
       }
@@ -53,6 +54,7 @@ pub fn amount_awaited(dossier: Dossier, refund: Reference?, item: Item) -> Int {
 
   records = item.records
   if refund is some(name) {
+    if item.was_confirmed { return 0 }
     owed = records.log.keys().first_where(line => line.status is not :failed)?.amount else return 0
     return max(owed - refunds.paid_amount(records, dossier.ledger?.booked_for(name) else 0), 0)
   }

@@ -122,3 +122,32 @@ test "a refund that can't be booked is paid as far as both files agree, unless a
     expect team.waiting() == ["cy p1 600"]
   })
 }
+
+test "a customer doesn't wait again for a refund that was confirmed, whatever follows" {
+  with_office(team => {
+    settled = filed("p1", "settled")
+    log = [logged("p1", "succeeded"), refund_logged("r1", 500)]
+    team.load_cycle(log, [settled, piece("r1", 500)], [settled])
+    team.resolve("p1", "confirm", "r1")
+
+    team.load_cycle([], [piece("r1", 50, "2")], [], cycle: 2)
+    expect team.refunds_of("p1") == "r1 500 records_disagree" and team.waiting().is_empty()
+
+    team.resolve("p1", "sign_off", "r1")
+    team.load_cycle([], [piece("r1", 50, "3")], [], cycle: 3)
+    expect team.refunds_of("p1") == "r1 500 records_disagree" and team.waiting().is_empty()
+  })
+}
+
+test "a log line for more reopens a refund, but its customer waits only if it wasn't confirmed" {
+  (action, booked, waiting) = each(("confirm", 400, 0), ("sign_off", 0, 1))
+  with_office(team => {
+    team.load_matched_payment()
+    team.load_cycle([refund_logged("r1", 400, "failed")], [piece("r1", 400)], [], cycle: 2)
+    team.resolve("p1", action, "r1")
+
+    team.load_cycle([refund_logged("r1", 500)], [], [], cycle: 3)
+    expect team.refunds_of("p1") == "r1 {booked} records_disagree"
+    expect team.waiting().size == waiting
+  })
+}
