@@ -224,6 +224,8 @@ type Theme =
   | plans  // Half of the steps change one.
   | failed_refunds  // Every payment timed out, and most of their refunds moved no money.
   | rival_refunds  // Each cycle's payment has three that don't all fit, in each source's own order.
+  // p1 has three that don't all fit, and people confirm them as pieces trickle in.
+  | missing_pieces
   | windows  // Cycles are planned late and loaded in any order, and the files often miss the log's.
 
 fn Theme.cycles(self) -> List<Int> {
@@ -236,6 +238,7 @@ fn scripted_lines(theme: Theme, cycle: Int, source: Text, edit rng: Rng) -> List
   if theme is :charges { return odd_charges(cycle, source, edit rng) }
   if theme is :failed_refunds { return failed_refunds(cycle, source, edit rng) }
   if theme is :rival_refunds { return rival_refunds(payments[cycle - 1], source, edit rng) }
+  if theme is :missing_pieces { return missing_pieces(cycle, source, edit rng) }
   if cycle == 1 {
     return [Line { source, subject: Subject { payment: "p1" }, status: paid, amount: 10 }]
   }
@@ -306,6 +309,27 @@ fn rival_refunds(payment: Text, source: Text, edit rng: Rng) -> List<Line> {
   })
 
   rng.shuffle(edit lines)
+  lines
+}
+
+fn missing_pieces(cycle: Int, source: Text, edit rng: Rng) -> List<Line> {
+  paid: Text = if source == "log" { "succeeded" } else { "settled" }
+  var lines = List<Line>()
+  if cycle == 1 {
+    lines.push(Line { source, subject: Subject { payment: "p1" }, status: paid, amount: 10 })
+  }
+
+  amounts: List<(Text, Int)> = [("r1", 6), ("r2", 4), ("r3", 3)]
+  for (refund, amount) in amounts {
+    subject = Subject { payment: "p1", refund }
+    if source == "log" and cycle == 1 {
+      status = pick<Text>(edit rng, ["succeeded", "succeeded", "timed_out", "failed"])
+      lines.push(Line { source, subject, status, amount })
+    } else if source != "log" and rng.below(2) == 0 {
+      lines.push(Line { source, subject, status: paid, amount: 1 + rng.below(3), id: "c{cycle}" })
+    }
+  }
+
   lines
 }
 
@@ -428,6 +452,18 @@ fn take_step(team: Office, edit model: Model, theme: Theme, edit rng: Rng) {
     }
   }
 
+  if theme is :missing_pieces and rng.below(3) != 0 {
+    ready = model.unresolved()
+      .filter(subject => subject.refund is not none and model.is_complete(subject))
+    if not model.proposals.is_empty() and rng.below(2) == 0 {
+      return answer_oldest(team, edit model, rng.below(4) != 0)
+    }
+
+    if ready.is_empty() or rng.below(4) == 0 { return load_next(team, edit model, theme, edit rng) }
+    _ = propose(team, edit model, pick(edit rng, ready), "confirm")
+    return
+  }
+
   cycle = pick(edit rng, theme.cycles())
   match if theme is :plans and rng.below(2) == 0 { 1 } else { rng.below(12) } {
     0 => if not model.batches.is_empty() {
@@ -525,6 +561,11 @@ test "the rules hold through a random history of failed refunds" {
 test "the rules hold through a random history of rival refunds" {
   set_time_limit(5m)
   play(:rival_refunds, each(0..10))
+}
+
+test "the rules hold through a random history of missing pieces" {
+  set_time_limit(5m)
+  play(:missing_pieces, each(0..20))
 }
 
 test "the rules hold through a random history of windows" {
