@@ -2,7 +2,7 @@
 import keys { KeyChecks }
 import tasks
 import server/scenarios { Reply, wait }
-import ./office { Office, add_account, admin, filed, logged, with_office }
+import ./office { Office, add_account, admin, filed, logged, piece, refund_logged, with_office }
 
 with scenarios
 with Keys, KeyChecks = office.test_keys()
@@ -144,6 +144,34 @@ test "a reversal isn't proposed behind a plan that adds a batch" {
     team.load_cycle([logged("p1", "succeeded")], [], [])
     expect queued(() => team.plan(1, bank: 2), () => team.propose("p1", "reverse")) == (204, 409)
     expect team.adjustments_of("p1") == ""
+  })
+}
+
+test "of two confirmations that don't both fit their payment, only the first is approved" {
+  with_office(team => {
+    team.load_matched_payment()
+    team.load_cycle([refund_logged("r1", 600), refund_logged("r2", 600)], [], [], cycle: 2)
+    ids = ["r1", "r2"].map(refund => team.propose("p1", "confirm", refund).int_at("id"))
+    expect queued(() => team.approve(ids[1]), () => team.approve(ids[0])) == (200, 409)
+    expect team.refunds_of("p1") == "r1 0 exceeds_payment, r2 600"
+  })
+}
+
+test "a refund's missing piece is booked once, whether it comes behind a confirmation or ahead" {
+  is_piece_first = each(true, false)
+  with_office(team => {
+    team.load_matched_payment()
+    team.load_cycle([refund_logged("r1", 400)], [piece("r1", 400)], [piece("r1", 100)], cycle: 2)
+    _ = team.plan(3)
+    (id, late) = (team.propose("p1", "confirm", "r1").int_at("id"), [piece("r1", 300, "2")])
+    if is_piece_first {
+      expect queued(() => team.load("bank", late, 3), () => team.approve(id)) == (201, 409)
+    } else {
+      expect queued(() => team.approve(id), () => team.load("bank", late, 3)) == (200, 201)
+    }
+
+    expect team.refunds_of("p1") == "r1 400"
+    expect team.approver.get("/payments/p1").int_at("refunded") == 400
   })
 }
 

@@ -148,6 +148,17 @@ test "an engineer who is made an approver by hand still can't approve their own 
   })
 }
 
+test "nor can they book a refund by approving their own confirmation" {
+  with_office(team => {
+    team.load_matched_payment()
+    team.load_cycle([refund_logged("r1", 400)], [], [], cycle: 2)
+    id = team.propose("p1", "confirm", "r1").int_at("id")
+    expect not is_refused("update account set role = 'approver' where id = 2")
+    expect team.engineer.post("/adjustments/{id}/approve", "").text_at("code") == "own_proposal"
+    expect team.refunds_of("p1") == "r1 0 awaiting_settlement"
+  })
+}
+
 test "nor can they approve their own plan" {
   with_office(team => {
     _ = (team.plan(1, bank: 2), team.plan(1))

@@ -124,3 +124,19 @@ test "whatever fails during an approval, it's done whole or not at all" {
     expect team.close(1).status() == if is_done { 200 } else { 409 }
   })
 }
+
+test "whatever fails while a refund is confirmed, it's booked just if the approval was saved" {
+  set_time_limit(5m)
+  with_office(team => {
+    team.load_matched_payment()
+    team.load_cycle([refund_logged("r1", 400)], [piece("r1", 400)], [piece("r1", 100)], cycle: 2)
+    id = team.propose("p1", "confirm", "r1").int_at("id")
+    reply = simulate(() => team.approve(id))
+
+    is_done = team.adjustments_of("p1") == "confirm approved"
+    expect is_done or reply.end is not :status(200)
+    expect team.refunds_of("p1") == if is_done { "r1 400" } else { "r1 100 awaiting_settlement" }
+    expect team.approve(id).status() == if is_done { 409 } else { 200 }
+    expect team.approver.get("/payments/p1").int_at("refunded") == 400
+  })
+}
