@@ -230,11 +230,20 @@ def fullest_payment(engineer, approver, repeats=1):
         ok(approver, "POST", f"/adjustments/{proposal['id']}/{answer}")
     assert blockers(approver, 8) == {"awaiting_settlement": LIMIT - 1}
 
+    # Confirming one refund leaves no room for any other.
+    first, last = [dict(payment=payment, refund=longest(f"r{n}"), action="confirm", note="n") for n in [1, LIMIT - 1]]
+    proposals = [ok(engineer, "POST", "/adjustments", body) for body in [first, last]]
+    assert ok(approver, "POST", f"/adjustments/{proposals[1]['id']}/approve")["amount"] == MOST
+    assert call(approver, "POST", f"/adjustments/{proposals[0]['id']}/approve")[1]["code"] == "withdrawn"
+    assert call(engineer, "POST", "/adjustments", first)[1]["code"] == "exceeds_payment"
+    assert blockers(approver, 8) == {"exceeds_payment": LIMIT - 2}
+
     # A repeat isn't counted, but it's stored if it comes in another cycle.
     for cycle in range(100, 100 + repeats):
         load_all(cycle)
     shown = ok(approver, "GET", path + urllib.parse.quote(payment))
     assert len(shown["refunds"]) == LIMIT - 1 and shown["outcome"] == "confirmed"
+    assert shown["refunded"] == shown["refunds"][-1]["booked"] == MOST
     assert shown["refunds"][-1]["records"]["cycles"] == [8, *range(100, 100 + repeats)]
 
 
