@@ -52,6 +52,9 @@ spec fn Item.is_answered(self) -> Bool {
 }
 
 fn Item.remember(edit self, adjustment: Adjustment, state: State) {
+  claim @was_confirmed
+    == (old @was_confirmed or (state is :approved and adjustment.action is :confirm))
+
   if @proposed?.id == adjustment.id { @proposed = none }
   if state is :approved and adjustment.action is :confirm { @was_confirmed = true }
   match state {
@@ -136,6 +139,12 @@ pub fn Dossier.new(take booked: Ledger? = none) -> Dossier { Dossier { ledger: b
 
 pub fn Dossier.outcome(self) -> Outcome { @ledger?.outcome else :undecided }
 
+pub spec fn Dossier.booked_for(self, refund: Reference) -> Int {
+  @ledger?.booked_for(refund) else 0
+}
+
+spec fn Dossier.refunded(self) -> Int { @ledger?.refunded else 0 }
+
 // What the payment was decided for, or else what a decision would now be for.
 pub fn Dossier.amount(self) -> Amount? {
   if @outcome() is :undecided { charges.least_amount(@payment.records) } else { @ledger?.amount }
@@ -183,7 +192,20 @@ pub fn Dossier.first_cycles(self) -> List<Int> {
   Set.of(@item_names().filter_map(refund => @item(refund)?.records.first_cycle)).keys()
 }
 
+spec fn Dossier.keeps_refund_lines(self, earlier: Dossier) -> Bool {
+  every name, item in earlier.refunds {
+    @refunds.get(name) is some(now) and identical(now.records, item.records)
+  }
+}
+
 pub fn Dossier.remember(edit self, adjustment: Adjustment, state: State) {
+  claim @keeps_refund_lines(old self)
+  claim if adjustment.refund is some(name)
+      and state is :approved
+      and adjustment.action is :confirm {
+    @refunds.get(name) is some(item) and item.was_confirmed
+  }
+
   name = adjustment.refund else return @payment.remember(adjustment, state)
   edit item = @refunds.get(name) else panic("a refund has lines before it has adjustments")
   item.remember(adjustment, state)
@@ -222,6 +244,18 @@ pub fn Dossier.book_matches(edit self, calendar: Calendar) {
   claim every name, item in @refunds {
     (@ledger?.booked_for(name) else 0)
       <= max((old @ledger)?.booked_for(name) else 0, pieces.agreed_amount(item.records))
+  }
+
+  claim every name: Reference {
+    @refunds.has(name) or @booked_for(name) == (old self).booked_for(name)
+  }
+
+  // So whatever lines come, none adds to a refund that's booked in full, as a confirmed one is.
+  claim every name, item in @refunds {
+    if item.records.first_logged() is some(logged)
+        and (old self).booked_for(name) >= logged.amount {
+      @booked_for(name) == (old self).booked_for(name)
+    }
   }
 
   // All of that is booked on a confirmed payment, unless it would take the refunds past the amount.
@@ -456,7 +490,7 @@ fn Dossier.refusal(self, refund: Reference?, action: Action, calendar: Calendar)
 // Why the rest of an unresolved refund can't be booked by hand.
 fn Dossier.refusal_to_book(self, refund: Reference, item: Item, calendar: Calendar) -> Refusal? {
   logged = item.records.first_logged() else return :only_sign_off
-  if item.records.log.size > 1 or @ledger?.booked_for(refund) == Int(logged.amount) {
+  if item.records.log.size > 1 or (@ledger?.booked_for(refund) else 0) >= logged.amount {
     return :only_sign_off
   }
 
@@ -490,6 +524,8 @@ fn Dossier.lapse(self, item: Item, adjustment: Adjustment, calendar: Calendar) -
 
 // Withdraws the proposals that no longer stand, and returns their ids.
 pub fn Dossier.withdraw_lapsed(edit self, calendar: Calendar) -> List<Int> {
+  claim @keeps_refund_lines(old self)
+
   var lapsed = List<Adjustment>()
   for refund in @item_names() {
     item = @item(refund) else panic("each name has an item")
@@ -525,6 +561,8 @@ pub fn Dossier.approve(edit self, adjustment: Adjustment, approver: Int, calenda
 
   claim if succeeds {
     match adjustment.action {
+      :confirm if adjustment.refund is not none =>
+        (old self).outcome() is :confirmed and @outcome() is :confirmed
       :confirm => (old self).outcome() is :undecided and @outcome() is :confirmed
       :reverse => (old self).outcome() is :undecided and @outcome() is :reversed
       :sign_off => identical(@ledger, old @ledger)
@@ -532,17 +570,40 @@ pub fn Dossier.approve(edit self, adjustment: Adjustment, approver: Int, calenda
   }
 
   // A decision is for the amount that the approver was shown, which no record falls short of.
-  claim if succeeds and adjustment.action is not :sign_off {
+  claim if succeeds and adjustment.action is not :sign_off and adjustment.refund is none {
     @ledger is some(books)
       and adjustment.amount == books.amount
       and charges.is_borne_out(books.amount, @payment.records)
       and books.charged == charges.charge(@payment.records)
   }
 
-  // While a batch is missing, all that can be approved is to confirm what both files have settled.
+  // A refund is never reversed. It's confirmed for the amount of its one line in the log, and its
+  // payment's refunds grow by just the part that wasn't booked yet.
+  claim if succeeds and adjustment.action is not :sign_off and adjustment.refund is some(name) {
+    adjustment.action is :confirm
+      and @refunds.get(name) is some(item)
+      and item.was_confirmed
+      and item.records.log.size == 1
+      and (every logged in item.records.log { adjustment.amount == logged.amount })
+      and adjustment.amount is some(amount)
+      and (old self).booked_for(name) < amount
+      and @booked_for(name) == amount
+      and @refunded() == (old self).refunded() + amount - (old self).booked_for(name)
+  }
+
+  // No other approval books any of a refund.
+  claim every name: Reference {
+    (adjustment.action is :confirm and adjustment.refund == name)
+      or @booked_for(name) == (old self).booked_for(name)
+  }
+
+  // While a batch is missing, all that can be approved is to confirm a payment that both files have
+  // settled.
   claim if succeeds and (old self).item(adjustment.refund) is some(item) {
     item.is_complete(calendar)
-      or (adjustment.action is :confirm and (old self).verdict(calendar) is :confirm)
+      or (adjustment.action is :confirm
+        and adjustment.refund is none
+        and (old self).verdict(calendar) is :confirm)
   }
 
   // Nothing is approved for an item in transit.

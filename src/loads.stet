@@ -6,6 +6,7 @@ import ./decisions
 import ./dossiers { Adjustment, Dossier, State }
 import ./ledger { Ledger, Outcome }
 import ./lines { Amount, Line, Novelty, Reference }
+import ./refunds as pieces
 
 pub data PaymentRow is Row {
   reference: Reference,
@@ -37,6 +38,21 @@ pub unique type Loaded {
           and decisions.verdict(dossier.payment.records, false, false) is :matched)
     }
   }
+
+  // Nor is more of a refund booked than both files have settled.
+  claim every method except [approve] {
+    every payment, dossier in @dossiers {
+      every name: Reference {
+        dossier.booked_for(name) == (old self).booked_for(payment, name)
+          or (dossier.refunds.get(name) is some(item)
+            and dossier.booked_for(name) <= pieces.agreed_amount(item.records))
+      }
+    }
+  }
+
+spec fn Loaded.booked_for(self, payment: Reference, refund: Reference) -> Int {
+  if @dossiers.get(payment) is some(dossier) { dossier.booked_for(refund) } else { 0 }
+}
 
 spec fn Loaded.outcome_of(self, payment: Reference) -> Outcome {
   if @dossiers.get(payment) is some(dossier) { dossier.outcome() } else { :undecided }
@@ -82,6 +98,10 @@ pub fn Loaded.approve(
 
   claim every other: Reference {
     other == payment or @outcome_of(other) == (old self).outcome_of(other)
+  }
+
+  claim every other: Reference, name: Reference {
+    other == payment or @booked_for(other, name) == (old self).booked_for(other, name)
   }
 
   edit dossier = @dossiers.get(payment) else panic("a payment has lines before it has adjustments")
