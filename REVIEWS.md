@@ -55,3 +55,68 @@ cycle has all of its batches and no window.
 
 NOTES.md's two open questions behave as it says. So does its warning about admins: one admin's token
 was enough to create an engineer and an approver, and so to propose and approve alone.
+
+## 2027-01-09, at ea5718d
+
+**Two bugs found.** Both were seen on the released build, with four cores and Postgres 15.
+
+I looked where the review above didn't:
+- Cycles at the limit of 1,000 full batches, which is ten million payments. One in which nearly all
+  matched took 35 s for its last batch. One in which all timed out is bug 1.
+- Upgrading databases that the first build and the last one before windows had filled. Those had 100
+  random histories each, and this build 100 more. Every unresolved item blocked an open cycle or was in
+  transit to one, and every history could end with all cycles closed and nobody waiting.
+- A lost database connection and a caller who hangs up mid-batch, a copy that freezes while it has the
+  write lock, 24,000 reads during writes, and 48 batches of 13 MB at once.
+- Names that look like paths or SQL arrays, one list's `after` given to another, reused keys, repeated
+  JSON fields, and a batch of 250,000 lines.
+
+### Bugs, worst first
+1. **The batch that ends the largest cycle's window can't be loaded, and each try holds the write lock
+   for half an hour.**
+   - Input: on a new database, plan cycle 1 with 1,000 log batches, one from each file, and a window
+     of 1. Each log batch has 10,000 timed-out payments (`p00000000` and up, for 1,000, each with its own
+     customer), and both files' batches are empty. Close it, which carries all ten million. Plan cycle 2
+     with one batch from each source, and load all three empty.
+   - Right answer: 201 for the last, with a reversal proposed for each payment. The input is within
+     README.md's limits, and it says "When the window ends the table applies at once". Its 30 seconds
+     for half a million would make that ten minutes, and cycle 1's last batch went over the same
+     payments in under eight.
+   - What it did: 503 after 30 minutes, and the batch was still missing. After a restart, sending it
+     again gave the same. So cycle 2 couldn't close, and every payment stayed in transit. It slows as it
+     goes: the second try got through 4 million in 15 minutes, and 6.7 million in 30. A million
+     timed-out payments with no window took 87 s. I tried no size in between.
+2. **A late line that agrees with a decision is said to contradict it.** This one is minor.
+   - Input: cycle 1's log has p1 and p2 succeeded, for 1,000 each, and neither file has them. p1 is
+     reversed by hand, p2 is confirmed by hand, and the cycle closes. In cycle 2 both files decline p1,
+     and the network settles 1,000 of p2.
+   - Right answer: neither is `contradicts_outcome`. README.md says that means "A line that came after
+     the decision doesn't bear it out", and each of these lines does. A timed-out payment that's
+     reversed and then declined by both files has no issue.
+   - What it did: both are `contradicts_outcome`, and cycle 2 gets 409 until both are signed off. By
+     their issue they can't be told from a customer who was charged after a reversal.
+
+### For the owner to decide, worst first
+Each was seen, and follows README.md, NOTES.md or a ticket. Each cycle has all of its batches.
+
+1. **Should a customer wait for what a short reversal left out?** The log has a payment of 1,000 as
+   failed. The network settles 1,000 and the bank 100, so it's reversed by hand for 100, and the cycle
+   closes. The bank settles the other 900 in the next. Both files have now charged 1,000 for a failed
+   payment, and 100 was reversed. It's `contradicts_outcome`, but its customer isn't on the waiting list.
+2. **Should a refund that both files declined prevent a reversal for good?** The log has a payment of
+   1,000 as failed, and both files settle it. Its refund of 100 succeeded in the log, but both files
+   decline it. Reversing the payment gets 409 `has_refund`, even once the refund is signed off. Signing
+   the payment off closes the cycle and ends the customer's wait, with nothing reversed or refunded.
+3. **Should one file be accepted from both sources?** The log has a payment succeeded. An engineer loads
+   the network's batch, and by a slip loads the same lines, with the same `id`s, as the bank's. The
+   payment is confirmed for good, with no second person and no warning, and the cycle can close. The
+   bank's true batch, which declines it, gets 409 `batch_differs`.
+4. **Should a refund have to name its payment's customer?** All three sources have a payment of 1,000
+   and its refund of 400 as paid, but the log gives the refund another customer. It's booked with no
+   issue, and the cycle closes.
+5. **Are these fast enough?** Each page of `GET /customers/waiting` takes 1 s with a million customers
+   waiting, and 15 to 27 s with ten million, which is near the limit of 30 s. With ten million confirmed
+   payments in its history, planning or completing a cycle of one payment takes 1 to 2 s. An empty batch
+   that ended 11 such cycles' windows took 17 s.
+6. **Should a name with a NUL in it be pointed out?** Its whole batch gets 400 "a value is invalid".
+   Other bad values get their line and field, and README.md doesn't rule the character out.
