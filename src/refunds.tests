@@ -327,3 +327,89 @@ test "a confirmation is withdrawn if a plan adds a batch or opens its window" {
     expect refusal_to_confirm(team, "r1") == code
   })
 }
+
+// ## Room that's used up but not booked
+
+// Loads a cycle in which all three sources have a refund of "p1" as paid.
+fn load_paid_refund(team: Office, refund: Str, amount: Int, cycle: Int) {
+  settled = [piece(refund, amount)]
+  team.load_cycle([refund_logged(refund, amount)], settled, settled, cycle)
+}
+
+test "a payment isn't refunded again unseen, after a refund with two versions was signed off" {
+  with_office(team => {
+    log = [refund_logged("r1", 1000, "timed_out"), refund_logged("r1", 1000)]
+    load_refunds(team, log, [piece("r1", 1000)], [piece("r1", 1000)])
+    team.resolve("p1", "sign_off", "r1")
+    expect team.close(1).status() == 200
+
+    load_paid_refund(team, "r2", 1000, cycle: 2)
+    expect team.refunds_of("p1") == "r1 0, r2 0 exceeds_payment" and refunded(team) == 0
+    expect team.waiting().is_empty() and team.close(2).status() == 409
+    team.resolve("p1", "sign_off", "r2")
+    expect team.close(2).status() == 200
+  })
+}
+
+test "a refund that's signed off uses up room, but people can confirm one beside what's booked" {
+  with_office(team => {
+    settled = [piece("r1", 600), piece("r2", 600)]
+    load_refunds(team, [refund_logged("r1", 600), refund_logged("r2", 600)], settled, settled)
+    expect team.refunds_of("p1") == "r1 600, r2 0 exceeds_payment"
+    team.resolve("p1", "sign_off", "r2")
+    expect team.close(1).status() == 200
+
+    load_paid_refund(team, "r3", 300, cycle: 2)
+    expect team.refunds_of("p1") == "r1 600, r2 0, r3 0 exceeds_payment"
+    team.resolve("p1", "confirm", "r3")
+    expect team.refunds_of("p1") == "r1 600, r2 0, r3 300" and refunded(team) == 900
+    expect team.close(2).status() == 200
+  })
+}
+
+test "a refund that the log lacks uses up what both files have settled of it" {
+  (by_network, amount, shown) =
+    each((600, 400, "r2 400"), (600, 401, "r2 0 exceeds_payment"), (900, 400, "r2 400"))
+  with_office(team => {
+    network = [piece("r1", by_network), piece("r2", amount)]
+    bank = [piece("r1", 600), piece("r2", amount)]
+    load_refunds(team, [refund_logged("r2", amount)], network, bank)
+    expect team.refunds_of("p1") == "{shown}, r1 0 not_in_log"
+  })
+}
+
+test "a refund with two versions of a piece uses up what's booked or settled, but not both" {
+  with_office(team => {
+    load_refunds(team, [refund_logged("r1", 600)], [piece("r1", 200)], [piece("r1", 200)])
+    team.load_cycle([], [piece("r1", 400)], [piece("r1", 400, "2")], cycle: 2)
+    load_paid_refund(team, "r2", 401, cycle: 3)
+    load_paid_refund(team, "r3", 400, cycle: 4)
+    expect team.refunds_of("p1") == "r1 200 records_disagree, r2 0 exceeds_payment, r3 400"
+  })
+}
+
+test "a sign-off takes room from a refund that's in transit, until a new line ends it" {
+  with_office(team => {
+    log = [refund_logged("r1", 600), refund_logged("r2", 600), refund_logged("r3", 300)]
+    settled = [piece("r1", 600), piece("r2", 600)]
+    load_refunds(team, log, settled, settled, window: 2)
+    expect team.in_transit() == ["p1 r3 3"]
+    team.resolve("p1", "sign_off", "r2")
+    expect team.blockers_of(1) == "p1 r3 exceeds_payment" and team.in_transit().is_empty()
+
+    team.load_cycle([], [piece("r2", 1, "2")], [], cycle: 2)
+    expect team.refunds_of("p1") == "r1 600, r2 0 records_disagree, r3 0 in_transit"
+  })
+}
+
+test "a refund that's signed off doesn't use up its own room" {
+  with_office(team => {
+    settled = [filed("p1", "settled"), piece("r1", 600), piece("r2", 400)]
+    log = [logged("p1", "timed_out"), refund_logged("r1", 600), refund_logged("r2", 400)]
+    team.load_cycle(log, settled, settled)
+    confirmation = team.proposal_for("p1")
+    team.resolve("p1", "sign_off", "r1")
+    _ = team.approve(confirmation)
+    expect team.refunds_of("p1") == "r1 600, r2 400"
+  })
+}
