@@ -145,6 +145,27 @@ pub spec fn Dossier.booked_for(self, refund: Reference) -> Int {
 
 spec fn Dossier.refunded(self) -> Int { @ledger?.refunded else 0 }
 
+// The room that a refund uses up beyond what's booked of it.
+spec fn Item.room_used_beyond(self, booked: Int) -> Int {
+  settled = min(pieces.money_settled(@records.network), pieces.money_settled(@records.bank))
+  if (@is_answered() and @approved?.action is some(:sign_off))
+      or @records.log.size != 1
+      or pieces.has_two_versions(@records.network)
+      or pieces.has_two_versions(@records.bank) {
+    max(settled - booked, 0)
+  } else {
+    0
+  }
+}
+
+// The most that a refund can come to, given the room that the others use up.
+spec fn Dossier.room_left_for(self, refund: Reference) -> Int {
+  books = @ledger else return 0
+  books.room_for(refund)
+    - @refunds.keys().sum(name => @refunds[name].room_used_beyond(books.booked_for(name)))
+    + (@refunds.get(refund)?.room_used_beyond(books.booked_for(refund)) else 0)
+}
+
 // What the payment was decided for, or else what a decision would now be for.
 pub fn Dossier.amount(self) -> Amount? {
   if @outcome() is :undecided { charges.least_amount(@payment.records) } else { @ledger?.amount }
@@ -256,6 +277,11 @@ pub fn Dossier.book_matches(edit self, calendar: Calendar) {
         and (old self).booked_for(name) >= logged.amount {
       @booked_for(name) == (old self).booked_for(name)
     }
+  }
+
+  // No refund is booked into room that another has used up.
+  claim every name, _ in @refunds {
+    @booked_for(name) == (old self).booked_for(name) or @booked_for(name) <= @room_left_for(name)
   }
 
   // All of that is booked on a confirmed payment, unless it would take the refunds past the amount.

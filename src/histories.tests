@@ -226,6 +226,7 @@ type Theme =
   | rival_refunds  // Each cycle's payment has three that don't all fit, in each source's own order.
   // p1 has three that don't all fit, and people confirm them as pieces trickle in.
   | missing_pieces
+  | unbooked_refunds  // The files pay one of p1's in each cycle, whatever the log makes of it.
   | windows  // Cycles are planned late and loaded in any order, and the files often miss the log's.
 
 fn Theme.cycles(self) -> List<Int> {
@@ -239,6 +240,7 @@ fn scripted_lines(theme: Theme, cycle: Int, source: Text, edit rng: Rng) -> List
   if theme is :failed_refunds { return failed_refunds(cycle, source, edit rng) }
   if theme is :rival_refunds { return rival_refunds(payments[cycle - 1], source, edit rng) }
   if theme is :missing_pieces { return missing_pieces(cycle, source, edit rng) }
+  if theme is :unbooked_refunds { return unbooked_refunds(cycle, source, edit rng) }
   if cycle == 1 {
     return [Line { source, subject: Subject { payment: "p1" }, status: paid, amount: 10 }]
   }
@@ -328,6 +330,23 @@ fn missing_pieces(cycle: Int, source: Text, edit rng: Rng) -> List<Line> {
     } else if source != "log" and rng.below(2) == 0 {
       lines.push(Line { source, subject, status: paid, amount: 1 + rng.below(3), id: "c{cycle}" })
     }
+  }
+
+  lines
+}
+
+fn unbooked_refunds(cycle: Int, source: Text, edit rng: Rng) -> List<Line> {
+  paid: Text = if source == "log" { "succeeded" } else { "settled" }
+  subject = Subject { payment: "p1", refund: "r{cycle}" }
+  line = Line { source, subject, status: paid, amount: [6, 5, 3][cycle - 1] }
+  var lines: List<Line> = match rng.below(6) {
+    0 if source == "log" => []
+    1 => [line, Line { ..line, amount: 1 }]
+    else => [line]
+  }
+
+  if cycle == 1 {
+    lines.push(Line { ..line, subject: Subject { payment: "p1" }, amount: 10 })
   }
 
   lines
@@ -464,6 +483,15 @@ fn take_step(team: Office, edit model: Model, theme: Theme, edit rng: Rng) {
     return
   }
 
+  // People often sign off what one cycle left, before the next one arrives.
+  if theme is :unbooked_refunds and rng.below(2) == 0 {
+    if not model.proposals.is_empty() { return answer_oldest(team, edit model, true) }
+    ready = model.unresolved().filter(subject => model.is_complete(subject))
+    if ready.is_empty() { return load_next(team, edit model, theme, edit rng) }
+    _ = propose(team, edit model, pick(edit rng, ready), "sign_off")
+    return
+  }
+
   cycle = pick(edit rng, theme.cycles())
   match if theme is :plans and rng.below(2) == 0 { 1 } else { rng.below(12) } {
     0 => if not model.batches.is_empty() {
@@ -566,6 +594,11 @@ test "the rules hold through a random history of rival refunds" {
 test "the rules hold through a random history of missing pieces" {
   set_time_limit(5m)
   play(:missing_pieces, each(0..20))
+}
+
+test "the rules hold through a random history of unbooked refunds" {
+  set_time_limit(5m)
+  play(:unbooked_refunds, each(0..20))
 }
 
 test "the rules hold through a random history of windows" {

@@ -43,6 +43,7 @@ pub data Model {
   // How many lines each subject had at its last answer of that kind.
   approved_at: Map<Subject, Int> = Map(),
   rejected_at: Map<Subject, Int> = Map(),
+  signed_off_at: Map<Subject, Int> = Map(),
 }
 
 // ## Plans
@@ -271,9 +272,23 @@ fn Model.agreed(self, refund: Subject) -> Int {
 
 pub fn Model.booked_for(self, refund: Subject) -> Int { @booked.get(refund) else 0 }
 
+fn Model.room_used_by(self, refund: Subject) -> Int {
+  own = @lines_of(refund)
+  if @signed_off_at.get(refund) == own.size
+      or @sent_by("log", refund).is_empty()
+      or @has_two_versions(refund) {
+    max(@booked_for(refund), min(moved(own, "network"), moved(own, "bank")))
+  } else {
+    @booked_for(refund)
+  }
+}
+
+fn Model.other_refunds(self, refund: Subject) -> List<Subject> {
+  @refunds_of(refund.payment).filter(other => other != refund)
+}
+
 fn Model.room_for(self, refund: Subject) -> Int {
-  others = @refunds_of(refund.payment).filter(other => other != refund)
-  (@amount(refund.payment) else 0) - others.sum(other => @booked_for(other))
+  (@amount(refund.payment) else 0) - @other_refunds(refund).sum(other => @room_used_by(other))
 }
 
 // The lines are in the order they were loaded, so each refund is first tried at its first log line.
@@ -421,9 +436,10 @@ pub fn Model.waiting(self) -> List<Waiting> {
 
 fn Model.can_be_booked_by_hand(self, refund: Subject) -> Bool {
   [logged] = @sent_by("log", refund) else return false
+  room = (@amount(refund.payment) else 0) - @other_refunds(refund).sum(other => @booked_for(other))
   @is_complete(refund)
     and @outcome(refund.payment) == "confirmed"
-    and @booked_for(refund) < logged.amount <= @room_for(refund)
+    and @booked_for(refund) < logged.amount <= room
 }
 
 fn Model.amount_to_decide(self, subject: Subject) -> Int {
@@ -468,7 +484,7 @@ pub fn Model.answer(edit self, subject: Subject, is_approved: Bool) {
     }
     "confirm" => @decide(subject.payment, "confirmed")
     "reverse" => @decide(subject.payment, "reversed")
-    else => {}
+    else => @signed_off_at[subject] = proposal.lines_seen
   }
 }
 
