@@ -1,10 +1,9 @@
 # Notes
 
 ## Open questions
-- **Should a refund that's already signed off be open to a confirmation?** Here it isn't, since it's
-  resolved. So its payment's `refunded` stays too low, unless a new line reopens the refund.
-- **What if the customer was paid a refund that its payment has no room for, or whose payment isn't
-  confirmed?** Here it can't be confirmed, since booking it would break rule 2. It can be signed off.
+- **Should a refund keep its room when a new line ends its sign-off?** Here it doesn't, unless it isn't
+  in the log or has two versions of a line. It blocks that line's cycle again, but another refund may
+  be booked meanwhile. The same goes for an unlogged refund once its log line comes.
 
 ## Rules that must always hold
 1. A payment is never both confirmed and reversed. Once it's one of those, it stays so.
@@ -22,6 +21,7 @@
 10. Nothing that's carried is lost: its due cycle can't close until it's resolved.
 11. Nothing is booked by hand until a second person approves it.
 12. No piece of a refund is booked twice.
+13. No refund is booked by itself into room that another has used up.
 
 ## Other rules
 - Batches are JSON, in one currency. Engineers state the batch counts, and are trusted to load the true
@@ -64,12 +64,16 @@
 - A refund that turns up after a reversal is never booked. Unless it failed and moved no money, it
   blocks its cycle until it's signed off.
 - A refund is booked with no approval, as far as both files have settled it, up to its amount in the
-  log. If that would take the payment's refunds past its amount, no more of that refund is booked.
-  Nor is any more booked that way once a source has two versions of one of its lines.
+  log. If that doesn't fit the room that the other refunds leave, no more of it is booked. Nor is any
+  more booked that way once a source has two versions of one of its lines. One whose amount in the log
+  doesn't fit is `exceeds_payment`, even while the pieces that have come so far do fit and are booked.
+- A refund that the log doesn't have uses up room at once, even if its cycle still lacks a batch.
 - People can confirm an unresolved refund that has one line in the log, of any status, and isn't fully
   booked. That books it up to the log's amount, and no later line books more. It has to have all of its
   batches, not be in transit, and fit a confirmed payment. Two versions of a file's line don't stop it.
-- A confirmation that's waiting keeps no room for its refund. It's withdrawn if another takes that.
+- A refund that's signed off can't be confirmed until a new line reopens it. One that doesn't fit beside
+  what's booked, or whose payment isn't confirmed, can only be signed off.
+- A confirmation that's waiting keeps no room for its refund. It's withdrawn if another is booked there.
 - A confirmed refund whose lines disagree is `records_disagree` again after any new line. That
   includes one that the log says failed, even if both files have then settled it exactly.
 - Refunds that can be booked at once are taken in the order in which their first log lines were loaded.

@@ -98,6 +98,31 @@ spec fn Item.surely_moved_nothing(self, calendar: Calendar) -> Bool {
     and if @records.first_cycle is some(first) { calendar.has_window_ended(first) }
 }
 
+// The room that a refund uses up beyond what's booked of it. One that's signed off, isn't in the
+// log or has two versions of a line may never be booked, though its money has gone.
+fn Item.unbooked(self, booked: Int) -> Int {
+  claim result == @room_used_beyond(booked)
+
+  is_signed_off = @is_covered_by(@approved) and @approved?.action is some(:sign_off)
+  if is_signed_off or @records.log.is_empty() or pieces.is_ambiguous(@records) {
+    max(pieces.settled_by_both(@records) - booked, 0)
+  } else {
+    0
+  }
+}
+
+spec fn Item.room_used_beyond(self, booked: Int) -> Int {
+  settled = min(pieces.money_settled(@records.network), pieces.money_settled(@records.bank))
+  if (@is_answered() and @approved?.action is some(:sign_off))
+      or @records.log.size != 1
+      or pieces.has_two_versions(@records.network)
+      or pieces.has_two_versions(@records.bank) {
+    max(settled - booked, 0)
+  } else {
+    0
+  }
+}
+
 // Why an item is unresolved.
 pub type Issue =
   | awaiting_batches
@@ -145,24 +170,24 @@ pub spec fn Dossier.booked_for(self, refund: Reference) -> Int {
 
 spec fn Dossier.refunded(self) -> Int { @ledger?.refunded else 0 }
 
-// The room that a refund uses up beyond what's booked of it.
-spec fn Item.room_used_beyond(self, booked: Int) -> Int {
-  settled = min(pieces.money_settled(@records.network), pieces.money_settled(@records.bank))
-  if (@is_answered() and @approved?.action is some(:sign_off))
-      or @records.log.size != 1
-      or pieces.has_two_versions(@records.network)
-      or pieces.has_two_versions(@records.bank) {
-    max(settled - booked, 0)
-  } else {
-    0
-  }
+// The room that its refunds use up beyond what's booked. This goes through all of their lines, so
+// whatever asks about each refund in turn works it out once, and passes it on as `unbooked`.
+pub fn Dossier.unbooked(self) -> Int {
+  claim if @ledger is some(books) { result == room_used_beyond(@refunds, books) }
+
+  books = @ledger else return 0
+  @refunds.map((name, item) => item.unbooked(books.booked_for(name))).sum()
+}
+
+spec fn room_used_beyond(refunds: Map<Reference, Item>, books: Ledger) -> Int {
+  refunds.map((name, item) => item.room_used_beyond(books.booked_for(name))).sum()
 }
 
 // The most that a refund can come to, given the room that the others use up.
 spec fn Dossier.room_left_for(self, refund: Reference) -> Int {
   books = @ledger else return 0
   books.room_for(refund)
-    - @refunds.keys().sum(name => @refunds[name].room_used_beyond(books.booked_for(name)))
+    - room_used_beyond(@refunds, books)
     + (@refunds.get(refund)?.room_used_beyond(books.booked_for(refund)) else 0)
 }
 
@@ -284,11 +309,12 @@ pub fn Dossier.book_matches(edit self, calendar: Calendar) {
     @booked_for(name) == (old self).booked_for(name) or @booked_for(name) <= @room_left_for(name)
   }
 
-  // All of that is booked on a confirmed payment, unless it would take the refunds past the amount.
+  // All that its records bear out is booked on a confirmed payment, unless it doesn't fit that
+  // room.
   claim if @ledger is some(books) and books.outcome is :confirmed {
     every name, item in @refunds {
       pieces.agreed_amount(item.records) <= books.booked_for(name)
-        or pieces.agreed_amount(item.records) > books.room_for(name)
+        or pieces.agreed_amount(item.records) > @room_left_for(name)
     }
   }
 
@@ -297,6 +323,7 @@ pub fn Dossier.book_matches(edit self, calendar: Calendar) {
   }
 
   matched_amount = if @verdict(calendar) is :matched { @amount() } else { none }
+  var unbooked = @unbooked()
   edit books = @ledger else return
   if matched_amount is some(amount) {
     books.decide(:confirmed, amount, charges.charge(@payment.records))
@@ -311,7 +338,11 @@ pub fn Dossier.book_matches(edit self, calendar: Calendar) {
     }
 
     item = @refunds.get(refund) else panic("a refund that the log has is an item")
-    books.book_refund(refund, pieces.agreed_amount(item.records))
+    agreed = pieces.agreed_amount(item.records)
+    of_others = unbooked - item.unbooked(books.booked_for(refund))
+    if agreed > books.room_for(refund) - of_others { continue }
+    books.book_refund(refund, agreed)
+    unbooked = of_others + item.unbooked(books.booked_for(refund))
   }
 }
 
@@ -391,7 +422,13 @@ table issue_for(outcome: Outcome, verdict: Verdict) -> Issue? {
   :undecided              | :review                    => :records_disagree
 }
 
-fn Dossier.refund_issue(self, refund: Reference, item: Item, calendar: Calendar) -> Issue? {
+fn Dossier.refund_issue(
+  self,
+  refund: Reference,
+  item: Item,
+  calendar: Calendar,
+  unbooked: Int,
+) -> Issue? {
   expected = pieces.expected_amount(item.records)
   is_disputed = pieces.is_disputed(item.records)
   if not is_disputed and expected > 0 and @ledger?.booked_for(refund) == expected { return none }
@@ -405,10 +442,15 @@ fn Dossier.refund_issue(self, refund: Reference, item: Item, calendar: Calendar)
 
   books = @ledger else return :payment_not_confirmed
   if books.outcome is not :confirmed { return :payment_not_confirmed }
-  if expected > books.room_for(refund) { :exceeds_payment } else { item.unsettled_issue(calendar) }
+
+  // This refund is neither signed off nor disputed, so all of `unbooked` is the others'.
+  if expected > books.room_for(refund) - unbooked { return :exceeds_payment }
+  item.unsettled_issue(calendar)
 }
 
-pub fn Dossier.issue(self, refund: Reference?, calendar: Calendar) -> Issue? {
+pub fn Dossier.issue(self, refund: Reference?, calendar: Calendar, unbooked: Int) -> Issue? {
+  proved require unbooked == @unbooked()
+
   // A payment that timed out stays on the list until it's decided, or two people sign it off.
   claim if refund is none
       and result is none
@@ -473,7 +515,8 @@ pub fn Dossier.issue(self, refund: Reference?, calendar: Calendar) -> Issue? {
 
   item = try @item(refund)
   if item.is_covered_by(item.approved) { return none }
-  if refund is some(name) { @refund_issue(name, item, calendar) } else { @payment_issue(calendar) }
+  name = refund else return @payment_issue(calendar)
+  @refund_issue(name, item, calendar, unbooked)
 }
 
 // ## Adjustments
@@ -494,9 +537,17 @@ pub type Refusal =
   | amount_differs
 
 // Why this action can't be taken now, whoever proposes it.
-fn Dossier.refusal(self, refund: Reference?, action: Action, calendar: Calendar) -> Refusal? {
+fn Dossier.refusal(
+  self,
+  refund: Reference?,
+  action: Action,
+  calendar: Calendar,
+  unbooked: Int,
+) -> Refusal? {
+  proved require unbooked == @unbooked()
+
   item = @item(refund) else return :nothing_to_resolve
-  issue = @issue(refund, calendar) else return :nothing_to_resolve
+  issue = @issue(refund, calendar, unbooked) else return :nothing_to_resolve
   if issue is :in_transit { return :in_transit }
   if action is :confirm and refund is some(name) { return @refusal_to_book(name, item, calendar) }
 
@@ -513,7 +564,8 @@ fn Dossier.refusal(self, refund: Reference?, action: Action, calendar: Calendar)
   if item.is_complete(calendar) { none } else { :awaiting_batches }
 }
 
-// Why the rest of an unresolved refund can't be booked by hand.
+// Why the rest of an unresolved refund can't be booked by hand. It only has to fit beside what's
+// booked, since a file may have given this same refund another name.
 fn Dossier.refusal_to_book(self, refund: Reference, item: Item, calendar: Calendar) -> Refusal? {
   logged = item.records.first_logged() else return :only_sign_off
   if item.records.log.size > 1 or (@ledger?.booked_for(refund) else 0) >= logged.amount {
@@ -532,20 +584,28 @@ pub fn Dossier.check_proposal(self, refund: Reference?, action: Action, calendar
     @item(refund) is some(item) and result == item.records.size()
   }
 
-  if @refusal(refund, action, calendar) is some(refusal) { fail refusal }
+  if @refusal(refund, action, calendar, @unbooked()) is some(refusal) { fail refusal }
   item = @item(refund) else panic("an item that doesn't exist is refused")
   if item.proposed is not none { fail Refusal.already_proposed }
   item.records.size()
 }
 
 // Why an adjustment that was proposed earlier no longer stands.
-fn Dossier.lapse(self, item: Item, adjustment: Adjustment, calendar: Calendar) -> Refusal? {
+fn Dossier.lapse(
+  self,
+  item: Item,
+  adjustment: Adjustment,
+  calendar: Calendar,
+  unbooked: Int,
+) -> Refusal? {
+  proved require unbooked == @unbooked()
+
   if not item.is_covered_by(adjustment) { return :lines_changed }
   if adjustment.amount != @amount_for(adjustment.refund, adjustment.action) {
     return :amount_differs
   }
 
-  @refusal(adjustment.refund, adjustment.action, calendar)
+  @refusal(adjustment.refund, adjustment.action, calendar, unbooked)
 }
 
 // Withdraws the proposals that no longer stand, and returns their ids.
@@ -553,10 +613,11 @@ pub fn Dossier.withdraw_lapsed(edit self, calendar: Calendar) -> List<Int> {
   claim @keeps_refund_lines(old self)
 
   var lapsed = List<Adjustment>()
+  unbooked = @unbooked()
   for refund in @item_names() {
     item = @item(refund) else panic("each name has an item")
     adjustment = item.proposed else continue
-    if @lapse(item, adjustment, calendar) is not none { lapsed.push(adjustment) }
+    if @lapse(item, adjustment, calendar, unbooked) is not none { lapsed.push(adjustment) }
   }
 
   for adjustment in lapsed { @remember(adjustment, :withdrawn) }
@@ -570,7 +631,10 @@ pub fn Dossier.new_proposal(self, calendar: Calendar) -> Action? {
     @verdict(calendar) is :reverse and @has_no_paid_refund(calendar)
   }
 
-  if @payment.proposed is not none or @issue(none, calendar) != :awaiting_approval { return none }
+  if @payment.proposed is not none or @issue(none, calendar, @unbooked()) != :awaiting_approval {
+    return none
+  }
+
   if @verdict(calendar) is :confirm { :confirm } else { :reverse }
 }
 
@@ -634,7 +698,7 @@ pub fn Dossier.approve(edit self, adjustment: Adjustment, approver: Int, calenda
 
   // Nothing is approved for an item in transit.
   claim if succeeds {
-    (old self).issue(adjustment.refund, calendar) is not some(:in_transit)
+    (old self).issue(adjustment.refund, calendar, (old self).unbooked()) is not some(:in_transit)
   }
 
   claim if succeeds and adjustment.action is :reverse {
@@ -654,7 +718,7 @@ pub fn Dossier.approve(edit self, adjustment: Adjustment, approver: Int, calenda
   item = @item(adjustment.refund) else fail Refusal.not_proposed
   if item.proposed != adjustment { fail Refusal.not_proposed }
   if adjustment.proposed_by == approver { fail Refusal.own_proposal }
-  if @lapse(item, adjustment, calendar) is some(refusal) { fail refusal }
+  if @lapse(item, adjustment, calendar, @unbooked()) is some(refusal) { fail refusal }
 
   if adjustment.action is not :sign_off {
     amount = adjustment.amount else panic("an item that's in the log has an amount")

@@ -22,26 +22,27 @@ data OpenItem is Row {
 fn open_items(payment: Reference, dossier: Dossier, calendar: Calendar) -> List<OpenItem> {
   // Whatever is unresolved gets a row, which has its due cycle and every cycle that mentions it,
   // and says who is waiting for how much.
-  claim if dossier.issue(none, calendar) is not none {
+  claim if dossier.issue(none, calendar, dossier.unbooked()) is not none {
     lists(result, payment, dossier, none, dossier.payment, calendar)
   }
 
   claim every name, item in dossier.refunds {
-    if dossier.issue(name, calendar) is not none {
+    if dossier.issue(name, calendar, dossier.unbooked()) is not none {
       lists(result, payment, dossier, name, item, calendar)
     }
   }
 
   var found = List<OpenItem>()
   names = dossier.item_names()
+  unbooked = dossier.unbooked()
   for at, refund in names {
     invariant every name in names[..at] {
-      if dossier.issue(name, calendar) is not none and dossier.item(name) is some(done) {
+      if dossier.issue(name, calendar, unbooked) is not none and dossier.item(name) is some(done) {
         lists(found, payment, dossier, name, done, calendar)
       }
     }
 
-    issue = dossier.issue(refund, calendar) else continue
+    issue = dossier.issue(refund, calendar, unbooked) else continue
     item = dossier.item(refund) else panic("each name has an item")
     logged = item.records.first_logged()
     found.push(OpenItem {

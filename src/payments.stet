@@ -49,13 +49,14 @@ data RefundView {
 }
 
 fn refund_views(dossier: Dossier, calendar: Calendar) -> List<RefundView> {
+  unbooked = dossier.unbooked()
   dossier.refunds.map((refund, item) => RefundView {
     refund,
     expected: refunds.expected_amount(item.records),
     network_settled: refunds.settled_total(item.records.network),
     bank_settled: refunds.settled_total(item.records.bank),
     booked: dossier.ledger?.booked_for(refund) else 0,
-    issue: dossier.issue(refund, calendar),
+    issue: dossier.issue(refund, calendar, unbooked),
     due_cycle: item.due_cycle(calendar),
     records: records_view(item.records),
   })
@@ -97,7 +98,7 @@ fn payment_view(edit tx: Tx, payment: Reference) -> PaymentView {
     amount: dossier.amount(),
     outcome: dossier.outcome(),
     refunded: dossier.ledger?.refunded else 0,
-    issue: dossier.issue(none, calendar),
+    issue: dossier.issue(none, calendar, dossier.unbooked()),
     due_cycle: dossier.payment.due_cycle(calendar),
     evidence,
     verdict: evidence.verdict(),

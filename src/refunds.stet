@@ -18,8 +18,12 @@ pub fn settled_total(pieces: Set<FileLine>) -> Int {
   pieces.keys().sum(piece => if piece.status is :settled { Int(piece.amount) } else { 0 })
 }
 
+pub fn settled_by_both(records: Records) -> Int {
+  min(settled_total(records.network), settled_total(records.bank))
+}
+
 // Whether a source has two versions of one line, so that there's no telling which of them counts.
-fn is_ambiguous(records: Records) -> Bool {
+pub fn is_ambiguous(records: Records) -> Bool {
   records.log.size > 1 or reuses_an_id(records.network) or reuses_an_id(records.bank)
 }
 
@@ -55,13 +59,12 @@ pub fn agreed_amount(records: Records) -> Int {
 
   logged = records.first_logged() else return 0
   if is_ambiguous(records) { return 0 }
-  min(Int(logged.amount), min(settled_total(records.network), settled_total(records.bank)))
+  min(Int(logged.amount), settled_by_both(records))
 }
 
 // How much of the refund has reached the customer, whether or not it could be booked.
 pub fn paid_amount(records: Records, booked: Int) -> Int {
-  if is_ambiguous(records) { return booked }
-  min(settled_total(records.network), settled_total(records.bank))
+  if is_ambiguous(records) { booked } else { settled_by_both(records) }
 }
 
 // What the company meant to pay.
