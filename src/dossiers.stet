@@ -173,22 +173,50 @@ spec fn Dossier.refunded(self) -> Int { @ledger?.refunded else 0 }
 // The room that its refunds use up beyond what's booked. This goes through all of their lines, so
 // whatever asks about each refund in turn works it out once, and passes it on as `unbooked`.
 pub fn Dossier.unbooked(self) -> Int {
-  claim if @ledger is some(books) { result == room_used_beyond(@refunds, books) }
+  claim result == if @ledger is some(books) { all_unbooked(@refunds, books) } else { 0 }
 
   books = @ledger else return 0
-  @refunds.map((name, item) => item.unbooked(books.booked_for(name))).sum()
+  var total = 0
+  for name, item in @refunds { total += item.unbooked(books.booked_for(name)) }
+  total
 }
 
-spec fn room_used_beyond(refunds: Map<Reference, Item>, books: Ledger) -> Int {
-  refunds.map((name, item) => item.room_used_beyond(books.booked_for(name))).sum()
+spec fn unbooked_of(refund: Reference, refunds: Map<Reference, Item>, books: Ledger) -> Int {
+  refunds.get(refund)?.room_used_beyond(books.booked_for(refund)) else 0
+}
+
+spec fn all_unbooked(refunds: Map<Reference, Item>, books: Ledger) -> Int {
+  refunds.keys().sum(name => unbooked_of(name, refunds, books))
 }
 
 // The most that a refund can come to, given the room that the others use up.
-spec fn Dossier.room_left_for(self, refund: Reference) -> Int {
-  books = @ledger else return 0
-  books.room_for(refund)
-    - room_used_beyond(@refunds, books)
-    + (@refunds.get(refund)?.room_used_beyond(books.booked_for(refund)) else 0)
+spec fn room_left_for(refund: Reference, refunds: Map<Reference, Item>, books: Ledger) -> Int {
+  books.room_for(refund) - all_unbooked(refunds, books) + unbooked_of(refund, refunds, books)
+}
+
+// Booking one refund doesn't change what the others use up.
+proof fn others_use_as_much(
+  refund: Reference,
+  refunds: Map<Reference, Item>,
+  earlier: Ledger,
+  now: Ledger,
+) {
+  require refunds.has(refund)
+  require every name: Reference {
+    name == refund or now.booked_for(name) == earlier.booked_for(name)
+  }
+
+  claim all_unbooked(refunds, now) - unbooked_of(refund, refunds, now)
+    == all_unbooked(refunds, earlier) - unbooked_of(refund, refunds, earlier)
+
+  if refunds.keys().find(refund) is some(at) {
+    sum_differs_at(
+      refunds.keys(),
+      at,
+      name => unbooked_of(name, refunds, now),
+      name => unbooked_of(name, refunds, earlier),
+    )
+  }
 }
 
 // What the payment was decided for, or else what a decision would now be for.
@@ -305,8 +333,11 @@ pub fn Dossier.book_matches(edit self, calendar: Calendar) {
   }
 
   // No refund is booked into room that another has used up.
-  claim every name, _ in @refunds {
-    @booked_for(name) == (old self).booked_for(name) or @booked_for(name) <= @room_left_for(name)
+  claim if @ledger is some(books) {
+    every name, _ in @refunds {
+      books.booked_for(name) == (old self).booked_for(name)
+        or books.booked_for(name) <= room_left_for(name, @refunds, books)
+    }
   }
 
   // All that its records bear out is booked on a confirmed payment, unless it doesn't fit that
@@ -314,7 +345,7 @@ pub fn Dossier.book_matches(edit self, calendar: Calendar) {
   claim if @ledger is some(books) and books.outcome is :confirmed {
     every name, item in @refunds {
       pieces.agreed_amount(item.records) <= books.booked_for(name)
-        or pieces.agreed_amount(item.records) > @room_left_for(name)
+        or pieces.agreed_amount(item.records) > room_left_for(name, @refunds, books)
     }
   }
 
@@ -330,10 +361,20 @@ pub fn Dossier.book_matches(edit self, calendar: Calendar) {
   }
 
   for refund in @logged_refunds {
+    invariant unbooked == all_unbooked(@refunds, books)
+    invariant every name: Reference {
+      books.booked_for(name) == (old self).booked_for(name)
+        or (@refunds.get(name) is some(done)
+          and (old self).booked_for(name)
+            < books.booked_for(name)
+            <= pieces.agreed_amount(done.records)
+          and books.booked_for(name) <= room_left_for(name, @refunds, books))
+    }
+
     invariant every name, done in @refunds {
       if books.outcome is :confirmed and not _rest.has(name) {
         pieces.agreed_amount(done.records) <= books.booked_for(name)
-          or pieces.agreed_amount(done.records) > books.room_for(name)
+          or pieces.agreed_amount(done.records) > room_left_for(name, @refunds, books)
       }
     }
 
@@ -341,7 +382,9 @@ pub fn Dossier.book_matches(edit self, calendar: Calendar) {
     agreed = pieces.agreed_amount(item.records)
     of_others = unbooked - item.unbooked(books.booked_for(refund))
     if agreed > books.room_for(refund) - of_others { continue }
+    spec earlier = books
     books.book_refund(refund, agreed)
+    proof others_use_as_much(refund, @refunds, earlier, books)
     unbooked = of_others + item.unbooked(books.booked_for(refund))
   }
 }
