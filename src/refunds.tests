@@ -328,6 +328,51 @@ test "a confirmation is withdrawn if a plan adds a batch or opens its window" {
   })
 }
 
+test "a confirmed refund that the files then decline blocks their cycle, until they pay it" {
+  with_office(team => {
+    load_refunds(team, [refund_logged("r1", 600)], [], [])
+    team.resolve("p1", "confirm", "r1")
+    expect team.close(1).status() == 200
+
+    declined = [filed("p1", "declined", 600, "r1")]
+    team.load_cycle([], declined, declined, cycle: 2)
+    expect team.refunds_of("p1") == "r1 600 records_disagree"
+    expect team.waiting().is_empty() and team.close(2).status() == 409
+    team.resolve("p1", "sign_off", "r1")
+    expect team.close(2).status() == 200
+
+    team.load_cycle([], [piece("r1", 600, "2")], [piece("r1", 600, "2")], cycle: 3)
+    expect team.refunds_of("p1") == "r1 600"
+  })
+}
+
+test "one file's decline reopens a confirmed refund, unless that same file has settled all of it" {
+  source = each("network", "bank")
+  (settled, shown) = each((599, "r1 600 records_disagree"), (600, "r1 600"))
+  with_office(team => {
+    load_refunds(team, [refund_logged("r1", 600)], [], [])
+    team.resolve("p1", "confirm", "r1")
+    late: List<Text> = [filed("p1", "declined", 1, "r1"), piece("r1", settled, "2")]
+    silent = List<Text>()
+    (network, bank) = if source == "network" { (late, silent) } else { (silent, late) }
+    team.load_cycle([], network, bank, cycle: 2)
+    expect team.refunds_of("p1") == shown
+  })
+}
+
+test "a decline that people saw before they confirmed a refund counts again after a new line" {
+  with_office(team => {
+    load_refunds(team, [refund_logged("r1", 600)], [], [filed("p1", "declined", 600, "r1")])
+    team.resolve("p1", "confirm", "r1")
+    expect team.refunds_of("p1") == "r1 600"
+
+    _ = (team.plan(2), team.load("network", [piece("r1", 600)], 2))
+    expect team.blockers_of(2) == "p1 r1 awaiting_batches"
+    _ = (team.load("log", [], 2), team.load("bank", [], 2))
+    expect team.blockers_of(2) == "p1 r1 records_disagree"
+  })
+}
+
 // ## Room that's used up but not booked
 
 // Loads a cycle in which all three sources have a refund of "p1" as paid.
