@@ -512,7 +512,23 @@ pub fn Dossier.issue(self, refund: Reference?, calendar: Calendar, unbooked: Int
     }
   }
 
-  // So does a payment whose lines don't bear out its outcome. A match is about to be booked.
+  // Once a new line has come, people's word doesn't outweigh a file that declined instead of paying.
+  claim if refund is some(name)
+      and result is none
+      and @refunds.get(name) is some(item)
+      and item.was_confirmed
+      and not item.is_answered() {
+    every logged in item.records.log {
+      (every line in item.records.network {
+        line.status is :settled or pieces.money_settled(item.records.network) >= logged.amount
+      })
+        and (every line in item.records.bank {
+          line.status is :settled or pieces.money_settled(item.records.bank) >= logged.amount
+        })
+    }
+  }
+
+  // A payment stays there if its lines don't bear out its outcome. A match is about to be booked.
   claim if refund is none
       and result is none
       and @payment.records.size() > 0

@@ -330,6 +330,10 @@ fn missing_pieces(cycle: Int, source: Text, edit rng: Rng) -> List<Line> {
     } else if source != "log" and rng.below(2) == 0 {
       lines.push(Line { source, subject, status: paid, amount: 1 + rng.below(3), id: "c{cycle}" })
     }
+
+    if source != "log" and rng.below(6) == 0 {
+      lines.push(Line { source, subject, status: "declined", amount, id: "d{cycle}" })
+    }
   }
 
   lines
