@@ -22,6 +22,7 @@
 11. Nothing is booked by hand until a second person approves it.
 12. No piece of a refund is booked twice.
 13. No refund is booked by itself into room that another has used up.
+14. A refund that people confirmed doesn't stay resolved when a file then declines it instead of paying.
 
 ## Other rules
 - Batches are JSON, in one currency. Engineers state the batch counts, and are trusted to load the true
@@ -75,7 +76,8 @@
   what's booked, or whose payment isn't confirmed, can only be signed off.
 - A confirmation that's waiting keeps no room for its refund. It's withdrawn if another is booked there.
 - A confirmed refund whose lines disagree is `records_disagree` again after any new line. That
-  includes one that the log says failed, even if both files have then settled it exactly.
+  includes one that the log says failed, even if both files have then settled it exactly. A decline counts
+  even if it came before the confirmation, or has been signed off since.
 - Refunds that can be booked at once are taken in the order in which their first log lines were loaded.
 - A customer waits only on what's unresolved, and from the time in its first log line:
   - for an undecided payment's amount, if it timed out, or failed but was charged

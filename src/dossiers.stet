@@ -473,7 +473,8 @@ fn Dossier.refund_issue(
   unbooked: Int,
 ) -> Issue? {
   expected = pieces.expected_amount(item.records)
-  is_disputed = pieces.is_disputed(item.records)
+  is_disputed =
+    pieces.is_disputed(item.records) or (item.was_confirmed and pieces.is_declined(item.records))
   if not is_disputed and expected > 0 and @ledger?.booked_for(refund) == expected { return none }
   if not item.is_complete(calendar) { return :awaiting_batches }
   if is_disputed {
@@ -512,7 +513,8 @@ pub fn Dossier.issue(self, refund: Reference?, calendar: Calendar, unbooked: Int
     }
   }
 
-  // Once a new line has come, people's word doesn't outweigh a file that declined instead of paying.
+  // Once a new line has come, people's word doesn't outweigh a file that declined instead of
+  // paying.
   claim if refund is some(name)
       and result is none
       and @refunds.get(name) is some(item)

@@ -311,9 +311,14 @@ fn Model.owed(self, refund: Subject) -> Int {
 fn Model.refund_issue(self, refund: Subject) -> Text? {
   (own, owed) = (@lines_of(refund), @owed(refund))
   is_declined = @confirmed_refunds.has(refund)
-    and own.any(line => line.status == "declined" and moved(own, line.source) < @sent_by("log", refund)[0].amount)
+    and own.any(
+      line => line.status == "declined"
+        and moved(own, line.source) < @sent_by("log", refund)[0].amount
+    )
   is_disputed = is_declined
-    or @has_two_versions(refund) or moved(own, "network") > owed or moved(own, "bank") > owed
+    or @has_two_versions(refund)
+    or moved(own, "network") > owed
+    or moved(own, "bank") > owed
   if not is_disputed and 0 < owed and owed == @booked_for(refund) { return none }
   if not @is_complete(refund) { return "awaiting_batches" }
   if is_disputed {

@@ -84,6 +84,16 @@ pub fn is_disputed(records: Records) -> Bool {
     or max(settled_total(records.network), settled_total(records.bank)) > expected_amount(records)
 }
 
+// Whether a file has declined some of the refund, and hasn't settled all of it.
+pub fn is_declined(records: Records) -> Bool {
+  logged = records.first_logged() else return false
+  declines(records.network, logged.amount) or declines(records.bank, logged.amount)
+}
+
+fn declines(pieces: Set<FileLine>, amount: Int) -> Bool {
+  pieces.any(piece => piece.status is :declined) and settled_total(pieces) < amount
+}
+
 // Each source tells one story, and neither file has settled more than the log meant to pay.
 pub spec fn is_in_order(records: Records) -> Bool {
   most = max(money_settled(records.network), money_settled(records.bank))
