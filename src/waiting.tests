@@ -151,3 +151,62 @@ test "a log line for more reopens a refund, but its customer waits only if it wa
     expect team.waiting().size == waiting
   })
 }
+
+test "a customer doesn't wait again when the other file reports a charge that was dealt with" {
+  with_office(team => {
+    twice = [filed("p1", "settled"), filed("p1", "settled", id: "2")]
+    team.load_cycle([logged("p1", "succeeded")], twice, [filed("p1", "settled")])
+    expect team.waiting() == ["cy p1 1000"]
+    team.resolve("p1", "confirm")
+    expect team.close(1).status() == 200
+
+    second: List<Text> = [filed("p1", "settled", id: "2")]
+    third: List<Text> = [filed("p1", "settled", id: "3")]
+    later: List<(Int, List<Text>, List<Text>, List<Text>)> = [
+      (2, [], second, []),
+      (3, third, [], ["cy p1 1000"]),
+      (4, [], third, []),
+    ]
+    for (cycle, network, bank, waiting) in later {
+      team.load_cycle([], network, bank, cycle)
+      expect team.state_of("p1") == "confirmed contradicts_outcome" and team.waiting() == waiting
+      team.resolve("p1", "sign_off")
+      expect team.close(cycle).status() == 200
+    }
+  })
+}
+
+test "a sign-off deals with a charge that came after a reversal" {
+  with_office(team => {
+    team.load_cycle([logged("p1", "timed_out")], [], [])
+    _ = team.approve(team.proposal_for("p1"))
+    team.load_cycle([], [filed("p1", "settled")], [], cycle: 2)
+    team.resolve("p1", "sign_off")
+
+    team.load_cycle([], [], [filed("p1", "settled")], cycle: 3)
+    expect team.state_of("p1") == "reversed contradicts_outcome" and team.waiting().is_empty()
+    team.load_cycle([], [], [filed("p1", "settled", 30, id: "2")], cycle: 4)
+    expect team.waiting() == ["cy p1 30"]
+  })
+}
+
+test "a sign-off from before the log had the payment deals with the excess, but is no answer" {
+  with_office(team => {
+    team.load_cycle([], [filed("p1", "settled", 1300)], [])
+    team.resolve("p1", "sign_off")
+    team.load_cycle([logged("p1", "timed_out")], [], [], cycle: 2)
+    expect team.waiting() == ["cy p1 1000"]
+  })
+}
+
+test "a rejected sign-off, or one of a refund, deals with no charge" {
+  with_office(team => {
+    team.load_matched_payment()
+    second = [filed("p1", "settled", id: "2")]
+    team.load_cycle([], second + [piece("r1", 5000)], [], cycle: 2)
+    _ = team.reject(team.propose("p1", "sign_off").int_at("id"))
+    team.resolve("p1", "sign_off", "r1")
+    team.load_cycle([], [], second, cycle: 3)
+    expect team.waiting() == ["cy p1 1000"]
+  })
+}
