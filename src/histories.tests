@@ -221,6 +221,7 @@ type Theme =
   | anything
   | refunds  // p1 has two that don't both fit, and one that moved no money.
   | charges  // p1 doesn't match, and the files keep settling parts of it.
+  | second_charges  // The files charge every payment again and again, and not in step.
   | plans  // Half of the steps change one.
   | failed_refunds  // Every payment timed out, and most of their refunds moved no money.
   | rival_refunds  // Each cycle's payment has three that don't all fit, in each source's own order.
@@ -237,6 +238,7 @@ fn scripted_lines(theme: Theme, cycle: Int, source: Text, edit rng: Rng) -> List
   (paid, unpaid) = if source == "log" { ("succeeded", "failed") } else { ("settled", "declined") }
   if theme is :windows { return late_settlements(source, edit rng) }
   if theme is :charges { return odd_charges(cycle, source, edit rng) }
+  if theme is :second_charges { return second_charges(cycle, source, edit rng) }
   if theme is :failed_refunds { return failed_refunds(cycle, source, edit rng) }
   if theme is :rival_refunds { return rival_refunds(payments[cycle - 1], source, edit rng) }
   if theme is :missing_pieces { return missing_pieces(cycle, source, edit rng) }
@@ -277,6 +279,23 @@ fn odd_charges(cycle: Int, source: Text, edit rng: Rng) -> List<Line> {
   if cycle == 3 {
     status: Text = if source == "log" { "succeeded" } else { "settled" }
     lines.push(Line { source, subject: Subject { ..subject, refund: "r1" }, status, amount: 6 })
+  }
+
+  lines
+}
+
+fn second_charges(cycle: Int, source: Text, edit rng: Rng) -> List<Line> {
+  var lines = List<Line>()
+  for payment in payments {
+    subject = Subject { payment }
+    if source != "log" {
+      for count in 0..rng.below(3) {
+        lines.push(Line { source, subject, status: "settled", amount: 10, id: "c{cycle}-{count}" })
+      }
+    } else if cycle == (if payment == "p3" { 2 } else { 1 }) {
+      status = pick<Text>(edit rng, ["succeeded", "timed_out", "failed"])
+      lines.push(Line { source, subject, status, amount: 10 })
+    }
   }
 
   lines
@@ -487,12 +506,16 @@ fn take_step(team: Office, edit model: Model, theme: Theme, edit rng: Rng) {
     return
   }
 
-  // People often sign off what one cycle left, before the next one arrives.
-  if theme is :unbooked_refunds and rng.below(2) == 0 {
+  // People often deal with what one cycle left, before the next one arrives.
+  if theme is :unbooked_refunds | :second_charges and rng.below(2) == 0 {
     if not model.proposals.is_empty() { return answer_oldest(team, edit model, true) }
     ready = model.unresolved().filter(subject => model.is_complete(subject))
     if ready.is_empty() { return load_next(team, edit model, theme, edit rng) }
-    _ = propose(team, edit model, pick(edit rng, ready), "sign_off")
+    subject = pick(edit rng, ready)
+    if not propose(team, edit model, subject, "sign_off") {
+      _ = propose(team, edit model, subject, pick<Text>(edit rng, ["confirm", "reverse"]))
+    }
+
     return
   }
 
@@ -578,6 +601,11 @@ test "the rules hold through a random history of refunds" {
 test "the rules hold through a random history of odd charges" {
   set_time_limit(5m)
   play(:charges, each(0..20))
+}
+
+test "the rules hold through a random history of second charges" {
+  set_time_limit(5m)
+  play(:second_charges, each(0..15))
 }
 
 test "the rules hold through a random history of plans" {

@@ -34,7 +34,7 @@ pub data Model {
   carried_totals: Map<Int, Text> = Map(),
   outcomes: Map<Text, Text> = Map(),
   decided_for: Map<Text, Int> = Map(),
-  charge_at_reversal: Map<Text, Int> = Map(),
+  charge_at_approval: Map<Text, Int> = Map(),
   booked: Map<Subject, Int> = Map(),
   confirmed_refunds: Set<Subject> = Set(),
   proposals: Map<Subject, Proposal> = Map(),
@@ -176,7 +176,6 @@ pub fn Model.amount(self, payment: Text) -> Int? {
 fn Model.decide(edit self, payment: Text, outcome: Text) {
   @decided_for[payment] = @amount(payment) else panic("only a logged payment is decided")
   @outcomes[payment] = outcome
-  if outcome == "reversed" { @charge_at_reversal[payment] = @charge(payment) }
 }
 
 pub fn Model.refunds_of(self, payment: Text) -> List<Subject> {
@@ -409,9 +408,10 @@ fn Model.awaited(self, subject: Subject) -> Int {
   if @confirmed_refunds.has(subject) { return 0 }
   if subject.refund is not none { return @owed(subject) - @paid(subject) }
   payment = subject.payment
-  if @charge_at_reversal.get(payment) is some(then) { return @charge(payment) - then }
+  growth = @charge(payment) - (@charge_at_approval.get(payment) else 0)
+  if @outcome(payment) == "reversed" { return growth }
 
-  excess = max(@charge(payment) - (@logged_amount(payment) else return 0), 0)
+  excess = min(max(@charge(payment) - (@logged_amount(payment) else return 0), 0), growth)
   statuses = @lines_of(subject).map(line => line.status)
   is_waiting = statuses.has("timed_out") or (statuses.has("failed") and statuses.has("settled"))
   excess + if is_waiting and @outcome(payment) == "undecided" { @amount(payment) else 0 } else { 0 }
@@ -484,6 +484,7 @@ pub fn Model.answer(edit self, subject: Subject, is_approved: Bool) {
   }
 
   @approved_at[subject] = proposal.lines_seen
+  if subject.refund is none { @charge_at_approval[subject.payment] = @charge(subject.payment) }
   match proposal.action {
     "confirm" if subject.refund is not none => {
       @booked[subject] = @amount_to_decide(subject)
