@@ -23,6 +23,7 @@
 12. No piece of a refund is booked twice.
 13. No refund is booked by itself into room that another has used up.
 14. A refund that people confirmed doesn't stay resolved when a file then declines it instead of paying.
+15. No customer waits again for a second charge that people have dealt with.
 
 ## Other rules
 - Batches are JSON, in one currency. Engineers state the batch counts, and are trusted to load the true
@@ -60,8 +61,9 @@
   is decided or isn't in the log. Any other payment has to be confirmed or reversed, unless the log
   has a line for one of its refunds that didn't fail, or a file has settled some of one. A sign-off
   that an older build approved on other grounds still stands, but one that's waiting can't be approved.
-- People pay back a second charge outside the service. Its customer leaves the waiting list once a
-  decision or a sign-off is approved.
+- People pay back a second charge outside the service. Each approved decision or sign-off of a payment
+  deals with its charge as it then stands, even if the log doesn't have the payment yet. A sign-off that
+  an older build approved deals with none, and nor does a decision that was stored without its charge.
 - A refund that turns up after a reversal is never booked. Unless it failed and moved no money, it
   blocks its cycle until it's signed off.
 - A refund is booked with no approval, as far as both files have settled it, up to its amount in the
@@ -82,8 +84,8 @@
 - A customer waits only on what's unresolved, and from the time in its first log line:
   - for an undecided payment's amount, if it timed out, or failed but was charged
   - and for any charge beyond the log's amount. The charge is the larger of the two files' totals.
-  - Once it's reversed, they wait instead for what the charge has grown by since then. A reversal that
-    was stored without its charge counts as made when nothing had been charged.
+  - Once it's reversed, they wait instead for any charge at all.
+  - They wait for either charge only as far as it has grown since it was last dealt with.
   - For a refund, they wait for the amount of its first log line that didn't fail, less what both files
     have settled. If a source has two versions of one of its lines, it's less what's booked.
   - They never wait again for a refund that people have confirmed, whatever lines or sign-offs follow.

@@ -82,7 +82,7 @@ fn approve(approver: Approver, edit tx: Tx, id: Int) -> AdjustmentView {
   // What an approval decides is saved only after the approval is.
   claim before storage.save_ledgers(_, _, _) {
     every Loaded.approve(_, _, adjustment, _, _) returned _ {
-      any save_answer(_, answered, state, _) returned _ {
+      any save_answer(_, answered, state, _, _) returned _ {
         answered == adjustment.id and state is :approved
       }
     }
@@ -96,7 +96,8 @@ fn approve(approver: Approver, edit tx: Tx, id: Int) -> AdjustmentView {
     fail refused(refusal)
   }
 
-  save_answer(edit tx, proposal.adjustment.id, :approved, approver)
+  approved = loaded.dossiers[proposal.payment].item(proposal.adjustment.refund)?.approved
+  save_answer(edit tx, proposal.adjustment.id, :approved, approver, approved?.charged)
   storage.reconcile(edit tx, loaded, approver.id)
   row.required(tx.find<AdjustmentView>(views(), id))
 }
@@ -104,7 +105,7 @@ fn approve(approver: Approver, edit tx: Tx, id: Int) -> AdjustmentView {
 fn reject(approver: Approver, edit tx: Tx, id: Int) -> AdjustmentView {
   access.take_turn(edit tx)
   proposal = find_proposal(edit tx, id)
-  save_answer(edit tx, id, :rejected, approver)
+  save_answer(edit tx, id, :rejected, approver, charged: none)
   loaded = storage.load(edit tx, Group.of_one(proposal.payment))
   storage.reconcile(edit tx, loaded, approver.id)
   row.required(tx.find<AdjustmentView>(views(), id))
@@ -119,9 +120,10 @@ fn find_proposal(edit tx: Tx, id: Int) -> AdjustmentRow {
   found
 }
 
-fn save_answer(edit tx: Tx, id: Int, state: State, approver: Approver) {
+fn save_answer(edit tx: Tx, id: Int, state: State, approver: Approver, charged: Int?) {
   tx.must_change("""
-    update {adjustment_rows()} set state = {state}, answered_by = {approver.id}, answered_at = now()
+    update {adjustment_rows()} set
+      state = {state}, answered_by = {approver.id}, answered_at = now(), charged = {charged}
     where id = {id}
     """)
 }

@@ -323,6 +323,7 @@ pub Migrations is db.Schema {
         """,
     ),
     db.step("drop_decided_once", "drop index concurrently if exists decided_once"),
+    db.step("add_adjustment_charged", "alter table adjustment add column charged bigint"),
   ]
 
   plain = tables.plain([

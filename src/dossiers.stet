@@ -28,6 +28,9 @@ pub data Adjustment is Row {
   amount: Amount?,
   lines_seen: Int,
   proposed_by: Int,
+
+  // The charge that approving it dealt with. A refund's has none, and nor has an older build's.
+  charged: Int?,
 }
 
 // The payment itself, or one of its refunds. It has its latest adjustment in each state.
@@ -222,6 +225,11 @@ proof fn others_use_as_much(
 // What the payment was decided for, or else what a decision would now be for.
 pub fn Dossier.amount(self) -> Amount? {
   if @outcome() is :undecided { charges.least_amount(@payment.records) } else { @ledger?.amount }
+}
+
+// The payment's charge when it was decided, or at its latest sign-off.
+pub fn Dossier.charge_dealt_with(self) -> Int {
+  max(@ledger?.charged else 0, @payment.approved?.charged else 0)
 }
 
 // A sign-off has none, since it moves no money.
@@ -728,6 +736,11 @@ pub fn Dossier.approve(edit self, adjustment: Adjustment, approver: Int, calenda
       and books.charged == charges.charge(@payment.records)
   }
 
+  // Each approval for the payment itself deals with its charge as it stands.
+  claim if succeeds and adjustment.refund is none {
+    @payment.approved?.charged == charges.charge(@payment.records)
+  }
+
   // A refund is never reversed. It's confirmed for the amount of its one line in the log, and its
   // payment's refunds grow by just the part that wasn't booked yet.
   claim if succeeds and adjustment.action is not :sign_off and adjustment.refund is some(name) {
@@ -781,6 +794,7 @@ pub fn Dossier.approve(edit self, adjustment: Adjustment, approver: Int, calenda
   if adjustment.proposed_by == approver { fail Refusal.own_proposal }
   if @lapse(item, adjustment, calendar, @unbooked()) is some(refusal) { fail refusal }
 
+  charge = charges.charge(@payment.records)
   if adjustment.action is not :sign_off {
     amount = adjustment.amount else panic("an item that's in the log has an amount")
     edit books = @ledger else panic("a payment that isn't in the log can only be signed off")
@@ -788,9 +802,10 @@ pub fn Dossier.approve(edit self, adjustment: Adjustment, approver: Int, calenda
       books.book_refund(refund, amount)
     } else {
       outcome: Outcome = if adjustment.action is :confirm { :confirmed } else { :reversed }
-      books.decide(outcome, amount, charges.charge(@payment.records))
+      books.decide(outcome, amount, charge)
     }
   }
 
-  @remember(adjustment, :approved)
+  charged = if adjustment.refund is none { some(charge) } else { none }
+  @remember(Adjustment { ..adjustment, charged }, :approved)
 }

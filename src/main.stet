@@ -63,7 +63,7 @@ claim never uses database.payments_to_save except [storage.save_ledgers]
 claim never uses database.refunds_to_save except [storage.save_ledgers]
 
 // An adjustment is saved as approved only once its dossier has accepted that approver.
-claim before adjustments.save_answer(_, id, state, approver) inside db.change {
+claim before adjustments.save_answer(_, id, state, approver, _) inside db.change {
   if state is :approved {
     last Loaded.approve(_, _, adjustment, account, _) returned _
       and adjustment.id == id

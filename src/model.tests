@@ -484,7 +484,10 @@ pub fn Model.answer(edit self, subject: Subject, is_approved: Bool) {
   }
 
   @approved_at[subject] = proposal.lines_seen
-  if subject.refund is none { @charge_at_approval[subject.payment] = @charge(subject.payment) }
+  if subject.refund is none {
+    @charge_at_approval[subject.payment] = @charge(subject.payment)
+  }
+
   match proposal.action {
     "confirm" if subject.refund is not none => {
       @booked[subject] = @amount_to_decide(subject)

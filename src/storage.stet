@@ -88,7 +88,7 @@ fn read_dossiers(edit tx: Tx, payments: [Reference]) -> Loaded {
   }
 
   standing = tx.all<AdjustmentRow>("""
-    select payment, state, id, refund, action, amount, lines_seen, proposed_by
+    select payment, state, id, refund, action, amount, lines_seen, proposed_by, charged
     from {adjustments()} as found
     where payment = any({payments}) and state <> 'withdrawn' order by id
     """)

@@ -18,15 +18,17 @@ pub fn add_routes(edit router: http.Router<Text>) {
 // trouble is only between the company and the network or the bank.
 pub fn amount_awaited(dossier: Dossier, refund: Reference?, item: Item) -> Int {
   spec charge = max(money_settled(item.records.network), money_settled(item.records.bank))
+  spec growth = charge - dossier.charge_dealt_with()
 
   // A customer with no answer waits for the payment's amount, as does one who was charged for a
-  // failure. Any customer waits for what they were charged beyond the log.
+  // failure. Any customer waits for what they were charged beyond the log, unless that was dealt
+  // with.
   claim if refund is none
       and dossier.outcome() is not :reversed
       and dossier.amount() is some(amount)
       and item.records.first_logged() is some(logged) {
     result
-      == max(charge - logged.amount, 0)
+      == max(min(charge - logged.amount, growth), 0)
         + if dossier.outcome() is :undecided and has_no_true_answer(item.records) {
           amount
         } else {
@@ -34,9 +36,12 @@ pub fn amount_awaited(dossier: Dossier, refund: Reference?, item: Item) -> Int {
         }
   }
 
-  // A reversal answers for all that had been charged by then.
-  claim if refund is none and dossier.ledger is some(books) and books.outcome is :reversed {
-    result == charge - books.charged
+  // A reversal answers for all that had been charged by then, and so does a later sign-off.
+  claim if refund is none and dossier.outcome() is :reversed { result == growth }
+
+  // Nobody waits again for a charge that people have dealt with.
+  claim if refund is none and dossier.payment.approved?.charged is some(then) and charge <= then {
+    result <= if dossier.outcome() is :undecided { dossier.amount() else 0 } else { 0 }
   }
 
   // One who is owed a refund waits for the unpaid part, even if another line says it failed, until
@@ -60,11 +65,12 @@ pub fn amount_awaited(dossier: Dossier, refund: Reference?, item: Item) -> Int {
   }
 
   charged = charges.charge(records)
-  if dossier.ledger is some(books) and books.outcome is :reversed { return charged - books.charged }
+  dealt_with = dossier.charge_dealt_with()
+  if dossier.outcome() is :reversed { return charged - dealt_with }
 
   logged = records.first_logged() else return 0
   amount = dossier.amount() else panic("a payment that's in the log has an amount")
-  excess = max(charged - logged.amount, 0)
+  excess = max(charged - max(Int(logged.amount), dealt_with), 0)
   is_charged = records.network.any(line => line.status is :settled)
     or records.bank.any(line => line.status is :settled)
   lacks_answer = dossier.outcome() is :undecided
