@@ -2,8 +2,7 @@
 """Loads a cycle of full batches into two copies of the built server that share a database.
 
 BATCHES sets how many batches each source has in the first cycle. Each of the log's has 10,000
-payments. With --crowded, it runs just the cases that are too slow for the gate, with --limit just
-those about the limit on a payment's lines, and with --transit just those about windows.
+payments. An option picks other cases than the usual ones, as `main` lists.
 """
 import json
 import os
@@ -29,7 +28,7 @@ def call(token, method, path, body=None, copy=0):
     request = urllib.request.Request(f"http://127.0.0.1:{PORTS[copy]}{path}", data, headers, method=method)
     began = time.monotonic()
     try:
-        reply = urllib.request.urlopen(request, timeout=1800)
+        reply = urllib.request.urlopen(request, timeout=1860)
     except urllib.error.HTTPError as refusal:
         reply = refusal
     text = reply.read()
@@ -138,6 +137,33 @@ def many_in_transit(engineer, approver):
 
     assert blockers(approver, 21) == {"awaiting_approval": count // 4, "overdue": count // 4}
     assert ok(approver, "GET", "/in-transit")["items"] == []
+
+
+def carry_timed_out(engineer, cycle):
+    """Full batches of timed-out payments are carried to the next cycle, which lacks just its bank batch."""
+    def load(cycle, source, number, lines):
+        ok(engineer, "POST", "/batches", dict(source=source, cycle=cycle, number=number, lines=lines))
+
+    plan(engineer, cycle, BATCHES, 1, 1, window=1)
+    for number in range(1, BATCHES + 1):
+        numbers = range((number - 1) * LINES, number * LINES)
+        load(cycle, "log", number, [line("log", f"p{n:08}", f"c{n}", 1000, "timed_out") for n in numbers])
+    for source in ["network", "bank"]:
+        load(cycle, source, 1, [])
+
+    assert ok(engineer, "POST", f"/cycles/{cycle}/close")["carried"]["items"] == BATCHES * LINES
+    plan(engineer, cycle + 1, 1, 1, 1)
+    for source in ["log", "network"]:
+        load(cycle + 1, source, 1, [])
+
+
+def window_ends(engineer, approver):
+    """One empty batch proposes a reversal for every payment of a cycle."""
+    carry_timed_out(engineer, 1)
+    status, reply = call(engineer, "POST", "/batches", dict(source="bank", cycle=2, number=1, lines=[]))
+    assert status == 201, (status, reply)
+    assert blockers(approver, 2) == {"awaiting_approval": BATCHES * LINES}
+    assert len(ok(approver, "GET", "/adjustments?state=proposed")["items"]) == 1000
 
 
 def many_refunds(engineer, approver):
@@ -323,6 +349,7 @@ def main():
         others = {
             "--limit": [crowded_reference, fullest_payment],
             "--transit": [many_in_transit, fullest_in_transit],
+            "--window-ends": [window_ends],
             "--crowded": [too_many_lines_to_hold, repeated_in_many_cycles],
         }
         for case in others[sys.argv[1]] if sys.argv[1:] else usual:
