@@ -72,6 +72,10 @@ def line(source, payment, other, amount, status="succeeded", **more):
     return dict(payment=payment, id=other, amount=amount, status="settled", **more)
 
 
+def load_batch(engineer, cycle, source, number, lines):
+    ok(engineer, "POST", "/batches", dict(source=source, cycle=cycle, number=number, lines=lines))
+
+
 def blockers(token, cycle):
     return {row["issue"]: row["count"] for row in ok(token, "GET", f"/cycles/{cycle}")["blockers"]}
 
@@ -106,9 +110,6 @@ def many_payments(engineer, approver):
 
 def many_in_transit(engineer, approver):
     """A whole cycle misses the cut-off. Half of it is settled in the next, and the rest never is."""
-    def load(cycle, source, number, lines):
-        ok(engineer, "POST", "/batches", dict(source=source, cycle=cycle, number=number, lines=lines))
-
     def numbers(batch):
         return range((batch - 1) * LINES, batch * LINES)
 
@@ -116,9 +117,9 @@ def many_in_transit(engineer, approver):
     plan(engineer, 20, BATCHES, 1, 1, window=1)
     for number in range(1, BATCHES + 1):
         lines = [line("log", f"t{n}", f"c{n}", MOST, "timed_out" if n % 4 == 1 else "succeeded") for n in numbers(number)]
-        load(20, "log", number, lines)
+        load_batch(engineer, 20, "log", number, lines)
     for source in ["network", "bank"]:
-        load(20, source, 1, [])
+        load_batch(engineer, 20, source, 1, [])
 
     first = ok(approver, "GET", "/in-transit")
     second = ok(approver, "GET", f"/in-transit?after={first['next']}")
@@ -130,40 +131,89 @@ def many_in_transit(engineer, approver):
     plan(engineer, 21, 1, BATCHES, BATCHES)
     assert blockers(approver, 21) == {"in_transit": count}
     assert len(ok(approver, "GET", "/cycles/21/blockers")["items"]) == 1000
-    load(21, "log", 1, [])
+    load_batch(engineer, 21, "log", 1, [])
     for number in range(1, BATCHES + 1):
         for source in ["network", "bank"]:
-            load(21, source, number, [line(source, f"t{n}", "1", MOST) for n in numbers(number)[::2]])
+            load_batch(engineer, 21, source, number, [line(source, f"t{n}", "1", MOST) for n in numbers(number)[::2]])
 
     assert blockers(approver, 21) == {"awaiting_approval": count // 4, "overdue": count // 4}
     assert ok(approver, "GET", "/in-transit")["items"] == []
 
 
-def carry_timed_out(engineer, cycle):
-    """Full batches of timed-out payments are carried to the next cycle, which lacks just its bank batch."""
-    def load(cycle, source, number, lines):
-        ok(engineer, "POST", "/batches", dict(source=source, cycle=cycle, number=number, lines=lines))
-
-    plan(engineer, cycle, BATCHES, 1, 1, window=1)
+def window_ends(engineer, approver):
+    """A whole cycle times out and is carried. One empty batch then proposes to reverse all of it."""
+    plan(engineer, 1, BATCHES, 1, 1, window=1)
     for number in range(1, BATCHES + 1):
         numbers = range((number - 1) * LINES, number * LINES)
-        load(cycle, "log", number, [line("log", f"p{n:08}", f"c{n}", 1000, "timed_out") for n in numbers])
+        load_batch(engineer, 1, "log", number, [line("log", f"p{n:08}", f"c{n}", 1000, "timed_out") for n in numbers])
     for source in ["network", "bank"]:
-        load(cycle, source, 1, [])
+        load_batch(engineer, 1, source, 1, [])
+    assert ok(engineer, "POST", "/cycles/1/close")["carried"]["items"] == BATCHES * LINES
 
-    assert ok(engineer, "POST", f"/cycles/{cycle}/close")["carried"]["items"] == BATCHES * LINES
-    plan(engineer, cycle + 1, 1, 1, 1)
+    plan(engineer, 2, 1, 1, 1)
     for source in ["log", "network"]:
-        load(cycle + 1, source, 1, [])
-
-
-def window_ends(engineer, approver):
-    """One empty batch proposes a reversal for every payment of a cycle."""
-    carry_timed_out(engineer, 1)
+        load_batch(engineer, 2, source, 1, [])
     status, reply = call(engineer, "POST", "/batches", dict(source="bank", cycle=2, number=1, lines=[]))
     assert status == 201, (status, reply)
     assert blockers(approver, 2) == {"awaiting_approval": BATCHES * LINES}
     assert len(ok(approver, "GET", "/adjustments?state=proposed")["items"]) == 1000
+
+
+def psql(statement):
+    command = ["psql", os.environ["DATABASE_URL"], "-XAtq", "-v", "ON_ERROR_STOP=1", "-c", statement]
+    return subprocess.run(command, check=True, stdout=subprocess.PIPE, text=True).stdout.split()
+
+
+def reads_in_step(engineer, approver):
+    """However large the tables grow, no write reads all of one again for each group of payments.
+
+    Time is too noisy to show that at a size that suits the gate, so this counts the rows that
+    Postgres reads for each one that's added. That's 14 at most, whatever BATCHES is.
+    """
+    # Autovacuum can't see what one transaction has added, so the test mustn't hang on its timing.
+    for table in psql("select relname from pg_stat_user_tables"):
+        psql(f"alter table {table} set (autovacuum_enabled = false)")
+
+    # Every table grows: half of the payments time out, and the rest match, as does a refund of each.
+    plan(engineer, 40, BATCHES, BATCHES, BATCHES, window=1)
+    for number in range(1, BATCHES + 1):
+        names = [f"{number}-{n}" for n in range(LINES // 4)]
+        for source in ["log", "network", "bank"]:
+            lines = [line(source, f"m{name}", "c", 9, **more) for name in names for more in [{}, {"refund": "r"}]]
+            if source == "log":
+                lines += [line(source, f"{kind}{name}", "c", 9, "timed_out") for name in names for kind in "tu"]
+            load_batch(engineer, 40, source, number, lines)
+
+    plan(engineer, 41, 1, 1, 1)
+    for source in ["log", "network", "bank"]:
+        load_batch(engineer, 41, source, 1, [])
+    assert blockers(approver, 40) == {"awaiting_approval": BATCHES * LINES // 2}
+    plan(engineer, 41, 1, 1, 2)  # This withdraws them all.
+
+    # A connection reports its counts a little after its transaction.
+    deadline = time.monotonic() + 60
+    while int(*psql("select n_tup_upd from pg_stat_user_tables where relname = 'adjustment'")) < BATCHES * LINES // 2:
+        assert time.monotonic() < deadline, "Postgres hasn't counted the withdrawals"
+        time.sleep(0.2)
+
+    counts = psql("""select relname, n_tup_ins, seq_tup_read + coalesce(idx_tup_fetch, 0)
+        from pg_stat_user_tables where n_live_tup > 10000 and relname not like 'st\\_%'""")
+    reads = {table: int(read) // int(added) for table, added, read in (row.split("|") for row in counts)}
+    assert len(reads) == 6 and max(reads.values()) <= 20, reads
+
+
+def reads_in_step_when_analyzed(engineer, approver):
+    """The same, when Postgres has statistics and plans from a time when the tables were tiny."""
+    for cycle in range(1, 9):
+        plan(engineer, cycle, 1, 1, 1)
+        for source in ["log", "network", "bank"]:
+            lines = [line(source, "early", "c", 9), line(source, "early", "c", 1, refund=f"r{cycle}")]
+            if source == "log":
+                lines.append(line(source, f"early{cycle}", "c", 9, "timed_out"))
+            load_batch(engineer, cycle, source, 1, lines)
+
+    psql("set client_min_messages = error; analyze")
+    reads_in_step(engineer, approver)
 
 
 def many_refunds(engineer, approver):
@@ -350,6 +400,8 @@ def main():
             "--limit": [crowded_reference, fullest_payment],
             "--transit": [many_in_transit, fullest_in_transit],
             "--window-ends": [window_ends],
+            "--reads": [reads_in_step],
+            "--reads-analyzed": [reads_in_step_when_analyzed],
             "--crowded": [too_many_lines_to_hold, repeated_in_many_cycles],
         }
         for case in others[sys.argv[1]] if sys.argv[1:] else usual:
