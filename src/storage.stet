@@ -40,7 +40,19 @@ const lines_at_once = 20_000
 
 data LineCount is Row { payment: Reference, count: Size }
 
+// For the rest of the transaction, has Postgres use an index wherever one serves. With no
+// statistics for a table, or with a plan from when it was small, it would read all of it for each
+// group, and nothing corrects either while one transaction fills the table. A connection keeps its
+// plans, so even a read of one payment calls this. JIT is off since any scan that's left now looks
+// costly.
+fn insist_on_indexes(edit tx: Tx) {
+  _ = tx.one<Text>(
+    "select set_config('enable_seqscan', 'off', true) || set_config('jit', 'off', true)"
+  )
+}
+
 pub fn in_groups(edit tx: Tx, payments: [Reference]) -> List<Group> {
+  insist_on_indexes(edit tx)
   counts = tx.all<LineCount>("""
     select payment, count(*) as count from (
       select payment from log_line where payment = any({payments})
@@ -65,6 +77,7 @@ data LoggedIn is Row { cycles: List<Int>, line: LogLine }
 data FiledIn is Row { cycles: List<Int>, source: Source, line: FileLine }
 
 fn read_dossiers(edit tx: Tx, payments: [Reference]) -> Loaded {
+  insist_on_indexes(edit tx)
   var loaded = Loaded.new(load_ledgers(edit tx, payments))
   logged = tx.all<LoggedIn>("""
     select payment, refund, customer, amount, status, at,
@@ -87,11 +100,13 @@ fn read_dossiers(edit tx: Tx, payments: [Reference]) -> Loaded {
     for cycle in row.cycles { _ = loaded.add(cycle, line) }
   }
 
-  standing = tx.all<AdjustmentRow>("""
+  // They're sorted here, since `order by id` would let Postgres walk the whole table by that index.
+  var standing = tx.all<AdjustmentRow>("""
     select payment, state, id, refund, action, amount, lines_seen, proposed_by, charged
     from {adjustments()} as found
-    where payment = any({payments}) and state <> 'withdrawn' order by id
+    where payment = any({payments}) and state <> 'withdrawn'
     """)
+  standing.sort_by(row => row.adjustment.id)
   for row in standing { loaded.remember(row.payment, row.adjustment, row.state) }
 
   loaded
@@ -153,6 +168,9 @@ pub fn reconcile_around(edit tx: Tx, cycle: Int, earlier: Calendar, account: Int
 // It skips a payment that's confirmed and resolved, unless the cycle has a refund of it, since no
 // missing line can change that.
 fn reconcile_cycle(edit tx: Tx, cycle: Int, account: Int) {
+  // This is done once for the whole cycle, so a scan may well be best.
+  tx.execute("set local enable_seqscan to default")
+
   // Even the references of a cycle's payments may not fit in memory, so they wait in a table.
   count = tx.execute_and_count("""
     insert into to_reconcile (position, payment)
@@ -164,6 +182,7 @@ fn reconcile_cycle(edit tx: Tx, cycle: Int, account: Int) {
       union select payment from log_line where cycle = {cycle} and refund is not null
       union select payment from file_line where cycle = {cycle} and refund is not null) as affected
     """)
+  insist_on_indexes(edit tx)
   for done in 0..count by payments_at_once {
     payments = tx.execute_all<Reference>("""
       delete from to_reconcile where position > {done} and position <= {done + payments_at_once}
