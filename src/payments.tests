@@ -117,3 +117,65 @@ test "any payment that a batch can name can be looked up and resolved" {
     expect team.close(1).status() == 200
   })
 }
+
+test "a late line contradicts a decision by hand only if it doesn't agree with it" {
+  with_office(team => {
+    payments: List<Text> = ["p1", "p2", "p3", "p4"]
+    team.load_cycle(payments.map(name => logged(name, "succeeded", customer: name)), [], [])
+    for payment in ["p1", "p4"] { team.resolve(payment, "reverse") }
+    for payment in ["p2", "p3"] { team.resolve(payment, "confirm") }
+    expect team.close(1).status() == 200
+
+    network = [
+      filed("p1", "declined"),
+      filed("p2", "settled"),
+      filed("p3", "declined"),
+      filed("p4", "settled"),
+    ]
+    team.load_cycle([], network, [filed("p1", "declined")], cycle: 2)
+    expect team.state_of("p1") == "reversed" and team.state_of("p2") == "confirmed"
+    expect team.blockers_of(2) == "p3 contradicts_outcome, p4 contradicts_outcome"
+    expect team.waiting() == ["p4 p4 1000"]
+  })
+}
+
+test "a late line agrees with a confirmation if it settles the amount that was confirmed" {
+  (amount, state, status) = each(
+    (900, "confirmed", 200),
+    (899, "confirmed contradicts_outcome", 409),
+    (1000, "confirmed contradicts_outcome", 409),
+  )
+  with_office(team => {
+    team.load_cycle([logged("p1", "failed")], [filed("p1", "settled", 900)], [])
+    team.resolve("p1", "confirm")
+    expect team.close(1).status() == 200
+
+    team.load_cycle([], [], [filed("p1", "settled", amount)], cycle: 2)
+    expect team.state_of("p1") == state and team.close(2).status() == status
+  })
+}
+
+test "a decision that a late line agrees with still awaits any batch that a plan then adds" {
+  (action, status) = each(("confirm", "settled"), ("reverse", "declined"))
+  with_office(team => {
+    team.load_cycle([logged("p1", "succeeded")], [], [])
+    team.resolve("p1", action)
+    team.load_cycle([], [filed("p1", status)], [], cycle: 2)
+    expect team.blockers_of(2) == ""
+
+    _ = team.plan(1, bank: 2)
+    expect team.blockers_of(2) == "p1 awaiting_batches" and team.close(2).status() == 409
+    _ = team.load("bank", [], number: 2)
+    expect team.close(2).status() == 200
+  })
+}
+
+test "a second line in the log contradicts any decision" {
+  action = each("confirm", "reverse")
+  with_office(team => {
+    team.load_cycle([logged("p1", "succeeded")], [], [])
+    team.resolve("p1", action)
+    team.load_cycle([logged("p1", "timed_out")], [], [], cycle: 2)
+    expect team.blockers_of(2) == "p1 contradicts_outcome"
+  })
+}
