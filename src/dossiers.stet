@@ -447,6 +447,22 @@ fn Dossier.is_payment_in_transit(self, calendar: Calendar) -> Bool {
     and @verdict(calendar) is :wait_for_settlement
 }
 
+// The log has one line. Neither file has settled a reversed payment, and all that either has of a
+// confirmed one is a single line that settles its amount.
+spec fn Dossier.lines_agree_with_outcome(self) -> Bool {
+  books = @ledger else return false
+  (network, bank) = (@payment.records.network, @payment.records.bank)
+  @payment.records.log.size == 1 and match books.outcome {
+    :undecided => false
+    :reversed => (every line in network { line.status is :declined })
+      and (every line in bank { line.status is :declined })
+    :confirmed => network.size <= 1
+      and bank.size <= 1
+      and (every line in network { line.status is :settled and line.amount == books.amount })
+      and (every line in bank { line.status is :settled and line.amount == books.amount })
+  }
+}
+
 fn Dossier.payment_issue(self, calendar: Calendar) -> Issue? {
   if @payment.records.size() == 0 { return none }
   match try issue_for(@outcome(), @verdict(calendar)) {
@@ -548,6 +564,11 @@ pub fn Dossier.issue(self, refund: Reference?, calendar: Calendar, unbooked: Int
       :confirmed => @verdict(calendar) is :matched | :confirm
       :reversed => @verdict(calendar) is :reverse | :nothing_moved
     }
+  }
+
+  // Lines that agree with the decision are no alarm, once all of their batches are in.
+  claim if refund is none and @lines_agree_with_outcome() and @payment.is_complete(calendar) {
+    result is none
   }
 
   // While a batch is missing, a refund is put aside only if all of it has been booked.

@@ -222,6 +222,7 @@ type Theme =
   | refunds  // p1 has two that don't both fit, and one that moved no money.
   | charges  // p1 doesn't match, and the files keep settling parts of it.
   | second_charges  // The files charge every payment again and again, and not in step.
+  | late_lines  // People decide each payment on a line or two, and the files' others follow.
   | plans  // Half of the steps change one.
   | failed_refunds  // Every payment timed out, and most of their refunds moved no money.
   | rival_refunds  // Each cycle's payment has three that don't all fit, in each source's own order.
@@ -239,6 +240,7 @@ fn scripted_lines(theme: Theme, cycle: Int, source: Text, edit rng: Rng) -> List
   if theme is :windows { return late_settlements(source, edit rng) }
   if theme is :charges { return odd_charges(cycle, source, edit rng) }
   if theme is :second_charges { return second_charges(cycle, source, edit rng) }
+  if theme is :late_lines { return late_lines(cycle, source, edit rng) }
   if theme is :failed_refunds { return failed_refunds(cycle, source, edit rng) }
   if theme is :rival_refunds { return rival_refunds(payments[cycle - 1], source, edit rng) }
   if theme is :missing_pieces { return missing_pieces(cycle, source, edit rng) }
@@ -295,6 +297,23 @@ fn second_charges(cycle: Int, source: Text, edit rng: Rng) -> List<Line> {
     } else if cycle == (if payment == "p3" { 2 } else { 1 }) {
       status = pick<Text>(edit rng, ["succeeded", "timed_out", "failed"])
       lines.push(Line { source, subject, status, amount: 10 })
+    }
+  }
+
+  lines
+}
+
+fn late_lines(cycle: Int, source: Text, edit rng: Rng) -> List<Line> {
+  var lines = List<Line>()
+  for payment in payments {
+    subject = Subject { payment }
+    if source == "log" and cycle == 1 {
+      status = pick<Text>(edit rng, ["succeeded", "succeeded", "failed"])
+      lines.push(Line { source, subject, status, amount: 10 })
+    } else if source != "log" and rng.below(6) < cycle {
+      status = pick<Text>(edit rng, ["settled", "declined"])
+      amount = if payment == "p2" { 8 } else { 10 }
+      lines.push(Line { source, subject, status, amount, id: "c{cycle}" })
     }
   }
 
@@ -411,7 +430,7 @@ fn load_next(team: Office, edit model: Model, theme: Theme, edit rng: Rng) {
   among: List<Text> = if batch.cycle == 1 { ["p2", "p3"] } else { ["p1", "p1", "p1", "p2", "p3"] }
   extra_lines = match theme {
     :anything | :plans => rng.below(5)
-    :windows => rng.below(6) / 5
+    :windows | :late_lines => rng.below(6) / 5
     else => rng.below(2)
   }
 
@@ -507,7 +526,7 @@ fn take_step(team: Office, edit model: Model, theme: Theme, edit rng: Rng) {
   }
 
   // People often deal with what one cycle left, before the next one arrives.
-  if theme is :unbooked_refunds | :second_charges and rng.below(2) == 0 {
+  if theme is :unbooked_refunds | :second_charges | :late_lines and rng.below(4) != 0 {
     if not model.proposals.is_empty() { return answer_oldest(team, edit model, true) }
     ready = model.unresolved().filter(subject => model.is_complete(subject))
     if ready.is_empty() { return load_next(team, edit model, theme, edit rng) }
@@ -606,6 +625,11 @@ test "the rules hold through a random history of odd charges" {
 test "the rules hold through a random history of second charges" {
   set_time_limit(5m)
   play(:second_charges, each(0..15))
+}
+
+test "the rules hold through a random history of late lines" {
+  set_time_limit(5m)
+  play(:late_lines, each(0..20))
 }
 
 test "the rules hold through a random history of plans" {

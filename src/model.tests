@@ -221,9 +221,23 @@ fn Model.verdict(self, payment: Text) -> Text {
   if filed.size == 2 and filed[0].source != filed[1].source { "reverse" } else { "review" }
 }
 
+fn Model.agrees_with_outcome(self, subject: Subject) -> Bool {
+  filed = @lines_of(subject).filter(line => line.source != "log")
+  @sent_by("log", subject).size == 1 and match @outcome(subject.payment) {
+    "reversed" => @charge(subject.payment) == 0
+    "confirmed" => filed.all(
+      line => line.status == "settled"
+        and line.amount == @amount(subject.payment)
+        and @sent_by(line.source, subject).size == 1
+    )
+    else => false
+  }
+}
+
 fn Model.payment_issue(self, subject: Subject) -> Text? {
   verdict = @verdict(subject.payment)
   if verdict == "wait_for_batches" { return "awaiting_batches" }
+  if @agrees_with_outcome(subject) { return none }
   match (@outcome(subject.payment), verdict) {
     ("confirmed", "matched" | "confirm") | ("reversed", "reverse" | "nothing_moved") => none
     ("confirmed" | "reversed", _) => "contradicts_outcome"
