@@ -1,9 +1,14 @@
 // Adds up what the files have charged for one payment, which may not be what the log says.
-import ./lines { Amount, Records }
+import ./lines { Amount, FileLine, Records }
 import ./refunds { money_settled, settled_total }
 
 pub fn charge(records: Records) -> Int {
   max(settled_total(records.network), settled_total(records.bank))
+}
+
+// Whether the file has no line, or just one, which settles this amount.
+pub fn has_at_most_one_for(filed: Set<FileLine>, amount: Amount) -> Bool {
+  filed.size <= 1 and filed.all(line => line.status is :settled and line.amount == amount)
 }
 
 // The least of the log's amount and each file's total, leaving out a file that settled nothing.

@@ -447,6 +447,18 @@ fn Dossier.is_payment_in_transit(self, calendar: Calendar) -> Bool {
     and @verdict(calendar) is :wait_for_settlement
 }
 
+// Whether the files agree with a decision that the table wouldn't have made.
+fn Dossier.agrees_with_outcome(self) -> Bool {
+  books = @ledger else return false
+  records = @payment.records
+  records.log.size == 1 and match books.outcome {
+    :undecided => false
+    :reversed => charges.charge(records) == 0
+    :confirmed => charges.has_at_most_one_for(records.network, books.amount)
+      and charges.has_at_most_one_for(records.bank, books.amount)
+  }
+}
+
 // The log has one line. Neither file has settled a reversed payment, and all that either has of a
 // confirmed one is a single line that settles its amount.
 spec fn Dossier.lines_agree_with_outcome(self) -> Bool {
@@ -467,6 +479,7 @@ fn Dossier.payment_issue(self, calendar: Calendar) -> Issue? {
   if @payment.records.size() == 0 { return none }
   match try issue_for(@outcome(), @verdict(calendar)) {
     :awaiting_settlement => @payment.unsettled_issue(calendar)
+    :contradicts_outcome if @agrees_with_outcome() => none
     :records_disagree if @ledger is none => :not_in_log
 
     // A log line by itself needs a review only if it says succeeded.
@@ -558,7 +571,8 @@ pub fn Dossier.issue(self, refund: Reference?, calendar: Calendar, unbooked: Int
   claim if refund is none
       and result is none
       and @payment.records.size() > 0
-      and not @payment.is_answered() {
+      and not @payment.is_answered()
+      and not (@lines_agree_with_outcome() and @payment.is_complete(calendar)) {
     match @outcome() {
       :undecided => @verdict(calendar) is :matched | :nothing_moved
       :confirmed => @verdict(calendar) is :matched | :confirm

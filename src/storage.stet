@@ -165,8 +165,9 @@ pub fn reconcile_around(edit tx: Tx, cycle: Int, earlier: Calendar, account: Int
   }
 }
 
-// It skips a payment that's confirmed and resolved, unless the cycle has a refund of it, since no
-// missing line can change that.
+// It skips a payment that a match confirmed and that's resolved, unless the cycle has a refund of
+// it, since no missing line can change that. One that people confirmed may still lack a file's
+// line.
 fn reconcile_cycle(edit tx: Tx, cycle: Int, account: Int) {
   // This is done once for the whole cycle, so a scan may well be best.
   tx.execute("set local enable_seqscan to default")
@@ -178,6 +179,11 @@ fn reconcile_cycle(edit tx: Tx, cycle: Int, account: Int) {
       select payment from log_line where cycle = {cycle}
       union select payment from file_line where cycle = {cycle}
       except select reference from {payment_rows()} where outcome = 'confirmed'
+      union (
+        select payment from {adjustment_rows()} where state = 'approved' and action = 'confirm'
+        intersect (
+          select payment from log_line where cycle = {cycle}
+          union all select payment from file_line where cycle = {cycle}))
       union select payment from open_item where {cycle} = any(cycles)
       union select payment from log_line where cycle = {cycle} and refund is not null
       union select payment from file_line where cycle = {cycle} and refund is not null) as affected
