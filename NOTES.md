@@ -89,7 +89,9 @@
   - For a refund, they wait for the amount of its first log line that didn't fail, less what both files
     have settled. If a source has two versions of one of its lines, it's less what's booked.
   - They never wait again for a refund that people have confirmed, whatever lines or sign-offs follow.
-- A blocker's row and its wait are worked out when a change touches its payment. One that an older
-  build stored keeps that build's answer until then.
+- A blocker's row and its wait are worked out when a change touches its payment. This build's first
+  start does that for each decided payment that has an approval or an unresolved refund. Any other row
+  that an older build stored keeps that build's answer until then. What was booked stays booked, and a
+  refund that's now unresolved blocks nothing if its cycles have closed.
 - An account has one role for good. An admin can't load or approve, but can issue anyone's token, so
   the rule about a second person trusts the admins.

@@ -324,10 +324,19 @@ pub Migrations is db.Schema {
     ),
     db.step("drop_decided_once", "drop index concurrently if exists decided_once"),
     db.step("add_adjustment_charged", "alter table adjustment add column charged bigint"),
+
+    // A row in this table has the next start go over the payments that `storage.renew_blockers`
+    // picks.
+    db.step("create_rule_change", "create table rule_change (name text primary key)"),
+    db.step(
+      "change_room_declines_and_late_lines",
+      "insert into rule_change values ('room, declines and late lines')",
+    ),
   ]
 
   plain = tables.plain([
     "write_turn", "log_line", "file_line", "open_item", "carried_item", "to_reconcile",
+    "rule_change",
   ])
 }
 

@@ -215,3 +215,54 @@ test "cycles and requests from before windows have one of 0, and blockers get th
     expect approver.post("/cycles/2/plan/approve", office.plan_body()).status() == 204
   })
 }
+
+const before_room_was_used_up = 40  // How many migrations there were then.
+
+// Each payment was confirmed. The network then settled p1, and declined p2's confirmed refund. The
+// log lacks p3's r1. p4 was charged twice before it was confirmed, and the bank has now caught up.
+const rows_before_room_was_used_up: Sql = """
+  insert into account (name, role) values ('ann', 'engineer');
+  insert into cycle (number, log_batches, network_batches, bank_batches, planned_by) values (1, 1, 1, 1, 2);
+  insert into batch (cycle, source, number, digest, new_lines, repeated_lines, paid, refunded, loaded_by)
+    select 1, source, 1, '', 0, 0, 0, 0, 2 from unnest(array['log', 'network', 'bank']) as source;
+  insert into log_line (cycle, batch, payment, refund, customer, amount, status, at)
+    select 1, 1, payment, refund, payment, 9, 'succeeded', now() from (values
+      ('p1', null), ('p2', null), ('p2', 'r1'), ('p3', null), ('p3', 'r2'), ('p4', null)
+    ) as line (payment, refund);
+  insert into file_line (cycle, batch, amount, source, id, payment, refund, status)
+    select 1, 1, 9, * from (values
+      ('network', 'a', 'p1', null, 'settled'), ('network', 'a', 'p2', 'r1', 'declined'),
+      ('network', 'a', 'p3', 'r1', 'settled'), ('bank', 'a', 'p3', 'r1', 'settled'),
+      ('network', 'a', 'p4', null, 'settled'), ('network', 'b', 'p4', null, 'settled'),
+      ('bank', 'a', 'p4', null, 'settled'), ('bank', 'b', 'p4', null, 'settled')
+    ) as line;
+  with booked as (insert into refund values ('p2', 'r1', 9))
+  insert into payment (reference, amount, outcome, refunded, charged) values
+    ('p1', 9, 'confirmed', 0, 0), ('p2', 9, 'confirmed', 9, 0),
+    ('p3', 9, 'confirmed', 0, 0), ('p4', 9, 'confirmed', 0, 18);
+  insert into adjustment (action, state, proposed_by, answered_by, payment, refund, lines_seen)
+    select 'confirm', 'approved', 2, 1, * from (values
+      ('p1', null, 1), ('p2', null, 1), ('p2', 'r1', 1), ('p3', null, 1), ('p4', null, 4)
+    ) as approval;
+  insert into adjustment (payment, action, lines_seen, proposed_by) values ('p1', 'sign_off', 2, 2);
+  insert into open_item (cycles, payment, refund, issue, customer, logged_at, awaited) values
+    (array[1], 'p1', null, 'contradicts_outcome', 'p1', now(), 0),
+    (array[1], 'p3', 'r1', 'not_in_log', null, null, 0),
+    (array[1], 'p3', 'r2', 'awaiting_settlement', 'p3', now(), 9),
+    (array[1], 'p4', null, 'contradicts_outcome', 'p4', now(), 9)
+  """
+
+test "blockers that an older build stored are brought up to today's rules at the first start" {
+  old_steps = Migrations.steps[..before_room_was_used_up]
+  test_db.run(main.main, old_steps, inserts: [rows_before_room_was_used_up], () => {
+    team = office.Office { engineer: office.admin(), approver: office.admin() }
+    expect team.blockers_of(1).split_text(", ").list() == [
+      "p2 r1 records_disagree",
+      "p3 r1 not_in_log",
+      "p3 r2 exceeds_payment",
+      "p4 contradicts_outcome",
+    ]
+    expect team.adjustments_of("p1") == "confirm approved, sign_off withdrawn"
+    expect team.waiting() == ["p3 p3 9"]
+  })
+}

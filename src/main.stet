@@ -41,7 +41,8 @@ claim before access.take_turn(_) inside cycles.plan_cycle,
     batches.load_batch,
     adjustments.propose,
     adjustments.approve,
-    adjustments.reject {
+    adjustments.reject,
+    storage.renew_blockers {
   Tx.one never called
     and Tx.all never called
     and Tx.all_up_to_bytes never called
@@ -138,6 +139,7 @@ pub fn main() {
     db.open_from_settings(db.all_read_committed(), plain: db.plain_of<database.Migrations>)
   opened.idle_transaction_timeout = 30s  // It has to outlast that CPU time.
   opened.migrate<database.Migrations>()
+  with Db = opened { storage.catch_up_with_rules() }
 
   // Up to four cores serve requests. They share what's created above, and the database's
   // connections.

@@ -1,6 +1,7 @@
 // Reads dossiers from the database, and saves what has changed in them.
 import sql { Row }
 import server/db { Tx }
+import ./access
 import ./calendars { Calendar }
 import ./database { adjustment_rows, payment_rows, refund_rows }
 import ./dossiers { Action, Adjustment, Dossier, State }
@@ -188,6 +189,36 @@ fn reconcile_cycle(edit tx: Tx, cycle: Int, account: Int) {
       union select payment from log_line where cycle = {cycle} and refund is not null
       union select payment from file_line where cycle = {cycle} and refund is not null) as affected
     """)
+  reconcile_queued(edit tx, count, account)
+}
+
+// Brings what an older build stored up to today's rules. Otherwise a cycle could close over a
+// refund that's now unresolved, or be blocked by a payment that can no longer be signed off.
+pub fn catch_up_with_rules() {
+  // It asks first, so that an ordinary start doesn't wait behind another copy's long write.
+  if db.one<Text>("select name from rule_change limit 1") is none { return }
+  db.change(tx => {
+    renew_blockers(edit tx)
+    tx.record(())
+  })
+}
+
+fn renew_blockers(edit tx: Tx) {
+  access.take_turn(edit tx)
+  if tx.execute_and_count("delete from rule_change") == 0 { return }
+
+  // The rules that have changed are about decided payments, for which the table proposes nothing.
+  count = tx.execute_and_count("""
+    insert into to_reconcile (position, payment)
+    select row_number() over (order by payment), payment from (
+      (select payment from {adjustment_rows()} where state = 'approved'
+        union select payment from open_item where refund is not null)
+      intersect select reference from {payment_rows()} where outcome <> 'undecided') as affected
+    """)
+  reconcile_queued(edit tx, count, access.admin_id)
+}
+
+fn reconcile_queued(edit tx: Tx, count: Int, account: Int) {
   insist_on_indexes(edit tx)
   for done in 0..count by payments_at_once {
     payments = tx.execute_all<Reference>("""
