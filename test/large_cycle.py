@@ -323,6 +323,22 @@ def fullest_payment(engineer, approver, repeats=1):
     assert shown["refunds"][-1]["records"]["cycles"] == [8, *range(100, 100 + repeats)]
 
 
+def fullest_of_unlogged(engineer, approver):
+    """A payment at the limit, whose room is used up by a batch of refunds that the log lacks."""
+    payment, count = longest("unlogged"), LINES - 1
+    plan(engineer, 10, 1, 1, 1)
+    for source in ["network", "bank", "log"]:
+        lines = [line(source, payment, longest("c"), count)]
+        lines += [line(source, payment, longest("c"), 1, refund=longest(f"{source == 'log'}{n}")) for n in range(count)]
+        load_batch(engineer, 10, source, 1, lines)
+    assert blockers(approver, 10) == {"not_in_log": count, "exceeds_payment": count}
+
+    body = dict(payment=payment, refund=longest("True0"), action="confirm", note="n")
+    ok(approver, "POST", f"/adjustments/{ok(engineer, 'POST', '/adjustments', body)['id']}/approve")
+    shown = ok(approver, "GET", "/payments?reference=" + urllib.parse.quote(payment))
+    assert shown["refunded"] == 1 and len(shown["refunds"]) == 2 * count
+
+
 def fullest_in_transit(engineer, approver):
     """A payment at the limit is carried with all of its refunds."""
     payment = longest("late")
@@ -397,7 +413,7 @@ def main():
         people = add_account("engineer"), add_account("approver")
         usual = [many_payments, many_refunds, longest_names, refunded_again_and_again]
         others = {
-            "--limit": [crowded_reference, fullest_payment],
+            "--limit": [crowded_reference, fullest_payment, fullest_of_unlogged],
             "--transit": [many_in_transit, fullest_in_transit],
             "--window-ends": [window_ends],
             "--reads": [reads_in_step],
