@@ -194,7 +194,9 @@ spec fn all_unbooked(refunds: Map<Reference, Item>, books: Ledger) -> Int {
 
 // The most that a refund can come to, given the room that the others use up.
 spec fn room_left_for(refund: Reference, refunds: Map<Reference, Item>, books: Ledger) -> Int {
-  books.room_for(refund) - all_unbooked(refunds, books) + unbooked_of(refund, refunds, books)
+  books.amount
+    - (books.refunded - books.booked_for(refund))
+    - (all_unbooked(refunds, books) - unbooked_of(refund, refunds, books))
 }
 
 // Booking one refund doesn't change what the others use up.
