@@ -78,8 +78,8 @@
   what's booked, or whose payment isn't confirmed, can only be signed off.
 - A confirmation that's waiting keeps no room for its refund. It's withdrawn if another is booked there.
 - A confirmed refund whose lines disagree is `records_disagree` again after any new line. That
-  includes one that the log says failed, even if both files have then settled it exactly. A decline counts
-  even if it came before the confirmation, or has been signed off since.
+  includes one that the log says failed, even if both files have then settled it exactly. A decline
+  counts even if it came before the confirmation, or has been signed off since.
 - Refunds that can be booked at once are taken in the order in which their first log lines were loaded.
 - A customer waits only on what's unresolved, and from the time in its first log line:
   - for an undecided payment's amount, if it timed out, or failed but was charged

@@ -18,7 +18,8 @@ pub fn add_routes(edit router: http.Router<Text>) {
 // trouble is only between the company and the network or the bank.
 pub fn amount_awaited(dossier: Dossier, refund: Reference?, item: Item) -> Int {
   spec charge = max(money_settled(item.records.network), money_settled(item.records.bank))
-  spec growth = charge - dossier.charge_dealt_with()
+  spec growth =
+    charge - max(dossier.ledger?.charged else 0, dossier.payment.approved?.charged else 0)
 
   // A customer with no answer waits for the payment's amount, as does one who was charged for a
   // failure. Any customer waits for what they were charged beyond the log, unless that was dealt
